@@ -1,0 +1,19 @@
+# Notes
+
+## Open questions about the spec
+- **How large may a coordinate be?** The spec only says "bounded". It's a billion either way, about
+  the most for which the area of a face fits in 64 bits.
+- **Must a query be a whole point?** Then nothing could be read between the points of a unit grid.
+  So a query may have a denominator, of up to a billion.
+- **What does a second measurement at the same point mean?** Keeping either value would silently
+  lose the other, so the second is refused. The user can change the stored value instead.
+
+## Rules that must always hold
+1. No point lies strictly inside any cell's surrounding sphere.
+2. No cell has zero volume.
+3. The cells fill the hull with no gap or overlap, and every inner face belongs to exactly two.
+4. The same points give the same cells in whatever order they arrive, even on a regular grid.
+5. While all points are coplanar the package says so, and only then.
+6. A query in the hull gets a cell that contains it, with exact weights. One outside the hull is
+   never extrapolated.
+7. No measurement is lost or overwritten by an insertion, and one that's refused changes nothing.

@@ -1,0 +1,95 @@
+// Decides exactly whether a point is inside the sphere through four others.
+
+must not panic
+
+part proofs/sphere
+
+import ./geometry { Offset, Point, determinant }
+
+pub type Side = inside | on | outside
+
+// Says where a point is against the sphere through the corners, whose volume must be positive.
+pub fn side_of(corners: [Point; 4], point: Point) -> Side {
+  claim (result is :inside) == (depth(corners, point) > 0)
+  claim (result is :outside) == (depth(corners, point) < 0)
+
+  a = Offset(point, corners[0])
+  b = Offset(point, corners[1])
+  c = Offset(point, corners[2])
+  d = Offset(point, corners[3])
+  ab = a.cross(b)
+  cd = c.cross(d)
+  weights = [cd.dot(b), -cd.dot(a), ab.dot(d), -ab.dot(c)]
+  prove weights[0] == determinant(point, corners[1], corners[2], corners[3])
+  prove weights[1] == determinant(corners[0], point, corners[2], corners[3])
+  prove weights[2] == determinant(corners[0], corners[1], point, corners[3])
+  prove weights[3] == determinant(corners[0], corners[1], corners[2], point)
+
+  sign = sign_of_sum(weights, [square(a), square(b), square(c), square(d)])
+  if sign > 0 { :inside } else if sign < 0 { :outside } else { :on }
+}
+
+fn square(offset: Offset) -> u64 {
+  u64(offset.x * offset.x) + u64(offset.y * offset.y) + u64(offset.z * offset.z)
+}
+
+const low_bits = 48
+const low_mask = (1 << low_bits) - 1
+
+// Returns the sign of a sum of four products. They can take 160 bits, so each weight is cut in two.
+inline fn sign_of_sum(weights: [i128; 4], squares: [u64; 4]) -> Int {
+  proved require every weight in weights { -(1 << 96) < weight < 1 << 96 }
+  spec sum = weights[0] * squares[0]
+    + weights[1] * squares[1]
+    + weights[2] * squares[2]
+    + weights[3] * squares[3]
+  claim (result > 0) == (sum > 0) and (result < 0) == (sum < 0)
+
+  a = product(weights[0], squares[0])
+  b = product(weights[1], squares[1])
+  c = product(weights[2], squares[2])
+  d = product(weights[3], squares[3])
+  low = a.low + b.low + c.low + d.low
+  high = a.high + b.high + c.high + d.high + (low >> low_bits)
+  if high < 0 { -1 } else if high == 0 and (low & low_mask) == 0 { 0 } else { 1 }
+}
+
+type Product { high: i128, low: i128 }
+
+fn product(weight: i128, factor: u64) -> Product {
+  proved require -(1 << 96) < weight < 1 << 96
+  claim result.high * (1 << low_bits) + result.low == weight * factor
+
+  Product { high: i128(Int(weight >> low_bits)) * factor, low: (weight & low_mask) * factor }
+}
+
+// How far inside the corners' sphere a point is, as `depth_measures_the_sphere` shows.
+pub spec fn depth(corners: [Point; 4], point: Point) -> Int {
+  weighted_squares(corners, weights_at(corners, point), point)
+}
+
+spec data Weights { a: Int, b: Int, c: Int, d: Int }
+
+// Each corner's weight is the volume that's left when the point takes its place.
+spec fn weights_at(corners: [Point; 4], point: Point) -> Weights {
+  [a, b, c, d] = corners
+  Weights {
+    a: determinant(point, b, c, d),
+    b: determinant(a, point, c, d),
+    c: determinant(a, b, point, d),
+    d: determinant(a, b, c, point),
+  }
+}
+
+spec fn weighted_squares(corners: [Point; 4], weights: Weights, point: Point) -> Int {
+  weights.a * square_distance(corners[0], point)
+    + weights.b * square_distance(corners[1], point)
+    + weights.c * square_distance(corners[2], point)
+    + weights.d * square_distance(corners[3], point)
+}
+
+spec fn square_distance(a: Point, b: Point) -> Int {
+  square_length(a.x - b.x, a.y - b.y, a.z - b.z)
+}
+
+spec fn square_length(x: Int, y: Int, z: Int) -> Int { x * x + y * y + z * z }

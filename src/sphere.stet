@@ -6,12 +6,17 @@ part proofs/sphere
 
 import ./geometry { Offset, Point, determinant }
 
-pub type Side = inside | on | outside
-
-// Says where a point is against the sphere through the corners, whose volume must be positive.
-pub fn side_of(corners: [Point; 4], point: Point) -> Side {
-  claim (result is :inside) == (depth(corners, point) > 0)
-  claim (result is :outside) == (depth(corners, point) < 0)
+// Whether the corners' sphere encloses a fifth point. Their volume must be positive.
+//
+// A point that's exactly on the sphere, as most are on a grid, is a tie. Ties are broken as if each
+// point were a vanishingly small ball, and vastly larger than any that sorts after it. The answers
+// then all describe one arrangement that has no ties, so they can't contradict each other or call
+// for a flat cell, and they don't depend on the order of insertion.
+pub fn encloses(corners: [Point; 4], point: Point) -> Bool {
+  claim if depth(corners, point) != 0 { result == (depth(corners, point) > 0) }
+  claim if depth(corners, point) == 0 and are_distinct(corners) {
+    result == is_tie_inside(corners, weights_at(corners, point), point)
+  }
 
   a = Offset(point, corners[0])
   b = Offset(point, corners[1])
@@ -25,8 +30,31 @@ pub fn side_of(corners: [Point; 4], point: Point) -> Side {
   prove weights[2] == determinant(corners[0], corners[1], point, corners[3])
   prove weights[3] == determinant(corners[0], corners[1], corners[2], point)
 
-  sign = sign_of_sum(weights, [square(a), square(b), square(c), square(d)])
-  if sign > 0 { :inside } else if sign < 0 { :outside } else { :on }
+  squares = [square(a), square(b), square(c), square(d)]
+  prove squares[0] == square_distance(corners[0], point)
+  prove squares[1] == square_distance(corners[1], point)
+  prove squares[2] == square_distance(corners[2], point)
+  prove squares[3] == square_distance(corners[3], point)
+
+  sign = sign_of_sum(weights, squares)
+  if sign == 0 { wins_tie(corners, weights, point) } else { sign > 0 }
+}
+
+// The first of the five points decides. A corner is passed over if the other four are coplanar,
+// since it then has no effect on the depth.
+fn wins_tie(corners: [Point; 4], weights: [i128; 4], point: Point) -> Bool {
+  spec exact = Weights { a: weights[0], b: weights[1], c: weights[2], d: weights[3] }
+  claim if are_distinct(corners) { result == is_tie_inside(corners, exact, point) }
+
+  var first = point, is_inside = true
+  for index in 0..4 {
+    if weights[index] != 0 and corners[index] < first {
+      first = corners[index]
+      is_inside = weights[index] < 0
+    }
+  }
+
+  is_inside
 }
 
 fn square(offset: Offset) -> u64 {
@@ -93,3 +121,26 @@ spec fn square_distance(a: Point, b: Point) -> Int {
 }
 
 spec fn square_length(x: Int, y: Int, z: Int) -> Int { x * x + y * y + z * z }
+
+// A tie counts as inside unless a corner of positive weight sorts before both the point and every
+// corner of negative weight.
+spec fn is_tie_inside(corners: [Point; 4], weights: Weights, point: Point) -> Bool {
+  [a, b, c, d] = corners
+  not (weights.a > 0 and leads(a, corners, weights, point))
+    and not (weights.b > 0 and leads(b, corners, weights, point))
+    and not (weights.c > 0 and leads(c, corners, weights, point))
+    and not (weights.d > 0 and leads(d, corners, weights, point))
+}
+
+spec fn leads(corner: Point, corners: [Point; 4], weights: Weights, point: Point) -> Bool {
+  corner < point
+    and (weights.a >= 0 or corner < corners[0])
+    and (weights.b >= 0 or corner < corners[1])
+    and (weights.c >= 0 or corner < corners[2])
+    and (weights.d >= 0 or corner < corners[3])
+}
+
+spec fn are_distinct(corners: [Point; 4]) -> Bool {
+  [a, b, c, d] = corners
+  a != b and a != c and a != d and b != c and b != d and c != d
+}

@@ -63,3 +63,48 @@ proof fn same_signs(a: Int, m: Int, b: Int, n: Int) {
 
   claim (a > 0) == (b > 0) and (a < 0) == (b < 0)
 }
+
+// Two tetrahedra on either side of the face abc agree on whether it may stay, even in a tie: either
+// each one's sphere encloses the other's far corner, or neither does.
+pub proof fn neighbors_agree(a: Point, b: Point, c: Point, above: Point, below: Point) {
+  require determinant(a, b, c, above) > 0, determinant(b, a, c, below) > 0
+
+  claim encloses([a, b, c, above], below) == encloses([b, a, c, below], above)
+
+  upper = weights_at([a, b, c, above], below)
+  lower = weights_at([b, a, c, below], above)
+  prove upper.a == lower.b and upper.b == lower.a and upper.c == lower.c
+  prove upper.d == -total(lower) and lower.d == -total(upper)
+  weights_balance([a, b, c, above], below)
+  weights_balance([b, a, c, below], above)
+  parallel_axis([a, b, c, above], upper, below, a)
+  parallel_axis([b, a, c, below], lower, above, a)
+  prove depth([a, b, c, above], below) == depth([b, a, c, below], above)
+  prove a != b and a != c and b != c and above != below
+  prove above != a and above != b and above != c
+  prove below != a and below != b and below != c
+  ties_agree(a, b, c, above, below, upper, lower)
+}
+
+// The parallel axis theorem, which moves a sum of squares from the center of mass to any origin.
+proof fn parallel_axis(corners: [Point; 4], weights: Weights, center: Point, origin: Point) {
+  require balances(corners, weights, center)
+
+  claim weighted_squares(corners, weights, center)
+    == weighted_squares(corners, weights, origin) - total(weights) * square_distance(center, origin)
+}
+
+proof fn ties_agree(
+  a: Point,
+  b: Point,
+  c: Point,
+  above: Point,
+  below: Point,
+  upper: Weights,
+  lower: Weights,
+) {
+  require upper.a == lower.b, upper.b == lower.a, upper.c == lower.c, upper.d < 0, lower.d < 0
+
+  claim is_tie_inside([a, b, c, above], upper, below)
+    == is_tie_inside([b, a, c, below], lower, above)
+}

@@ -70,6 +70,17 @@ pub fn volume(a: Point, b: Point, c: Point, d: Point) -> i128 {
   Offset(a, b).cross(Offset(a, c)).dot(Offset(a, d))
 }
 
+// One of a tetrahedron's corners, or the face that's opposite that corner.
+pub type Corner = Int where 0 <= it < 4
+
+// Returns the volume when `point` takes one corner's place. If the corners' own volume is positive,
+// this is negative exactly when the point is beyond the opposite face.
+pub fn volume_with(corners: [Point; 4], corner: Corner, point: Point) -> i128 {
+  var moved = corners
+  moved[corner] = point
+  volume(moved[0], moved[1], moved[2], moved[3])
+}
+
 // What claims mean by a volume: the determinant whose rows are (1, x, y, z) for each point.
 pub spec fn determinant(a: Point, b: Point, c: Point, d: Point) -> Int {
   minor(b, c, d) - minor(a, c, d) + minor(a, b, d) - minor(a, b, c)

@@ -1,0 +1,200 @@
+// The linked tetrahedra, and the Bowyer-Watson insertion that keeps them Delaunay.
+//
+// Each face of the hull has a ghost on its outer side: a tetrahedron whose fourth corner is at
+// infinity. Every face then has two sides, and a point outside the hull is inserted like any other.
+
+import arrays
+import ./geometry { Corner, Point, volume, volume_with }
+import ./sphere
+
+// A position in the caller's list of points.
+pub type Vertex = u32
+
+// A position in the list of tetrahedra. Using them all would take over 128 GB.
+pub type Slot = u32
+
+const infinity: Vertex = 0xffff_ffff
+const unlinked: Slot = 0xffff_ffff
+
+// The corners are in an order of positive volume. For a ghost, that's with any point beyond its
+// face of the hull in place of infinity. Neighbor i is across the face that's opposite corner i.
+pub data Tetrahedron { corners: [Vertex; 4], neighbors: [Slot; 4] }
+
+pub fn Tetrahedron.is_ghost(self) -> Bool { @corners.has(infinity) }
+
+fn Tetrahedron.positions(self, points: [Point]) -> [Point; 4] {
+  arrays.map(@corners, vertex => points[vertex])
+}
+
+pub type Complex {
+  pub readonly slots: List<Tetrahedron> = [],
+  is_removed: List<Bool> = [],
+  vacant: List<Slot> = [],
+}
+
+// A face between a removed tetrahedron and one that stays.
+type Wall { removed: Slot, face: Corner }
+
+type Cavity { removed: List<Slot>, walls: List<Wall> }
+
+pub fn Complex.new() -> Complex { Complex {} }
+
+// Makes one tetrahedron, whose volume must be positive, and its four ghosts.
+pub fn Complex.of(corners: [Vertex; 4]) -> Complex {
+  first = Tetrahedron { corners, neighbors: [1, 2, 3, 4] }
+  var complex = Complex {}
+  _ = complex.add(first)
+  for face in 0..4 {
+    var ghost = first
+    ghost.corners[face] = infinity
+    ghost.neighbors[face] = 0
+
+    // A ghost sees the face from the other side.
+    ghost.corners.swap((face + 1) % 4, (face + 2) % 4)
+    ghost.neighbors.swap((face + 1) % 4, (face + 2) % 4)
+    _ = complex.add(ghost)
+  }
+
+  complex
+}
+
+// Whether a slot holds a tetrahedron that's neither removed nor a ghost.
+pub fn Complex.is_cell(self, slot: Slot) -> Bool {
+  slot < @slots.size and not @is_removed[slot] and not @slots[slot].is_ghost()
+}
+
+// Connects a vertex. No vertex that's already connected may be at the same point.
+pub fn Complex.insert(edit self, points: [Point], vertex: Vertex) {
+  point = points[vertex]
+  found = @walk(points, (corners, face) => volume_with(corners, face, point) < 0)
+  @refill(points, @dig(points, found, point), vertex)
+}
+
+// Walks to a cell that contains a target, or else to a ghost whose face the target is strictly
+// beyond. In a Delaunay tetrahedralization, such a walk never comes back to a cell.
+pub fn Complex.walk(self, points: [Point], is_beyond: fn([Point; 4], Corner) -> Bool) -> Slot {
+  var slot = @start(), previous = unlinked
+  loop {
+    here = @slots[slot]
+    if here.is_ghost() { return slot }
+
+    corners = here.positions(points)
+    exit = first_face(face => here.neighbors[face] != previous and is_beyond(corners, face))
+      else return slot
+    (previous, slot) = (slot, here.neighbors[exit])
+  }
+}
+
+fn Complex.start(self) -> Slot {
+  var slot: Slot = 0
+  while not @is_cell(slot) { slot += 1 }
+  slot
+}
+
+// Removes every tetrahedron whose sphere encloses the point. They're all connected to `first`.
+fn Complex.dig(edit self, points: [Point], first: Slot, point: Point) -> Cavity {
+  var cavity = Cavity { removed: [first], walls: [] }, searched = 0
+  @is_removed[first] = true
+  while cavity.removed.get(searched) is some(removed) {
+    for face in 0..4 {
+      neighbor = @slots[removed].neighbors[face]
+      if @is_removed[neighbor] { continue }
+      if @encloses(points, neighbor, point) {
+        @is_removed[neighbor] = true
+        cavity.removed.push(neighbor)
+      } else {
+        cavity.walls.push(Wall { removed, face })
+      }
+    }
+
+    searched += 1
+  }
+
+  cavity
+}
+
+// A ghost's sphere is all that's beyond its face. In the face's own plane, it's the face's circle,
+// which is where that plane cuts the sphere of the cell behind it. So that cell breaks the ties.
+fn Complex.encloses(self, points: [Point], slot: Slot, point: Point) -> Bool {
+  var judge = @slots[slot]
+  if judge.is_ghost() {
+    [a, b, c, d] = arrays.map(judge.corners, at => if at == infinity { point } else { points[at] })
+    beyond = volume(a, b, c, d)
+    if beyond != 0 { return beyond > 0 }
+    judge = @slots[judge.neighbors[position(judge.corners, infinity)]]
+  }
+
+  sphere.encloses(judge.positions(points), point)
+}
+
+// Joins the vertex to each wall of the cavity.
+fn Complex.refill(edit self, points: [Point], cavity: Cavity, vertex: Vertex) {
+  for wall in cavity.walls { @build_on(points, wall, vertex) }
+  for wall in cavity.walls { @link_sides(wall) }
+
+  // Linking reads the removed tetrahedra, so their slots can't be reused any sooner.
+  @vacant.extend(cavity.removed)
+}
+
+// Makes the tetrahedron between a wall and the vertex, and points both sides of the wall at it.
+fn Complex.build_on(edit self, points: [Point], wall: Wall, vertex: Vertex) {
+  outer = @slots[wall.removed].neighbors[wall.face]
+  var built = Tetrahedron { corners: @slots[wall.removed].corners, neighbors: [unlinked; 4] }
+  built.corners[wall.face] = vertex
+  built.neighbors[wall.face] = outer
+  if not built.is_ghost() {
+    [a, b, c, d] = built.positions(points)
+    if volume(a, b, c, d) <= 0 { panic("every wall of a cavity faces the new point") }
+  }
+
+  slot = @add(built)
+  @slots[outer].neighbors[position(@slots[outer].neighbors, wall.removed)] = slot
+  @slots[wall.removed].neighbors[wall.face] = slot
+}
+
+// Links the tetrahedron on a wall to those on the three walls beside it. Each is found by turning
+// around their common edge, through the removed tetrahedra.
+fn Complex.link_sides(edit self, wall: Wall) {
+  start = @slots[wall.removed]
+  built = start.neighbors[wall.face]
+  for side in 0..4 {
+    if @slots[built].neighbors[side] != unlinked { continue }
+
+    // The face between `from` and `to` is made of the edge and `tip`.
+    var from = wall.removed, to = start.neighbors[side], tip = start.corners[wall.face]
+    while @is_removed[to] {
+      here = @slots[to]
+      exit = position(here.corners, tip)
+      tip = here.corners[position(here.neighbors, from)]
+      (from, to) = (to, here.neighbors[exit])
+    }
+
+    @slots[built].neighbors[side] = to
+    @slots[to].neighbors[position(@slots[to].corners, tip)] = built
+  }
+}
+
+fn Complex.add(edit self, take tetrahedron: Tetrahedron) -> Slot {
+  if @vacant.pop() is some(slot) {
+    @slots[slot] = tetrahedron
+    @is_removed[slot] = false
+    return slot
+  }
+
+  if @slots.size == unlinked { panic("a mesh has room for only 2^32 - 1 tetrahedra") }
+  @slots.push(tetrahedron)
+  @is_removed.push(false)
+  Slot(@slots.size - 1)
+}
+
+fn position(links: [u32; 4], wanted: u32) -> Corner {
+  first_face(face => links[face] == wanted) else panic("neighbors share a face and link both ways")
+}
+
+fn first_face(matches: fn(Corner) -> Bool) -> Corner? {
+  for face in 0..4 {
+    if matches(face) { return face }
+  }
+
+  none
+}

@@ -2,7 +2,10 @@
 
 pub module
 
+import arrays
+import ./src/complex { Complex, Slot, Vertex }
 import ./src/geometry
+import ./src/span { Span, are_coplanar, span_decides_coplanarity }
 
 // No coordinate of a point is further than this from 0.
 pub const max_coordinate = geometry.max_coordinate
@@ -11,3 +14,132 @@ pub const max_coordinate = geometry.max_coordinate
 pub type Point = geometry.Point
 pub type Coordinate = geometry.Coordinate
 pub type OutOfRange = geometry.OutOfRange
+
+// Points, a value for each, and the cells between them. A point's index counts the points that were
+// inserted before it, and never changes.
+pub type Mesh<Value: Owned> {
+  pub readonly points: List<Point>,
+  pub readonly values: List<Value>,
+  vertices: Map<Point, Vertex>,
+  span: Span,
+  complex: Complex,  // This is empty for as long as the points are coplanar.
+}
+  claim @values.size == @points.size
+  claim is_index_of(@vertices, @points)
+  claim @span.is_of(@points)
+
+// A tetrahedron of one mesh. Its corners are indexes of points, and the first three run
+// counterclockwise as seen from the last.
+pub type Cell { pub readonly corners: [Int; 4], slot: Slot }
+
+pub Cell is Equal
+
+// The mesh can hold only one value at a point.
+pub data Duplicate { point: Point }
+
+pub Duplicate is Shown {
+  fn text(self) -> Text { "there is already a value at {@point}" }
+}
+
+// An insertion has removed the cell, or it's from another mesh.
+pub data StaleCell {}
+
+pub StaleCell is Shown {
+  fn text(self) -> LogLine { "the cell is no longer in the mesh" }
+}
+
+pub fn Mesh.new() -> Mesh<Value> {
+  claim result.points.is_empty()
+
+  Mesh { points: [], values: [], vertices: Map(), span: :empty, complex: Complex() }
+}
+
+// Adds a measurement, and returns its index.
+pub fn Mesh.insert(edit self, point: Point, take value: Value) -> Int fails Duplicate {
+  claim fails == (old @points).has(point)
+  claim if fails { identical(self, old self) }
+  claim if succeeds {
+    result == old @points.size and @points == old @points + [point]
+  }
+
+  claim if succeeds { identical(@values, old @values + [old value]) }
+
+  if @vertices.has(point) { fail Duplicate { point } }
+  index = @points.size
+  @vertices[point] = Vertex(index)
+  @points.push(point)
+  @values.push(value)
+  @span = @span.including(point)
+  @connect_from(index)
+  index
+}
+
+// Connects the points from `first` on. Coplanar points wait until there's a tetrahedron to join.
+fn Mesh.connect_from(edit self, first: Size) {
+  claim @points == old @points and identical(@values, old @values)
+
+  :space(a, b, c, d) = @span else return
+  if @complex.slots.is_empty() {
+    corners = [@vertices[a], @vertices[b], @vertices[c], @vertices[d]]
+    @complex = Complex.of(corners)
+    others = vertices_between(0, @points.size).filter(vertex => not corners.has(vertex))
+    @complex.insert_all(@points, others)
+  } else {
+    @complex.insert_all(@points, vertices_between(first, @points.size))
+  }
+}
+
+fn vertices_between(first: Size, end: Size) -> List<Vertex> {
+  List.filled_by(end - first, i => Vertex(first + i))
+}
+
+// Returns the index of a point that has been inserted.
+pub fn Mesh.find(self, point: Point) -> Int? {
+  claim result == @points.find(point)
+
+  Int(try @vertices.get(point))
+}
+
+// Changes the value at a point, and returns the old one. The cells stay as they are.
+pub fn Mesh.replace_value(edit self, index: Int, take value: Value) -> Value {
+  require 0 <= index < @values.size
+
+  claim identical(result, old @values[index])
+  claim identical(@values, (old @values).with_item_at(index, old value)) and @points == old @points
+
+  replace(edit @values[index], value)
+}
+
+// Whether one plane passes through all the points. There are cells only when none does.
+pub fn Mesh.is_coplanar(self) -> Bool {
+  claim result == are_coplanar(@points) by { span_decides_coplanarity(@span, @points) }
+
+  @span is not :space(_, _, _, _)
+}
+
+// Returns every cell, in no particular order.
+pub fn Mesh.cells(self) -> List<Cell> {
+  var cells = List<Cell>()
+  for slot in 0..@complex.slots.size {
+    if @cell_in(Slot(slot)) is some(cell) { cells.push(cell) }
+  }
+
+  cells
+}
+
+// Returns the cell across the face that's opposite each corner, or none for a face of the hull.
+pub fn Mesh.neighbors(self, cell: Cell) -> [Cell?; 4] fails StaleCell {
+  // A removed cell never comes back, so a slot that has been reused has other corners.
+  if @cell_in(cell.slot) != cell { fail StaleCell {} }
+  arrays.map(@complex.slots[cell.slot].neighbors, slot => @cell_in(slot))
+}
+
+fn Mesh.cell_in(self, slot: Slot) -> Cell? {
+  if not @complex.is_cell(slot) { return none }
+  Cell { corners: arrays.map(@complex.slots[slot].corners, vertex => Int(vertex)), slot }
+}
+
+spec fn is_index_of(vertices: Map<Point, Vertex>, points: [Point]) -> Bool {
+  (every index, point in points { vertices.get(point) is some(vertex) and vertex == index })
+    and every point, vertex in vertices { vertex < points.size and points[vertex] == point }
+}

@@ -63,8 +63,12 @@ pub fn Complex.is_cell(self, slot: Slot) -> Bool {
   slot < @slots.size and not @is_removed[slot] and not @slots[slot].is_ghost()
 }
 
-// Connects a vertex. No vertex that's already connected may be at the same point.
-pub fn Complex.insert(edit self, points: [Point], vertex: Vertex) {
+// Connects some vertices. No two vertices of the complex may be at the same point.
+pub fn Complex.insert_all(edit self, points: [Point], vertices: [Vertex]) {
+  for vertex in vertices { @insert(points, vertex) }
+}
+
+fn Complex.insert(edit self, points: [Point], vertex: Vertex) {
   point = points[vertex]
   found = @walk(points, (corners, face) => volume_with(corners, face, point) < 0)
   @refill(points, @dig(points, found, point), vertex)

@@ -1,0 +1,46 @@
+import tetrahedra { Cell, Duplicate, Mesh, Point, StaleCell }
+
+fn one_cell() -> Mesh<Text> {
+  var mesh = Mesh<Text>.new()
+  expect mesh.insert(Point(0, 0, 0), "origin") == 0
+  expect mesh.insert(Point(6, 0, 0), "east") == 1
+  expect mesh.insert(Point(0, 6, 0), "north") == 2
+  expect mesh.insert(Point(0, 0, 6), "up") == 3
+  mesh
+}
+
+test "points wait while they're coplanar, and are all connected once one isn't" {
+  var mesh = Mesh<Int>.new()
+  expect mesh.is_coplanar()
+  for i in 0..16 {
+    _ = mesh.insert(Point(i / 4, i % 4, i), i)
+    expect mesh.is_coplanar() and mesh.cells().is_empty()
+  }
+
+  _ = mesh.insert(Point(0, 0, each(-1, 1)), 16)
+  expect not mesh.is_coplanar() and mesh.cells().size == 18
+}
+
+test "a second value at a point is refused, but the first can be replaced" {
+  var mesh = one_cell()
+  east = Point(6, 0, 0)
+  expect mesh.insert(east, "again") fails Duplicate { point: Point { x: 6, y: 0, z: 0 } }
+  expect mesh.find(east) == 1 and mesh.find(Point(1, 1, 1)) is none
+  expect mesh.replace_value(1, "again") == "east"
+  expect mesh.values == ["origin", "again", "north", "up"]
+}
+
+test "a cell can be used until an insertion removes it" {
+  var mesh = one_cell()
+  first = mesh.cells()[0]
+  expect mesh.neighbors(first).all(neighbor => neighbor is none)
+
+  _ = mesh.insert(Point(7, 7, 7), "far")
+  expect mesh.neighbors(first)[0]?.corners.sorted() == [1, 2, 3, 4]
+  expect Set<Cell>.of(mesh.cells()).has(first)
+
+  for x in 1..4 {
+    _ = mesh.insert(Point(x, 1, 1), "inside")
+    expect mesh.neighbors(first) fails StaleCell {}
+  }
+}

@@ -6,6 +6,7 @@ import arrays
 import ./src/complex { Complex, Slot, Vertex }
 import ./src/geometry
 import ./src/span { Span, are_coplanar, span_decides_coplanarity }
+import ./src/weights { Probe, are_shares }
 
 // No coordinate of a point is further than this from 0.
 pub const max_coordinate = geometry.max_coordinate
@@ -14,6 +15,11 @@ pub const max_coordinate = geometry.max_coordinate
 pub type Point = geometry.Point
 pub type Coordinate = geometry.Coordinate
 pub type OutOfRange = geometry.OutOfRange
+
+// Where to read between the points. `Query(1, 1, 3, denominator: 2)` is at (0.5, 0.5, 1.5).
+pub type Query = weights.Query
+pub type Denominator = weights.Denominator
+pub const max_denominator = weights.max_denominator
 
 // Points, a value for each, and the cells between them. A point's index counts the points that were
 // inserted before it, and never changes.
@@ -33,6 +39,26 @@ pub type Mesh<Value: Owned> {
 pub type Cell { pub readonly corners: [Int; 4], slot: Slot }
 
 pub Cell is Equal
+
+// Where a query is. Corner i of the cell has the share `weights[i] / total`.
+pub type Location {
+  pub readonly cell: Cell,
+  pub readonly weights: [i128; 4],
+  pub readonly total: i128,
+}
+  claim are_shares(@weights, @total)
+
+// Why no cell contains a query.
+pub type NoCell = coplanar | outside_hull
+
+pub NoCell is Shown {
+  fn text(self) -> LogLine {
+    match self {
+      :coplanar => "the points are all coplanar, so there are no cells yet"
+      :outside_hull => "the query is outside the hull of the points"
+    }
+  }
+}
 
 // The mesh can hold only one value at a point.
 pub data Duplicate { point: Point }
@@ -137,6 +163,31 @@ pub fn Mesh.neighbors(self, cell: Cell) -> [Cell?; 4] fails StaleCell {
 fn Mesh.cell_in(self, slot: Slot) -> Cell? {
   if not @complex.is_cell(slot) { return none }
   Cell { corners: arrays.map(@complex.slots[slot].corners, vertex => Int(vertex)), slot }
+}
+
+// Finds the cell that contains a query. The hull's own surface counts as inside. Where several
+// cells meet, it's any of them, and a corner that they don't all share has no weight.
+pub fn Mesh.locate(self, query: Query) -> Location fails NoCell {
+  claim (fails :coplanar) == @is_coplanar()
+  claim if succeeds {
+    query.is_mean_of(@positions(result.cell), result.weights, result.total)
+  }
+
+  if @is_coplanar() { fail :coplanar }
+  probe = Probe.of(query) else fail :outside_hull
+  slot = @complex.walk(@points, (corners, face) => probe.weight(corners, face) < 0)
+  cell = @cell_in(slot) else fail :outside_hull
+
+  corners = @complex.slots[slot].positions(@points)
+  prove corners == @positions(cell)
+  (shares, total) = probe.weigh(corners)
+  if total <= 0 { panic("every cell has a positive volume") }
+  Location { cell, weights: shares, total }
+}
+
+spec fn Mesh.positions(self, cell: Cell) -> [Point; 4] {
+  [a, b, c, d] = cell.corners
+  [@points[a], @points[b], @points[c], @points[d]]
 }
 
 spec fn is_index_of(vertices: Map<Point, Vertex>, points: [Point]) -> Bool {

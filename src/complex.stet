@@ -22,8 +22,9 @@ pub data Tetrahedron { corners: [Vertex; 4], neighbors: [Slot; 4] }
 
 pub fn Tetrahedron.is_ghost(self) -> Bool { @corners.has(infinity) }
 
-fn Tetrahedron.positions(self, points: [Point]) -> [Point; 4] {
-  arrays.map(@corners, vertex => points[vertex])
+pub fn Tetrahedron.positions(self, points: [Point]) -> [Point; 4] {
+  [a, b, c, d] = @corners
+  [points[a], points[b], points[c], points[d]]
 }
 
 pub type Complex {
@@ -77,15 +78,18 @@ fn Complex.insert(edit self, points: [Point], vertex: Vertex) {
 // Walks to a cell that contains a target, or else to a ghost whose face the target is strictly
 // beyond. In a Delaunay tetrahedralization, such a walk never comes back to a cell.
 pub fn Complex.walk(self, points: [Point], is_beyond: fn([Point; 4], Corner) -> Bool) -> Slot {
-  var slot = @start(), previous = unlinked
+  claim result < @slots.size
+  claim @slots[result].is_ghost()
+    or every face in 0..4 { not is_beyond(@slots[result].positions(points), face) }
+
+  var slot = @start()
   loop {
     here = @slots[slot]
     if here.is_ghost() { return slot }
 
     corners = here.positions(points)
-    exit = first_face(face => here.neighbors[face] != previous and is_beyond(corners, face))
-      else return slot
-    (previous, slot) = (slot, here.neighbors[exit])
+    exit = first_face(face => is_beyond(corners, face)) else return slot
+    slot = here.neighbors[exit]
   }
 }
 

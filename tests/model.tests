@@ -2,22 +2,20 @@
 // integers, and finds each sphere's actual center.
 
 import big { Integer }
-import tetrahedra { Cell, Mesh, Point }
+import tetrahedra { Cell, Mesh, Point, Query }
 
-pub type Vector = [Integer; 3]
+type Vector = [Integer; 3]
 
-pub fn vector(x: Int, y: Int, z: Int) -> Vector {
+fn vector(x: Int, y: Int, z: Int) -> Vector {
   [Integer.from_int(x), Integer.from_int(y), Integer.from_int(z)]
 }
 
 fn step(from: Point, to: Point) -> Vector { vector(to.x - from.x, to.y - from.y, to.z - from.z) }
 
-pub fn dot(a: Vector, b: Vector) -> Integer {
-  a[0].mul(b[0]).add(a[1].mul(b[1])).add(a[2].mul(b[2]))
-}
+fn dot(a: Vector, b: Vector) -> Integer { a[0].mul(b[0]).add(a[1].mul(b[1])).add(a[2].mul(b[2])) }
 
 // Points to the side from which a, b and c run counterclockwise.
-pub fn normal(a: Point, b: Point, c: Point) -> Vector {
+fn normal(a: Point, b: Point, c: Point) -> Vector {
   (u, v) = (step(a, b), step(a, c))
   [
     u[1].mul(v[2]).sub(u[2].mul(v[1])),
@@ -101,4 +99,50 @@ fn expect_one_layer<Value: Owned>(mesh: Mesh<Value>, first: Cell) {
   }
 
   expect reached.size == mesh.cells().size and used.size == mesh.points.size
+}
+
+// Whether some plane through three points has all the points behind it, and the query in front.
+fn is_outside_hull(points: [Point], query: Query) -> Bool {
+  points.any(
+    a => points.any(
+      b => points.any(
+        c => dot(normal(a, b, c), scaled_step(a, query)).sign() > 0
+          and points.all(point => side([a, b, c], point) <= 0)
+      )
+    )
+  )
+}
+
+// The step from a point to a query, times the query's denominator.
+fn scaled_step(from: Point, query: Query) -> Vector {
+  [
+    Integer.from_int(query.x).sub_int(from.x * query.denominator),
+    Integer.from_int(query.y).sub_int(from.y * query.denominator),
+    Integer.from_int(query.z).sub_int(from.z * query.denominator),
+  ]
+}
+
+// Checks the answer to a query, whichever it is.
+pub fn expect_located<Value: Owned>(mesh: Mesh<Value>, query: Query) {
+  location = mesh.locate(query) catch reason {
+    expect match reason {
+      :coplanar => are_coplanar(mesh.points)
+      :outside_hull => not are_coplanar(mesh.points) and is_outside_hull(mesh.points, query)
+    }
+
+    return
+  }
+
+  expect mesh.cells().has(location.cell)
+  expect location.weights.all(weight => weight >= 0)
+  expect location.total > 0 and location.weights.sum() == location.total
+  for axis in 0..3 {
+    var moment = Integer.from_int(0)
+    for at, index in location.cell.corners {
+      arm = scaled_step(mesh.points[index], query)[axis]
+      moment = moment.add(arm.mul(Integer.from_i128(location.weights[at])))
+    }
+
+    expect moment.is_zero()
+  }
 }

@@ -1,0 +1,85 @@
+// Queries, and their exact weights for the corners of a tetrahedron.
+
+must not panic
+
+import ./geometry { Corner, Offset, Point, max_coordinate, volume }
+
+// With much more than this, a weight wouldn't fit in 128 bits.
+pub const max_denominator = 1_000_000_000
+
+pub type Denominator = Int where 1 <= it <= max_denominator
+
+// The position (x / denominator, y / denominator, z / denominator).
+pub data Query { x: Int, y: Int, z: Int, denominator: Denominator = 1 }
+
+pub fn Query.new(x: Int, y: Int, z: Int, denominator: Denominator = 1) -> Query {
+  Query { x, y, z, denominator }
+}
+
+const max_numerator = max_coordinate * max_denominator
+
+pub type Numerator = Int where -max_numerator <= it <= max_numerator
+
+// A query that's near enough to be weighed.
+pub data Probe { x: Numerator, y: Numerator, z: Numerator, denominator: Denominator }
+
+// Returns none only for a query that's further out than any point can be.
+pub fn Probe.of(query: Query) -> Probe? {
+  Probe {
+    x: try Numerator.of(query.x),
+    y: try Numerator.of(query.y),
+    z: try Numerator.of(query.z),
+    denominator: query.denominator,
+  }
+}
+
+// Returns one corner's weight. If the corners' volume is positive, that's negative exactly when the
+// probe is beyond the opposite face.
+pub fn Probe.weight(self, corners: [Point; 4], corner: Corner) -> i128 {
+  [a, b, c, d] = corners
+  match corner {
+    0 => @volume_over(c, b, d)
+    1 => @volume_over(a, c, d)
+    2 => @volume_over(b, a, d)
+    3 => @volume_over(a, b, c)
+  }
+}
+
+// Returns all four weights, and their total.
+pub fn Probe.weigh(self, corners: [Point; 4]) -> ([i128; 4], i128) {
+  claim every corner in 0..4 { result.0[corner] == @weight(corners, corner) }
+  claim result.1 == weighted_sum(result.0, 1, 1, 1, 1)
+  claim Query(@x, @y, @z, @denominator).is_mean_of(corners, result.0, result.1)
+
+  [a, b, c, d] = corners
+  weights = [@weight(corners, 0), @weight(corners, 1), @weight(corners, 2), @weight(corners, 3)]
+  (weights, volume(a, b, c, d) * @denominator)
+}
+
+// Returns the volume of a, b, c and the probe, times the denominator.
+fn Probe.volume_over(self, a: Point, b: Point, c: Point) -> i128 {
+  normal = Offset(a, b).cross(Offset(a, c))
+  x = @x - a.x * @denominator
+  y = @y - a.y * @denominator
+  z = @z - a.z * @denominator
+  i128(normal.x) * x + i128(normal.y) * y + i128(normal.z) * z
+}
+
+pub spec fn weighted_sum(weights: [i128; 4], a: Int, b: Int, c: Int, d: Int) -> Int {
+  weights[0] * a + weights[1] * b + weights[2] * c + weights[3] * d
+}
+
+// Whether the weights are shares of the total.
+pub spec fn are_shares(weights: [i128; 4], total: i128) -> Bool {
+  total > 0
+    and weighted_sum(weights, 1, 1, 1, 1) == total
+    and every weight in weights { weight >= 0 }
+}
+
+// Whether the corners' weighted mean is exactly the query.
+pub spec fn Query.is_mean_of(self, corners: [Point; 4], weights: [i128; 4], total: i128) -> Bool {
+  [a, b, c, d] = corners
+  weighted_sum(weights, a.x, b.x, c.x, d.x) * @denominator == @x * total
+    and weighted_sum(weights, a.y, b.y, c.y, d.y) * @denominator == @y * total
+    and weighted_sum(weights, a.z, b.z, c.z, d.z) * @denominator == @z * total
+}

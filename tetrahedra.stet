@@ -3,6 +3,7 @@
 pub module
 
 import arrays
+import ./src/blend { exact_mean, mean }
 import ./src/complex { Complex, Slot, Vertex }
 import ./src/geometry
 import ./src/span { Span, are_coplanar, span_decides_coplanarity }
@@ -20,6 +21,9 @@ pub type OutOfRange = geometry.OutOfRange
 pub type Query = weights.Query
 pub type Denominator = weights.Denominator
 pub const max_denominator = weights.max_denominator
+
+// An exact blend of whole numbers.
+pub type Fraction = blend.Fraction
 
 // Points, a value for each, and the cells between them. A point's index counts the points that were
 // inserted before it, and never changes.
@@ -183,6 +187,37 @@ pub fn Mesh.locate(self, query: Query) -> Location fails NoCell {
   (shares, total) = probe.weigh(corners)
   if total <= 0 { panic("every cell has a positive volume") }
   Location { cell, weights: shares, total }
+}
+
+// Blends a number from each corner's value. The result is never outside the range of those numbers,
+// and at an inserted point it's exactly that point's.
+pub fn Mesh.blend(self, query: Query, number_of: fn(Value) -> F64) -> F64 fails NoCell {
+  @locate(query).blend(@values, number_of)
+}
+
+// Blends a whole number from each corner's value, with no rounding.
+pub fn Mesh.blend_exact(self, query: Query, number_of: fn(Value) -> Int) -> Fraction fails NoCell {
+  @locate(query).blend_exact(@values, number_of)
+}
+
+// As Mesh.blend, for reading several numbers at one location. There must be a value for each point,
+// as in `mesh.values`.
+pub fn Location.blend<Value>(self, values: [Value], number_of: fn(Value) -> F64) -> F64 {
+  mean(@weights, @total, @cell.numbers(values, number_of))
+}
+
+// As Mesh.blend_exact, with values as for Location.blend.
+pub fn Location.blend_exact<Value>(self, values: [Value], number_of: fn(Value) -> Int) -> Fraction {
+  exact_mean(@weights, @total, @cell.numbers(values, number_of))
+}
+
+fn Cell.numbers<Value, Number: Plain>(
+  self,
+  values: [Value],
+  number_of: fn(Value) -> Number,
+) -> [Number; 4] {
+  [a, b, c, d] = @corners
+  [number_of(values[a]), number_of(values[b]), number_of(values[c]), number_of(values[d])]
 }
 
 spec fn Mesh.positions(self, cell: Cell) -> [Point; 4] {

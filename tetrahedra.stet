@@ -111,7 +111,7 @@ fn Mesh.connect_from(edit self, first: Size) {
   :space(a, b, c, d) = @span else return
   if @complex.slots.is_empty() {
     corners = [@vertices[a], @vertices[b], @vertices[c], @vertices[d]]
-    @complex = Complex.of(corners)
+    @complex = Complex.of(@points, corners)
     others = vertices_between(0, @points.size).filter(vertex => not corners.has(vertex))
     @complex.insert_all(@points, others)
   } else {
@@ -179,7 +179,8 @@ pub fn Mesh.locate(self, query: Query) -> Location fails NoCell {
 
   if @is_coplanar() { fail :coplanar }
   probe = Probe.of(query) else fail :outside_hull
-  slot = @complex.walk(@points, (corners, face) => probe.weight(corners, face) < 0)
+  slot =
+    @complex.walk(@points, probe.nearby_point(), (corners, face) => probe.weight(corners, face) < 0)
   cell = @cell_in(slot) else fail :outside_hull
 
   corners = @complex.slots[slot].positions(@points)

@@ -6,6 +6,7 @@
 import arrays
 import ./geometry { Corner, Point, volume, volume_with }
 import ./sphere
+import ./z_order { Landmarks }
 
 // A position in the caller's list of points.
 pub type Vertex = u32
@@ -22,6 +23,9 @@ pub data Tetrahedron { corners: [Vertex; 4], neighbors: [Slot; 4] }
 
 pub fn Tetrahedron.is_ghost(self) -> Bool { @corners.has(infinity) }
 
+// Returns the one neighbor of a ghost that isn't a ghost.
+fn Tetrahedron.cell_behind(self) -> Slot { @neighbors[position(@corners, infinity)] }
+
 pub fn Tetrahedron.positions(self, points: [Point]) -> [Point; 4] {
   [a, b, c, d] = @corners
   [points[a], points[b], points[c], points[d]]
@@ -31,6 +35,8 @@ pub type Complex {
   pub readonly slots: List<Tetrahedron> = [],
   is_removed: List<Bool> = [],
   vacant: List<Slot> = [],
+  homes: List<Slot> = [],  // For each connected vertex, a tetrahedron that has it as a corner.
+  landmarks: Landmarks = Landmarks(),
 }
 
 // A face between a removed tetrahedron and one that stays.
@@ -41,9 +47,10 @@ type Cavity { removed: List<Slot>, walls: List<Wall> }
 pub fn Complex.new() -> Complex { Complex {} }
 
 // Makes one tetrahedron, whose volume must be positive, and its four ghosts.
-pub fn Complex.of(corners: [Vertex; 4]) -> Complex {
+pub fn Complex.of(points: [Point], corners: [Vertex; 4]) -> Complex {
   first = Tetrahedron { corners, neighbors: [1, 2, 3, 4] }
   var complex = Complex {}
+  for vertex in corners { complex.register(points[vertex], vertex) }
   _ = complex.add(first)
   for face in 0..4 {
     var ghost = first
@@ -71,18 +78,31 @@ pub fn Complex.insert_all(edit self, points: [Point], vertices: [Vertex]) {
 
 fn Complex.insert(edit self, points: [Point], vertex: Vertex) {
   point = points[vertex]
-  found = @walk(points, (corners, face) => volume_with(corners, face, point) < 0)
+  found = @walk(points, point, (corners, face) => volume_with(corners, face, point) < 0)
+  @register(point, vertex)
   @refill(points, @dig(points, found, point), vertex)
 }
 
+// The vertex gets its home when its first tetrahedron is added.
+fn Complex.register(edit self, point: Point, vertex: Vertex) {
+  @homes.grow_to(Int(vertex) + 1, unlinked)
+  @landmarks.add(point, vertex)
+}
+
 // Walks to a cell that contains a target, or else to a ghost whose face the target is strictly
-// beyond. In a Delaunay tetrahedralization, such a walk never comes back to a cell.
-pub fn Complex.walk(self, points: [Point], is_beyond: fn([Point; 4], Corner) -> Bool) -> Slot {
+// beyond. The walk is short if `near` is close to the target. In a Delaunay tetrahedralization, it
+// never comes back to a cell.
+pub fn Complex.walk(
+  self,
+  points: [Point],
+  near: Point,
+  is_beyond: fn([Point; 4], Corner) -> Bool,
+) -> Slot {
   claim result < @slots.size
   claim @slots[result].is_ghost()
     or every face in 0..4 { not is_beyond(@slots[result].positions(points), face) }
 
-  var slot = @start()
+  var slot = @cell_near(near)
   loop {
     here = @slots[slot]
     if here.is_ghost() { return slot }
@@ -93,10 +113,10 @@ pub fn Complex.walk(self, points: [Point], is_beyond: fn([Point; 4], Corner) -> 
   }
 }
 
-fn Complex.start(self) -> Slot {
-  var slot: Slot = 0
-  while not @is_cell(slot) { slot += 1 }
-  slot
+fn Complex.cell_near(self, point: Point) -> Slot {
+  vertex = @landmarks.near(point) else panic("only a complex that has cells is searched")
+  home = @homes[vertex]
+  if @slots[home].is_ghost() { @slots[home].cell_behind() } else { home }
 }
 
 // Removes every tetrahedron whose sphere encloses the point. They're all connected to `first`.
@@ -129,7 +149,7 @@ fn Complex.encloses(self, points: [Point], slot: Slot, point: Point) -> Bool {
     [a, b, c, d] = arrays.map(judge.corners, at => if at == infinity { point } else { points[at] })
     beyond = volume(a, b, c, d)
     if beyond != 0 { return beyond > 0 }
-    judge = @slots[judge.neighbors[position(judge.corners, infinity)]]
+    judge = @slots[judge.cell_behind()]
   }
 
   sphere.encloses(judge.positions(points), point)
@@ -183,15 +203,20 @@ fn Complex.link_sides(edit self, wall: Wall) {
 }
 
 fn Complex.add(edit self, take tetrahedron: Tetrahedron) -> Slot {
-  if @vacant.pop() is some(slot) {
-    @slots[slot] = tetrahedron
-    @is_removed[slot] = false
-    return slot
+  slot = @vacant.pop() else @new_slot()
+  @slots[slot] = tetrahedron
+  @is_removed[slot] = false
+  for vertex in tetrahedron.corners {
+    if vertex != infinity { @homes[vertex] = slot }
   }
 
+  slot
+}
+
+fn Complex.new_slot(edit self) -> Slot {
   if @slots.size == unlinked { panic("a mesh has room for only 2^32 - 1 tetrahedra") }
-  @slots.push(tetrahedron)
-  @is_removed.push(false)
+  @slots.push(Tetrahedron { corners: [infinity; 4], neighbors: [unlinked; 4] })
+  @is_removed.push(true)
   Slot(@slots.size - 1)
 }
 

@@ -2,7 +2,7 @@
 
 must not panic
 
-import ./geometry { Corner, Offset, Point, max_coordinate, volume }
+import ./geometry { Coordinate, Corner, Offset, Point, max_coordinate, volume }
 
 // With much more than this, a weight wouldn't fit in 128 bits.
 pub const max_denominator = 1_000_000_000
@@ -31,6 +31,15 @@ pub fn Probe.of(query: Query) -> Probe? {
     z: try Numerator.of(query.z),
     denominator: query.denominator,
   }
+}
+
+// Returns a point to start a search from: the probe, rounded and brought into range.
+pub fn Probe.nearby_point(self) -> Point {
+  Point { x: @nearby_coordinate(@x), y: @nearby_coordinate(@y), z: @nearby_coordinate(@z) }
+}
+
+fn Probe.nearby_coordinate(self, numerator: Numerator) -> Coordinate {
+  (numerator / @denominator).clamp(-max_coordinate, max_coordinate)
 }
 
 // Returns one corner's weight. If the corners' volume is positive, that's negative exactly when the

@@ -1,0 +1,51 @@
+// Orders points along a Z-shaped curve, on which most neighbors are also close in space. This only
+// makes walks short, and has no effect on which cells there are.
+
+import sorted { SortedMap }
+import ./geometry { Coordinate, Point }
+
+// The bits of three coordinates, interleaved.
+type Code = (u64, u64)
+
+fn code_of(point: Point) -> Code {
+  (x, y, z) = (unsigned(point.x), unsigned(point.y), unsigned(point.z))
+  high = interleave(u16(x >> 16), u16(y >> 16), u16(z >> 16))
+  (high, interleave(u16.wrap(x), u16.wrap(y), u16.wrap(z)))
+}
+
+fn unsigned(coordinate: Coordinate) -> u32 { u32(coordinate + (1 << 30)) }
+
+fn interleave(x: u16, y: u16, z: u16) -> u64 { (spread(x) << 2) | (spread(y) << 1) | spread(z) }
+
+// Moves bit i to bit 3 * i.
+fn spread(number: u16) -> u64 {
+  var bits = u64(number)
+  bits = (bits | (bits << 16)) & 0x0000_ff00_00ff
+  bits = (bits | (bits << 8)) & 0x00f0_0f00_f00f
+  bits = (bits | (bits << 4)) & 0x0c30_c30c_30c3
+  (bits | (bits << 2)) & 0x2492_4924_9249
+}
+
+// Numbered points, kept so that one near any place can be found quickly.
+pub type Landmarks { numbers: SortedMap<Code, u32> }
+
+pub fn Landmarks.new() -> Landmarks { Landmarks { numbers: SortedMap() } }
+
+pub fn Landmarks.add(edit self, point: Point, number: u32) {
+  _ = @numbers.put(code_of(point), number)
+}
+
+// Returns the number of a point that shares the smallest possible cube of the curve with `place`.
+pub fn Landmarks.near(self, place: Point) -> u32? {
+  code = code_of(place)
+  var later = @numbers.iter().at_least(code), earlier = @numbers.iter().less_than(code).descending()
+  after = later.next() else return earlier.next()?.value
+  before = earlier.next() else return after.value
+  if difference(before.key, code) < difference(after.key, code) {
+    before.value
+  } else {
+    after.value
+  }
+}
+
+fn difference(a: Code, b: Code) -> Code { (a.0 ^ b.0, a.1 ^ b.1) }

@@ -96,12 +96,60 @@ pub fn Mesh.insert(edit self, point: Point, take value: Value) -> Int fails Dupl
 
   if @vertices.has(point) { fail Duplicate { point } }
   index = @points.size
-  @vertices[point] = Vertex(index)
+  @store(point, value)
+  @connect_from(index)
+  index
+}
+
+// Adds measurements, which get the next indexes in order. The cells are the same as from inserting
+// them one by one, but it's faster, and far faster for a grid. If it fails, it adds none of them.
+pub fn Mesh.insert_all(edit self, take measurements: List<(Point, Value)>) fails Duplicate {
+  spec added = (old measurements).map(measurement => measurement.0)
+
+  claim succeeds == are_new(added, old @points)
+  claim if fails { identical(self, old self) }
+  claim if succeeds { @points == old @points + added }
+  claim if succeeds {
+    identical(@values, old @values + (old measurements).map(measurement => measurement.1))
+  }
+
+  @refuse_duplicates(measurements.map(measurement => measurement.0))
+  first = @points.size
+  for at, (point, value) in take measurements {
+    invariant @points == old @points + added[..at]
+    invariant identical(
+      @values,
+      old @values + (old measurements)[..at].map(measurement => measurement.1),
+    )
+
+    @store(point, value)
+  }
+
+  @connect_from(first)
+}
+
+fn Mesh.refuse_duplicates(self, points: [Point]) fails Duplicate {
+  claim succeeds == are_new(points, @points)
+
+  var seen = Set<Point>()
+  for at, point in points {
+    invariant are_new(points[..at], @points)
+    invariant every other: Point { seen.has(other) == points[..at].has(other) }
+
+    if @vertices.has(point) or seen.has(point) { fail Duplicate { point } }
+    seen.add(point)
+  }
+}
+
+fn Mesh.store(edit self, point: Point, take value: Value) {
+  proved require not @points.has(point)
+
+  claim @points == old @points + [point] and identical(@values, old @values + [old value])
+
+  @vertices[point] = Vertex(@points.size)
   @points.push(point)
   @values.push(value)
   @span = @span.including(point)
-  @connect_from(index)
-  index
 }
 
 // Connects the points from `first` on. Coplanar points wait until there's a tetrahedron to join.
@@ -229,4 +277,11 @@ spec fn Mesh.positions(self, cell: Cell) -> [Point; 4] {
 spec fn is_index_of(vertices: Map<Point, Vertex>, points: [Point]) -> Bool {
   (every index, point in points { vertices.get(point) is some(vertex) and vertex == index })
     and every point, vertex in vertices { vertex < points.size and points[vertex] == point }
+}
+
+// Whether no added point is already known, or is added twice.
+spec fn are_new(added: [Point], known: [Point]) -> Bool {
+  every at, point in added {
+    not known.has(point) and every before in 0..at { added[before] != point }
+  }
 }

@@ -72,7 +72,8 @@ pub fn Complex.is_cell(self, slot: Slot) -> Bool {
 }
 
 // Connects some vertices. No two vertices of the complex may be at the same point.
-pub fn Complex.insert_all(edit self, points: [Point], vertices: [Vertex]) {
+pub fn Complex.insert_all(edit self, points: [Point], take vertices: List<Vertex>) {
+  z_order.arrange(edit vertices, points)
   for vertex in vertices { @insert(points, vertex) }
 }
 

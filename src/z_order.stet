@@ -1,6 +1,7 @@
 // Orders points along a Z-shaped curve, on which most neighbors are also close in space. This only
 // makes walks short, and has no effect on which cells there are.
 
+import random
 import sorted { SortedMap }
 import ./geometry { Coordinate, Point }
 
@@ -24,6 +25,19 @@ fn spread(number: u16) -> u64 {
   bits = (bits | (bits << 8)) & 0x00f0_0f00_f00f
   bits = (bits | (bits << 4)) & 0x0c30_c30c_30c3
   (bits | (bits << 2)) & 0x2492_4924_9249
+}
+
+// Puts the numbers of some points in a good order to insert them: a few random samples, each much
+// larger than the last and each along the curve. The sampling keeps cavities small, which they
+// aren't when a grid arrives row by row, and the curve keeps each insertion's cells in the cache.
+pub fn arrange(edit numbers: [u32], points: [Point]) {
+  var rng = random.new(points.size), end = numbers.size
+  rng.shuffle(edit numbers)
+  while end > 1 {
+    start = end / 4
+    numbers[start..end].sort_by(number => code_of(points[number]))
+    end = start
+  }
 }
 
 // Numbered points, kept so that one near any place can be found quickly.

@@ -53,3 +53,18 @@ test "points that are all on one sphere are connected, and its center then repla
   expect_delaunay(mesh)
   expect mesh.cells().all(cell => cell.corners.has(center))
 }
+
+test "batches give the same cells as single insertions" (
+  layout: Layout,
+  spots: List<Spot>,
+  size: u8,
+) {
+  points = layout.points(spots)
+  var mesh = Mesh<Int>.new()
+  for batch in points.chunks(Int(size) + 1) {
+    mesh.insert_all(batch.map(point => (point, 0)))
+    mesh.insert_all([])
+  }
+
+  expect mesh.points == points and shapes(mesh) == shapes(mesh_of(points))
+}

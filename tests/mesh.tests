@@ -44,3 +44,13 @@ test "a cell can be used until an insertion removes it" {
     expect mesh.neighbors(first) fails StaleCell {}
   }
 }
+
+test "a batch with a duplicate adds nothing" {
+  var mesh = one_cell()
+  repeated = each(Point(6, 0, 0), Point(6, 1, 1))
+  expect mesh.insert_all([(Point(6, 1, 1), "new"), (repeated, "again")]) fails Duplicate { .. }
+  expect mesh.points.size == 4 and mesh.cells().size == 1
+
+  mesh.insert_all([(Point(6, 1, 1), "new"), (Point(1, 1, 1), "newer")])
+  expect mesh.values[4..] == ["new", "newer"] and mesh.find(Point(1, 1, 1)) == 5
+}

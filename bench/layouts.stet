@@ -1,0 +1,41 @@
+// Large sets of points, each hard in its own way.
+
+import random { Rng }
+import tetrahedra { Point }
+
+pub type Layout = scattered | grid | sphere | clusters | flat_then_apex | boreholes
+
+// Returns up to `count` different points.
+pub fn Layout.points(self, count: Size) -> List<Point> {
+  var rng = random.new(1), points = Set<Point>(), side = 1
+  while side * side * side < count { side += 1 }
+  width = count.isqrt()
+  for i in 0..count {
+    point = match self {
+      :scattered => in_cube(edit rng, 0, 0, 1_000_000_000)
+      :grid => Point(i / side / side, i / side % side, i % side)
+      :sphere => on_sphere(rng.normal(), rng.normal(), rng.normal())
+      :clusters => in_cube(edit rng, i % 3 * 400_000_000, i % 5 * 200_000_000, 10_000)
+      :flat_then_apex => Point(i / width, i % width, Int(i == count - 1))
+      :boreholes => in_borehole(i % 100, i / 100 * 10 + rng.below(10))
+    }
+
+    points.add(point)
+  }
+
+  points.keys()
+}
+
+fn in_cube(edit rng: Rng, x: Int, y: Int, side: Int) -> Point {
+  Point(x + rng.below(side), y + rng.below(side), rng.below(side))
+}
+
+// The holes are thousands of times further apart than the readings in each.
+fn in_borehole(hole: Int, depth: Int) -> Point {
+  Point(hole * 7919 % 1009 * 1000, hole * hole % 997 * 1000, depth)
+}
+
+fn on_sphere(x: F64, y: F64, z: F64) -> Point {
+  scale = 9e8 / (x * x + y * y + z * z).sqrt()
+  Point((x * scale).to_int_clamped(), (y * scale).to_int_clamped(), (z * scale).to_int_clamped())
+}

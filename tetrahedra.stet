@@ -6,6 +6,7 @@ import arrays
 import ./src/blend { exact_mean, mean }
 import ./src/complex { Complex, Slot, Vertex }
 import ./src/geometry
+import ./src/hierarchy { Hierarchy }
 import ./src/span { Span, are_coplanar, span_decides_coplanarity }
 import ./src/weights { Probe, are_shares }
 
@@ -32,7 +33,7 @@ pub type Mesh<Value: Owned> {
   pub readonly values: List<Value>,
   vertices: Map<Point, Vertex>,
   span: Span,
-  complex: Complex,  // This is empty for as long as the points are coplanar.
+  hierarchy: Hierarchy?,  // This is none for as long as the points are coplanar.
 }
   claim @values.size == @points.size
   claim is_index_of(@vertices, @points)
@@ -81,7 +82,7 @@ pub StaleCell is Shown {
 pub fn Mesh.new() -> Mesh<Value> {
   claim result.points.is_empty()
 
-  Mesh { points: [], values: [], vertices: Map(), span: :empty, complex: Complex() }
+  Mesh { points: [], values: [], vertices: Map(), span: :empty, hierarchy: none }
 }
 
 // Adds a measurement, and returns its index.
@@ -156,14 +157,14 @@ fn Mesh.store(edit self, point: Point, take value: Value) {
 fn Mesh.connect_from(edit self, first: Size) {
   claim @points == old @points and identical(@values, old @values)
 
-  :space(a, b, c, d) = @span else return
-  if @complex.slots.is_empty() {
+  if edit @hierarchy is some(connected) {
+    connected.insert_all(@points, vertices_between(first, @points.size))
+  } else if @span is :space(a, b, c, d) {
     corners = [@vertices[a], @vertices[b], @vertices[c], @vertices[d]]
-    @complex = Complex.of(@points, corners)
     others = vertices_between(0, @points.size).filter(vertex => not corners.has(vertex))
-    @complex.insert_all(@points, others)
-  } else {
-    @complex.insert_all(@points, vertices_between(first, @points.size))
+    var connected = Hierarchy(corners)
+    connected.insert_all(@points, others)
+    @hierarchy = connected
   }
 }
 
@@ -197,9 +198,10 @@ pub fn Mesh.is_coplanar(self) -> Bool {
 
 // Returns every cell, in no particular order.
 pub fn Mesh.cells(self) -> List<Cell> {
+  connected = @hierarchy else return []
   var cells = List<Cell>()
-  for slot in 0..@complex.slots.size {
-    if @cell_in(Slot(slot)) is some(cell) { cells.push(cell) }
+  for slot in 0..connected.full.slots.size {
+    if cell_in(connected.full, Slot(slot)) is some(cell) { cells.push(cell) }
   }
 
   cells
@@ -207,14 +209,16 @@ pub fn Mesh.cells(self) -> List<Cell> {
 
 // Returns the cell across the face that's opposite each corner, or none for a face of the hull.
 pub fn Mesh.neighbors(self, cell: Cell) -> [Cell?; 4] fails StaleCell {
+  connected = @hierarchy else fail StaleCell {}
+
   // A removed cell never comes back, so a slot that has been reused has other corners.
-  if @cell_in(cell.slot) != cell { fail StaleCell {} }
-  arrays.map(@complex.slots[cell.slot].neighbors, slot => @cell_in(slot))
+  if cell_in(connected.full, cell.slot) != cell { fail StaleCell {} }
+  arrays.map(connected.full.slots[cell.slot].neighbors, slot => cell_in(connected.full, slot))
 }
 
-fn Mesh.cell_in(self, slot: Slot) -> Cell? {
-  if not @complex.is_cell(slot) { return none }
-  Cell { corners: arrays.map(@complex.slots[slot].corners, vertex => Int(vertex)), slot }
+fn cell_in(full: Complex, slot: Slot) -> Cell? {
+  if not full.is_cell(slot) { return none }
+  Cell { corners: arrays.map(full.slots[slot].corners, vertex => Int(vertex)), slot }
 }
 
 // Finds the cell that contains a query. The hull's own surface counts as inside. Where several
@@ -227,11 +231,12 @@ pub fn Mesh.locate(self, query: Query) -> Location fails NoCell {
 
   if @is_coplanar() { fail :coplanar }
   probe = Probe.of(query) else fail :outside_hull
-  slot =
-    @complex.walk(@points, probe.nearby_point(), (corners, face) => probe.weight(corners, face) < 0)
-  cell = @cell_in(slot) else fail :outside_hull
+  connected = @hierarchy else panic("points are connected as soon as they aren't coplanar")
+  start = connected.vertex_near(@points, probe.nearby_point())
+  slot = connected.full.walk(@points, start, (corners, face) => probe.weight(corners, face) < 0)
+  cell = cell_in(connected.full, slot) else fail :outside_hull
 
-  corners = @complex.slots[slot].positions(@points)
+  corners = connected.full.slots[slot].positions(@points)
   prove corners == @positions(cell)
   (shares, total) = probe.weigh(corners)
   if total <= 0 { panic("every cell has a positive volume") }

@@ -4,9 +4,8 @@
 // infinity. Every face then has two sides, and a point outside the hull is inserted like any other.
 
 import arrays
-import ./geometry { Corner, Point, volume, volume_with }
+import ./geometry { Corner, Offset, Point, volume, volume_with }
 import ./sphere
-import ./z_order { Landmarks }
 
 // A position in the caller's list of points.
 pub type Vertex = u32
@@ -36,7 +35,6 @@ pub type Complex {
   is_removed: List<Bool> = [],
   vacant: List<Slot> = [],
   homes: List<Slot> = [],  // For each connected vertex, a tetrahedron that has it as a corner.
-  landmarks: Landmarks = Landmarks(),
 }
 
 // A face between a removed tetrahedron and one that stays.
@@ -44,13 +42,11 @@ type Wall { removed: Slot, face: Corner }
 
 type Cavity { removed: List<Slot>, walls: List<Wall> }
 
-pub fn Complex.new() -> Complex { Complex {} }
-
 // Makes one tetrahedron, whose volume must be positive, and its four ghosts.
-pub fn Complex.of(points: [Point], corners: [Vertex; 4]) -> Complex {
+pub fn Complex.new(corners: [Vertex; 4]) -> Complex {
   first = Tetrahedron { corners, neighbors: [1, 2, 3, 4] }
   var complex = Complex {}
-  for vertex in corners { complex.register(points[vertex], vertex) }
+  for vertex in corners { complex.make_room_for(vertex) }
   _ = complex.add(first)
   for face in 0..4 {
     var ghost = first
@@ -71,39 +67,47 @@ pub fn Complex.is_cell(self, slot: Slot) -> Bool {
   slot < @slots.size and not @is_removed[slot] and not @slots[slot].is_ghost()
 }
 
-// Connects some vertices. No two vertices of the complex may be at the same point.
-pub fn Complex.insert_all(edit self, points: [Point], take vertices: List<Vertex>) {
-  z_order.arrange(edit vertices, points)
-  for vertex in vertices { @insert(points, vertex) }
-}
-
-fn Complex.insert(edit self, points: [Point], vertex: Vertex) {
+// Connects a vertex, searching for its place from `start`. No vertex that's already connected may
+// be at the same point.
+pub fn Complex.insert(edit self, points: [Point], vertex: Vertex, start: Vertex) {
   point = points[vertex]
-  found = @walk(points, point, (corners, face) => volume_with(corners, face, point) < 0)
-  @register(point, vertex)
-  @refill(points, @dig(points, found, point), vertex)
+  cavity = @dig(points, @walk_to(points, point, start), point)
+  @make_room_for(vertex)
+  @refill(points, cavity, vertex)
 }
 
 // The vertex gets its home when its first tetrahedron is added.
-fn Complex.register(edit self, point: Point, vertex: Vertex) {
-  @homes.grow_to(Int(vertex) + 1, unlinked)
-  @landmarks.add(point, vertex)
+fn Complex.make_room_for(edit self, vertex: Vertex) { @homes.grow_to(Int(vertex) + 1, unlinked) }
+
+// Walks from `start` to a point, and returns the nearest corner of the tetrahedron that's there.
+pub fn Complex.vertex_near(self, points: [Point], point: Point, start: Vertex) -> Vertex {
+  var nearest = start, least = u64.max_value()
+  for vertex in @slots[@walk_to(points, point, start)].corners {
+    if vertex == infinity { continue }
+    square = Offset(point, points[vertex]).square()
+    if square < least { (nearest, least) = (vertex, square) }
+  }
+
+  nearest
+}
+
+fn Complex.walk_to(self, points: [Point], point: Point, start: Vertex) -> Slot {
+  @walk(points, start, (corners, face) => volume_with(corners, face, point) < 0)
 }
 
 // Walks to a cell that contains a target, or else to a ghost whose face the target is strictly
-// beyond. The walk is short if `near` is close to the target. In a Delaunay tetrahedralization, it
-// never comes back to a cell.
+// beyond. In a Delaunay tetrahedralization, such a walk never comes back to a cell.
 pub fn Complex.walk(
   self,
   points: [Point],
-  near: Point,
+  start: Vertex,
   is_beyond: fn([Point; 4], Corner) -> Bool,
 ) -> Slot {
   claim result < @slots.size
   claim @slots[result].is_ghost()
     or every face in 0..4 { not is_beyond(@slots[result].positions(points), face) }
 
-  var slot = @cell_near(near)
+  var slot = @cell_at(start)
   loop {
     here = @slots[slot]
     if here.is_ghost() { return slot }
@@ -114,8 +118,7 @@ pub fn Complex.walk(
   }
 }
 
-fn Complex.cell_near(self, point: Point) -> Slot {
-  vertex = @landmarks.near(point) else panic("only a complex that has cells is searched")
+fn Complex.cell_at(self, vertex: Vertex) -> Slot {
   home = @homes[vertex]
   if @slots[home].is_ghost() { @slots[home].cell_behind() } else { home }
 }

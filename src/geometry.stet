@@ -50,6 +50,8 @@ pub fn Offset.new(from: Point, to: Point) -> Offset {
   Offset { x: to.x - from.x, y: to.y - from.y, z: to.z - from.z }
 }
 
+pub fn Offset.square(self) -> u64 { u64(@x * @x) + u64(@y * @y) + u64(@z * @z) }
+
 pub fn Offset.cross(self, other: Offset) -> Normal {
   Normal {
     x: @y * other.z - @z * other.y,

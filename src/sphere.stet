@@ -30,7 +30,7 @@ pub fn encloses(corners: [Point; 4], point: Point) -> Bool {
   prove weights[2] == determinant(corners[0], corners[1], point, corners[3])
   prove weights[3] == determinant(corners[0], corners[1], corners[2], point)
 
-  squares = [square(a), square(b), square(c), square(d)]
+  squares = [a.square(), b.square(), c.square(), d.square()]
   prove squares[0] == square_distance(corners[0], point)
   prove squares[1] == square_distance(corners[1], point)
   prove squares[2] == square_distance(corners[2], point)
@@ -55,10 +55,6 @@ fn wins_tie(corners: [Point; 4], weights: [i128; 4], point: Point) -> Bool {
   }
 
   is_inside
-}
-
-fn square(offset: Offset) -> u64 {
-  u64(offset.x * offset.x) + u64(offset.y * offset.y) + u64(offset.z * offset.z)
 }
 
 const low_bits = 48

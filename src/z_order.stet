@@ -1,8 +1,7 @@
 // Orders points along a Z-shaped curve, on which most neighbors are also close in space. This only
-// makes walks short, and has no effect on which cells there are.
+// makes insertion fast, and has no effect on which cells there are.
 
 import random
-import sorted { SortedMap }
 import ./geometry { Coordinate, Point }
 
 // The bits of three coordinates, interleaved.
@@ -39,27 +38,3 @@ pub fn arrange(edit numbers: [u32], points: [Point]) {
     end = start
   }
 }
-
-// Numbered points, kept so that one near any place can be found quickly.
-pub type Landmarks { numbers: SortedMap<Code, u32> }
-
-pub fn Landmarks.new() -> Landmarks { Landmarks { numbers: SortedMap() } }
-
-pub fn Landmarks.add(edit self, point: Point, number: u32) {
-  _ = @numbers.put(code_of(point), number)
-}
-
-// Returns the number of a point that shares the smallest possible cube of the curve with `place`.
-pub fn Landmarks.near(self, place: Point) -> u32? {
-  code = code_of(place)
-  var later = @numbers.iter().at_least(code), earlier = @numbers.iter().less_than(code).descending()
-  after = later.next() else return earlier.next()?.value
-  before = earlier.next() else return after.value
-  if difference(before.key, code) < difference(after.key, code) {
-    before.value
-  } else {
-    after.value
-  }
-}
-
-fn difference(a: Code, b: Code) -> Code { (a.0 ^ b.0, a.1 ^ b.1) }

@@ -2,9 +2,8 @@
 
 pub module
 
-import arrays
 import ./src/blend { exact_mean, mean }
-import ./src/complex { Complex, Slot, Vertex }
+import ./src/complex { Complex, Slot, Vertex, map_corners }
 import ./src/geometry
 import ./src/hierarchy { Hierarchy }
 import ./src/span { Span, are_coplanar, span_decides_coplanarity }
@@ -213,12 +212,12 @@ pub fn Mesh.neighbors(self, cell: Cell) -> [Cell?; 4] fails StaleCell {
 
   // A removed cell never comes back, so a slot that has been reused has other corners.
   if cell_in(connected.full, cell.slot) != cell { fail StaleCell {} }
-  arrays.map(connected.full.slots[cell.slot].neighbors, slot => cell_in(connected.full, slot))
+  map_corners(connected.full.slots[cell.slot].neighbors, slot => cell_in(connected.full, slot))
 }
 
 fn cell_in(full: Complex, slot: Slot) -> Cell? {
   if not full.is_cell(slot) { return none }
-  Cell { corners: arrays.map(full.slots[slot].corners, vertex => Int(vertex)), slot }
+  Cell { corners: map_corners(full.slots[slot].corners, vertex => Int(vertex)), slot }
 }
 
 // Finds the cell that contains a query. The hull's own surface counts as inside. Where several

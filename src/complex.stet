@@ -3,7 +3,6 @@
 // Each face of the hull has a ghost on its outer side: a tetrahedron whose fourth corner is at
 // infinity. Every face then has two sides, and a point outside the hull is inserted like any other.
 
-import arrays
 import ./geometry { Corner, Offset, Point, volume, volume_with }
 import ./sphere
 
@@ -150,7 +149,7 @@ fn Complex.dig(edit self, points: [Point], first: Slot, point: Point) -> Cavity 
 fn Complex.encloses(self, points: [Point], slot: Slot, point: Point) -> Bool {
   var judge = @slots[slot]
   if judge.is_ghost() {
-    [a, b, c, d] = arrays.map(judge.corners, at => if at == infinity { point } else { points[at] })
+    [a, b, c, d] = map_corners(judge.corners, at => if at == infinity { point } else { points[at] })
     beyond = volume(a, b, c, d)
     if beyond != 0 { return beyond > 0 }
     judge = @slots[judge.cell_behind()]
@@ -222,6 +221,10 @@ fn Complex.new_slot(edit self) -> Slot {
   @slots.push(Tetrahedron { corners: [infinity; 4], neighbors: [unlinked; 4] })
   @is_removed.push(true)
   Slot(@slots.size - 1)
+}
+
+pub fn map_corners<T, R: Plain>(items: [T; 4], convert: fn(T) -> R) -> [R; 4] {
+  [convert(items[0]), convert(items[1]), convert(items[2]), convert(items[3])]
 }
 
 fn position(links: [u32; 4], wanted: u32) -> Corner {

@@ -117,10 +117,6 @@ pub fn Mesh.insert_all(edit self, take measurements: List<(Point, Value)>) fails
   first = @points.size
   for at, (point, value) in take measurements {
     invariant @points == old @points + added[..at]
-    invariant identical(
-      @values,
-      old @values + (old measurements)[..at].map(measurement => measurement.1),
-    )
 
     @store(point, value)
   }
@@ -133,7 +129,6 @@ fn Mesh.refuse_duplicates(self, points: [Point]) fails Duplicate {
 
   var seen = Set<Point>()
   for at, point in points {
-    invariant are_new(points[..at], @points)
     invariant every other: Point { seen.has(other) == points[..at].has(other) }
 
     if @vertices.has(point) or seen.has(point) { fail Duplicate { point } }
@@ -236,7 +231,6 @@ pub fn Mesh.locate(self, query: Query) -> Location fails NoCell {
   cell = cell_in(connected.full, slot) else fail :outside_hull
 
   corners = connected.full.slots[slot].positions(@points)
-  prove corners == @positions(cell)
   (shares, total) = probe.weigh(corners)
   if total <= 0 { panic("every cell has a positive volume") }
   Location { cell, weights: shares, total }

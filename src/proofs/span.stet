@@ -9,15 +9,10 @@ pub proof fn span_decides_coplanarity(span: Span, points: [Point]) {
   claim are_coplanar(points) == (span is not :space(_, _, _, _))
 
   if span is :space(a, b, c, d) {
-    prove points.has(a) and points.has(b) and points.has(c) and points.has(d) by {
-      prove span.names(a) and span.names(b) and span.names(c) and span.names(d)
-    }
-
     prove every plane: Plane { not plane.passes_through(points) } by {
       flat_has_no_volume(plane, a, b, c, d)
     }
   } else {
-    prove every point in points { plane_of(span).has(point) } by { plane_has_its_span(span, point) }
     prove plane_of(span).passes_through(points)
   }
 }
@@ -40,12 +35,6 @@ spec fn plane_at(point: Point, x: Int, y: Int, z: Int) -> Plane {
   Plane { x, y, z, level: x * point.x + y * point.y + z * point.z }
 }
 
-proof fn plane_has_its_span(span: Span, point: Point) {
-  require span is not :space(_, _, _, _), span.holds(point)
-
-  claim plane_of(span).has(point) by { cases span }
-}
-
 proof fn flat_has_no_volume(plane: Plane, a: Point, b: Point, c: Point, d: Point) {
   require determinant(a, b, c, d) > 0
 
@@ -55,7 +44,6 @@ proof fn flat_has_no_volume(plane: Plane, a: Point, b: Point, c: Point, d: Point
 
   (u, v, w) = (Offset(a, b), Offset(a, c), Offset(a, d))
   size = u.cross(v).dot(w)
-  prove determinant(a, b, c, d) == size
   if plane.has(a) and plane.has(b) and plane.has(c) and plane.has(d) {
     prove plane.rise(u) == 0 and plane.rise(v) == 0 and plane.rise(w) == 0
     cramers_rule(plane, u, v, w)

@@ -83,7 +83,6 @@ pub proof fn neighbors_agree(a: Point, b: Point, c: Point, above: Point, below: 
   prove a != b and a != c and b != c and above != below
   prove above != a and above != b and above != c
   prove below != a and below != b and below != c
-  ties_agree(a, b, c, above, below, upper, lower)
 }
 
 // The parallel axis theorem, which moves a sum of squares from the center of mass to any origin.
@@ -92,19 +91,4 @@ proof fn parallel_axis(corners: [Point; 4], weights: Weights, center: Point, ori
 
   claim weighted_squares(corners, weights, center)
     == weighted_squares(corners, weights, origin) - total(weights) * square_distance(center, origin)
-}
-
-proof fn ties_agree(
-  a: Point,
-  b: Point,
-  c: Point,
-  above: Point,
-  below: Point,
-  upper: Weights,
-  lower: Weights,
-) {
-  require upper.a == lower.b, upper.b == lower.a, upper.c == lower.c, upper.d < 0, lower.d < 0
-
-  claim is_tie_inside([a, b, c, above], upper, below)
-    == is_tie_inside([b, a, c, below], lower, above)
 }

@@ -17,3 +17,15 @@
 6. A query in the hull gets a cell that contains it, with exact weights. One outside the hull is
    never extrapolated.
 7. No measurement is lost or overwritten by an insertion, and one that's refused changes nothing.
+
+## Other rules
+- Fewer than four points, or none, count as coplanar. Then `cells()` is empty, and every query fails
+  with `:coplanar`, even one at an inserted point.
+- The hull's surface counts as inside.
+- A query where several cells meet gets any one of them. Corners that they don't all share weigh 0.
+- Weights aren't reduced: their total is six times the cell's volume, times the query's denominator.
+- A Fraction is in lowest terms, with a positive denominator.
+- A floating-point blend stays within the range of the corners that have weight. A NaN or an
+  infinity spreads to just the blends in which its corner has weight.
+- A cell stays usable until an insertion removes that cell, and can be the key of a Map.
+- A mesh has room for 2^32 - 1 tetrahedra, which would take over 128 GB. It panics beyond that.

@@ -1,3 +1,88 @@
 # tetrahedra
-A Stet package that connects points in space into a Delaunay tetrahedralization. SPEC.md describes
-it, and NOTES.md has its rules.
+A Stet package that connects measurements in space into a Delaunay tetrahedralization, finds the
+cell that contains a query, and blends the values at its corners. The geometry is all in exact
+integers, so regular grids need no jitter and there's no tolerance to choose.
+
+Add it to your project with `stet add DIR geo/tetrahedra`, where DIR is this folder.
+
+```stet
+import geo/tetrahedra { Mesh, Point, Query }
+
+fn main() {
+  var mesh = Mesh<F64>.new()  // The values can be of any type, such as a record of yours.
+  mesh.insert_all([(Point(0, 0, 0), 10.0), (Point(4, 0, 0), 14.0), (Point(0, 4, 0), 18.0)])
+  Console.print("{mesh.is_coplanar()}")  // true
+
+  _ = mesh.insert(Point(0, 0, 4), 30.0)
+  location = mesh.locate(Query(1, 1, 0))
+  Console.print("{location.cell.corners}")  // [0, 1, 2, 3]
+  Console.print("{location.weights} of {location.total}")  // [32, 16, 16, 0] of 64
+
+  // This query is at (0.5, 0.5, 0.5).
+  Console.print("{mesh.blend(Query(1, 1, 1, denominator: 2), value => value)}")  // 14
+
+  far = mesh.blend(Query(9, 9, 9), value => value).to_fixed(1) catch :outside_hull { "unknown" }
+  Console.print(far)  // unknown
+}
+```
+
+demo/main.stet is a longer program, which maps the water of a lake. Build and run it with
+`stet build demo/main.stet -o tmp/demo && tmp/demo`.
+
+## Calls
+| Call | What it does |
+|-|-|
+| `Point(x, y, z)` | A whole point. It fails with `OutOfRange` past a billion either way. |
+| `Query(x, y, z, denominator: 1)` | Any three Ints, each over a denominator that must be from 1 to a billion. |
+| `mesh.insert(point, value)` | Adds a measurement and returns its index, or fails with `Duplicate`. |
+| `mesh.insert_all(pairs)` | Adds many, or fails with `Duplicate` and adds none. |
+| `mesh.points`, `mesh.values` | What was inserted, by index. |
+| `mesh.find(point)`, `mesh.replace_value(index, value)` | Finds a point's index, and changes its value. |
+| `mesh.is_coplanar()` | Whether the points are all in one plane, so that there are no cells yet. |
+| `mesh.cells()` | Every cell. Its `corners` are four indexes, in an order of positive volume. |
+| `mesh.neighbors(cell)` | The cell opposite each corner, or none at the hull. It fails with `StaleCell` if an insertion has removed the cell. |
+| `mesh.locate(query)` | The containing `cell`, where corner i has exactly the share `weights[i] / total`. |
+| `mesh.blend(query, number_of)` | Blends an F64 that `number_of` takes from each corner's value. |
+| `mesh.blend_exact(query, number_of)` | Blends an Int into a `Fraction`, which has `numerator`, `denominator` and `rounded(:half_even)`. |
+
+The last three fail with `:coplanar` or `:outside_hull` when no cell contains the query. To read
+several numbers with one search, call `location.blend(mesh.values, number_of)` or `blend_exact`.
+
+The same points give the same cells in whatever order they arrive. Each box of a regular grid is cut
+into six, around the diagonal from its lowest corner to its highest.
+
+## Speed
+On one core, `insert_all` connects a million scattered or gridded points in about 10 seconds and
+under 700 MB, and a blend then takes 2 to 30 microseconds. bench/main.stet measures the times.
+
+Use `insert_all` for points that you already have. Inserting a grid one point at a time, row by row,
+rebuilds many cells at each step: it's 9 times slower at 50 points a side, and worse beyond. Some
+layouts, such as two skew lines, need a number of cells that's quadratic in their points.
+
+## What's proved
+These hold for every input, in calls that return. Those about values are checked for simple types
+of value, such as Int.
+- Volumes, weights and the sphere test never round or overflow. For a point that isn't exactly on a
+  cell's sphere, the test agrees with that sphere's real center and radius.
+- Two cells that share a face agree on whether each one's sphere encloses the other's far corner,
+  even in a tie.
+- The package says that the points are coplanar exactly when one plane passes through them all.
+- A location's weights are never negative, add up to its total, and give back exactly the query from
+  the cell's corners. Neither blend answers without a location, so nothing is extrapolated.
+- A location's exact blend is the weighted mean of its corners' values.
+- An insertion is refused exactly when it repeats a point, and then changes nothing. Otherwise it
+  adds its points and values, and keeps all the others.
+
+## What's checked at run time
+No cell has zero volume: each is checked as it's made, and again when a query is weighed in it.
+Reducing a fraction checks that it leaves no remainder. A failed check would be a bug, and panics.
+
+## What's only tested
+- That digging and refilling leaves every sphere empty, fills the hull, and gives every inner face
+  exactly two cells, which are reported as neighbors.
+- That the cells don't depend on the order of insertion, and how a grid is cut.
+- That every search ends, and that a query in the hull always gets a cell.
+- Floating-point blends, a fraction's lowest terms and its rounding, and the refusal of stale cells.
+
+tests/ compares small meshes with a brute-force model in big integers, on grids, spheres, lines,
+slivers and the ends of the range. test/large.stet checks meshes of 10,000 points, face by face.

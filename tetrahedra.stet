@@ -71,7 +71,7 @@ pub Duplicate is Shown {
   fn text(self) -> Text { "there is already a value at {@point}" }
 }
 
-// An insertion has removed the cell, or it's from another mesh.
+// An insertion has removed the cell.
 pub data StaleCell {}
 
 pub StaleCell is Shown {

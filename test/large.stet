@@ -1,12 +1,17 @@
-// Checks meshes that are too large for the brute-force model. If the cells fill a convex hull, and
-// no sphere encloses the far corner of a neighbor, then no sphere encloses any point.
+// Checks meshes that are too large for the brute-force model, with the model's own geometry. If the
+// cells fill a convex hull, and no sphere encloses the far corner of a neighbor, then no sphere
+// encloses any point.
 
-import tetrahedra { Cell, Mesh, Point, Query, max_coordinate }
+import tetrahedra { Cell, Mesh, Point, Query, max_coordinate, max_denominator }
 import ../bench/layouts { Layout }
-import ../src/geometry { volume, volume_with }
 import ../src/sphere { encloses }
+import ../tests/big_geometry { Plane, Sphere, balances, sixths }
 
+// This many fill three levels of the hierarchy.
 const point_count = 10_000
+
+// Comparing every face of the hull with every point would take minutes, so only this many are.
+const sampled_faces = 20
 
 data Broken { rule: Text }
 
@@ -14,22 +19,106 @@ fn demand(holds: Bool, rule: Str) {
   if not holds { fail Broken { rule } }
 }
 
-// Checks a cell against its neighbors, and returns its volume in sixths.
-fn checked_volume(mesh: Mesh<Int>, cell: Cell) -> i128 {
+// The indexes of three points that run counterclockwise as seen from outside their cell.
+type Face = [Int; 3]
+
+fn faces_of(cell: Cell) -> [Face; 4] {
   [a, b, c, d] = cell.corners
-  corners = [mesh.points[a], mesh.points[b], mesh.points[c], mesh.points[d]]
-  for face, neighbor in mesh.neighbors(cell) {
-    other = neighbor else continue
-    far = other.corners.filter(index => not cell.corners.has(index))
-    demand(far.size == 1 and not other.corners.has(cell.corners[face]), "neighbors share a face")
-    demand(mesh.neighbors(other).has(cell), "neighbors link both ways")
-    demand(volume_with(corners, face, mesh.points[far[0]]) < 0, "neighbors don't overlap")
-    demand(not encloses(corners, mesh.points[far[0]]), "spheres are empty")
+  [[b, c, d], [a, d, c], [a, b, d], [a, c, b]]
+}
+
+fn positions(mesh: Mesh<Int>, indexes: [Int]) -> List<Point> {
+  indexes.map(index => mesh.points[index])
+}
+
+// Checks each cell against its neighbors, and returns the faces that have none.
+fn check_cells(mesh: Mesh<Int>) -> List<Face> {
+  var faces = Set<Face>(), used = Set<Int>(), hull = List<Face>()
+  for cell in mesh.cells() {
+    corners = positions(mesh, cell.corners)
+    demand(Plane(corners).side(corners[3]) > 0, "volumes are positive")
+    used.extend(cell.corners)
+    around = Sphere(corners)
+    for at, neighbor in mesh.neighbors(cell) {
+      face = faces_of(cell)[at]
+      demand(not faces.has(least_first(face)), "a face has at most one cell on each side")
+      faces.add(least_first(face))
+      if neighbor is some(other) {
+        demand(mesh.neighbors(other).has(cell), "neighbors link both ways")
+        far = far_corner(mesh, face, other)
+        demand(around.side(far) >= 0, "spheres are empty")
+        demand(
+          not encloses([corners[0], corners[1], corners[2], corners[3]], far),
+          "ties are broken by the package's own rule",
+        )
+      } else {
+        hull.push(face)
+      }
+    }
   }
 
-  sixths = volume(corners[0], corners[1], corners[2], corners[3])
-  demand(sixths > 0, "volumes are positive")
-  sixths
+  demand(used.size == mesh.points.size, "every point is a corner")
+  hull
+}
+
+fn least_first(face: Face) -> Face {
+  [a, b, c] = face
+  if a < b and a < c { face } else if b < c { [b, c, a] } else { [c, a, b] }
+}
+
+// Checks that a neighbor stands on the outside of a face, and returns its fourth corner.
+fn far_corner(mesh: Mesh<Int>, face: Face, neighbor: Cell) -> Point {
+  far = positions(mesh, neighbor.corners.filter(index => not face.has(index)))
+  demand(far.size == 1, "neighbors share a face")
+  demand(Plane(positions(mesh, face)).side(far[0]) > 0, "neighbors don't overlap")
+  far[0]
+}
+
+// The faces with no neighbor are the hull if they make one closed surface that never bends outward.
+fn check_hull(mesh: Mesh<Int>, hull: [Face]) {
+  var tips = Map<(Int, Int), Int>(), corners = Set<Int>()
+  for [a, b, c] in hull {
+    for (edge, tip) in [((a, b), c), ((b, c), a), ((c, a), b)] { tips[edge] = tip }
+    corners.extend([a, b, c])
+  }
+
+  demand(tips.size == 3 * hull.size, "an edge of the hull has one face on each side")
+  demand(corners.size - tips.size / 2 + hull.size == 2, "the hull meets Euler's formula")
+  for at, [a, b, c] in hull {
+    plane = Plane(positions(mesh, [a, b, c]))
+    for edge in [(b, a), (c, b), (a, c)] {
+      tip = tips.get(edge) else fail Broken { rule: "the hull is closed" }
+      demand(plane.side(mesh.points[tip]) <= 0, "the hull is convex")
+    }
+
+    if at % hull.size.ceil_div(sampled_faces) == 0 {
+      demand(mesh.points.all(point => plane.side(point) <= 0), "no point is beyond the hull")
+    }
+  }
+}
+
+// Asks for the center of a face of the hull, and for each place a billionth outside of that.
+fn check_queries_at(mesh: Mesh<Int>, face: Face) {
+  corners = positions(mesh, face)
+  mass = max_denominator / 3
+  (x, y, z) =
+    (corners.sum(p => p.x * mass), corners.sum(p => p.y * mass), corners.sum(p => p.z * mass))
+  center = Query(x, y, z, 3 * mass)
+  demand(balances(mesh.locate(center), mesh.points, center), "the hull's surface is inside")
+
+  plane = Plane(corners)
+  for (dx, dy, dz) in [(1, 0, 0), (-1, 0, 0), (0, 1, 0), (0, -1, 0), (0, 0, 1), (0, 0, -1)] {
+    query = Query(x + dx, y + dy, z + dz, 3 * mass)
+    if plane.side_of_query(query) <= 0 { continue }
+    _ = mesh.locate(query) catch :outside_hull { continue }
+    fail Broken { rule: "a query outside the hull is refused" }
+  }
+}
+
+fn check_mesh(mesh: Mesh<Int>) {
+  hull = check_cells(mesh)
+  check_hull(mesh, hull)
+  for face in hull { check_queries_at(mesh, face) }
 }
 
 fn field(point: Point) -> Int { 2 * (point.x - 3 * point.y + 7 * point.z) }
@@ -40,7 +129,7 @@ fn check(layout: Layout, count: Size) {
   batch = points.size * 9 / 10
   mesh.insert_all(points[..batch].map(point => (point, field(point))))
   for point in points[batch..] { _ = mesh.insert(point, field(point)) }
-  for cell in mesh.cells() { _ = checked_volume(mesh, cell) }
+  check_mesh(mesh)
 
   for i in 0..points.size by 10 {
     (a, b) = (points[i], points[i * 7919 % points.size])
@@ -53,15 +142,11 @@ fn check(layout: Layout, count: Size) {
   mesh.insert_all(
     List.filled_by(8, i => (Point { x: ends[i / 4], y: ends[i / 2 % 2], z: ends[i % 2] }, 0))
   )
-  var filled: i128 = 0, used = Set<Int>()
-  for cell in mesh.cells() {
-    filled += checked_volume(mesh, cell)
-    used.extend(cell.corners)
-  }
+  check_mesh(mesh)
 
   side: i128 = 2 * max_coordinate
+  filled = mesh.cells().sum(cell => sixths(positions(mesh, cell.corners)))
   demand(filled == 6 * side * side * side, "the cells fill the hull")
-  demand(used.size == mesh.points.size, "every point is a corner")
 }
 
 // An argument sets another number of points.

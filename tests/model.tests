@@ -1,54 +1,17 @@
-// The spec's rules in slow, plain form. This shares no arithmetic with the package: it uses big
-// integers, and finds each sphere's actual center.
+// The spec's rules in slow, plain form.
 
-import big { Integer }
 import tetrahedra { Cell, Mesh, Point, Query }
-
-type Vector = [Integer; 3]
-
-fn vector(x: Int, y: Int, z: Int) -> Vector {
-  [Integer.from_int(x), Integer.from_int(y), Integer.from_int(z)]
-}
-
-fn step(from: Point, to: Point) -> Vector { vector(to.x - from.x, to.y - from.y, to.z - from.z) }
-
-fn dot(a: Vector, b: Vector) -> Integer { a[0].mul(b[0]).add(a[1].mul(b[1])).add(a[2].mul(b[2])) }
-
-// Points to the side from which a, b and c run counterclockwise.
-fn normal(a: Point, b: Point, c: Point) -> Vector {
-  (u, v) = (step(a, b), step(a, c))
-  [
-    u[1].mul(v[2]).sub(u[2].mul(v[1])),
-    u[2].mul(v[0]).sub(u[0].mul(v[2])),
-    u[0].mul(v[1]).sub(u[1].mul(v[0])),
-  ]
-}
-
-fn side(face: [Point], point: Point) -> Int {
-  dot(normal(face[0], face[1], face[2]), step(face[0], point)).sign()
-}
+import ./big_geometry { Plane, Sphere, balances }
 
 fn are_coplanar(points: [Point]) -> Bool {
-  points.all(b => points.all(c => points.all(d => side([points[0], b, c], d) == 0)))
+  points.all(b => points.all(c => points.all(d => Plane([points[0], b, c]).side(d) == 0)))
 }
 
 fn expect_empty_sphere(corners: [Point], points: [Point]) {
-  [a, b, c, d] = corners else panic("a cell has four corners")
-
-  // The center is at a + center / scale.
-  scale = dot(normal(a, b, c), step(a, d)).mul_int(2)
-  var center = vector(0, 0, 0)
-  for (corner, across) in [(b, normal(a, c, d)), (c, normal(a, d, b)), (d, normal(a, b, c))] {
-    square = dot(step(a, corner), step(a, corner))
-    for axis in 0..3 { center[axis] = center[axis].add(across[axis].mul(square)) }
-  }
-
-  radius = dot(center, center)
+  sphere = Sphere(corners)
   for point in points {
-    var reach = step(a, point)
-    for axis in 0..3 { reach[axis] = reach[axis].mul(scale).sub(center[axis]) }
-    order = dot(reach, reach).compare(radius)
-    expect if corners.has(point) { order == 0 } else { order >= 0 }
+    side = sphere.side(point)
+    expect if corners.has(point) { side == 0 } else { side >= 0 }
   }
 }
 
@@ -65,7 +28,7 @@ pub fn expect_delaunay<Value: Owned>(mesh: Mesh<Value>) {
   var sharers = Map<List<Int>, List<Cell>>()
   for cell in cells {
     corners = cell.corners.map(index => points[index])
-    expect side(corners, corners[3]) > 0
+    expect Plane(corners).side(corners[3]) > 0
     expect_empty_sphere(corners, points)
     for corner in cell.corners { sharers.get_or_insert(face_of(cell, corner), []).push(cell) }
   }
@@ -73,14 +36,14 @@ pub fn expect_delaunay<Value: Owned>(mesh: Mesh<Value>) {
   for cell in cells {
     for at, neighbor in mesh.neighbors(cell) {
       indexes = face_of(cell, cell.corners[at])
-      face = indexes.map(index => points[index])
-      outward = -side(face, points[cell.corners[at]])
+      face = Plane(indexes.map(index => points[index]))
+      outward = -face.side(points[cell.corners[at]])
       if neighbor is some(other) {
         expect sharers[indexes] == [cell, other] or sharers[indexes] == [other, cell]
-        expect other.corners.any(index => side(face, points[index]) == outward)
+        expect other.corners.any(index => face.side(points[index]) == outward)
       } else {
         expect sharers[indexes] == [cell]
-        expect points.all(point => side(face, point) != outward)
+        expect points.all(point => face.side(point) != outward)
       }
     }
   }
@@ -106,20 +69,11 @@ fn is_outside_hull(points: [Point], query: Query) -> Bool {
   points.any(
     a => points.any(
       b => points.any(
-        c => dot(normal(a, b, c), scaled_step(a, query)).sign() > 0
-          and points.all(point => side([a, b, c], point) <= 0)
+        c => Plane([a, b, c]).side_of_query(query) > 0
+          and points.all(point => Plane([a, b, c]).side(point) <= 0)
       )
     )
   )
-}
-
-// The step from a point to a query, times the query's denominator.
-fn scaled_step(from: Point, query: Query) -> Vector {
-  [
-    Integer.from_int(query.x).sub_int(from.x * query.denominator),
-    Integer.from_int(query.y).sub_int(from.y * query.denominator),
-    Integer.from_int(query.z).sub_int(from.z * query.denominator),
-  ]
 }
 
 // Checks the answer to a query, whichever it is.
@@ -134,15 +88,5 @@ pub fn expect_located<Value: Owned>(mesh: Mesh<Value>, query: Query) {
   }
 
   expect mesh.cells().has(location.cell)
-  expect location.weights.all(weight => weight >= 0)
-  expect location.total > 0 and location.weights.sum() == location.total
-  for axis in 0..3 {
-    var moment = Integer.from_int(0)
-    for at, index in location.cell.corners {
-      arm = scaled_step(mesh.points[index], query)[axis]
-      moment = moment.add(arm.mul(Integer.from_i128(location.weights[at])))
-    }
-
-    expect moment.is_zero()
-  }
+  expect balances(location, mesh.points, query)
 }

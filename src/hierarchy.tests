@@ -1,0 +1,51 @@
+import ./complex { Slot }
+import ./geometry { Offset }
+
+const side = 16
+
+// A grid, and the four of its vertices that make a corner.
+fn grid() -> (List<Point>, [Vertex; 4]) {
+  points =
+    List.filled_by(side * side * side, i => Point(i % side, i / side % side, i / side / side))
+  (points, [0, 1, side, side * side])
+}
+
+fn connected(points: [Point], seed: [Vertex; 4], vertices: [Vertex]) -> Hierarchy {
+  var hierarchy = Hierarchy(seed)
+  hierarchy.insert_all(points, vertices.filter(vertex => not seed.has(vertex)))
+  hierarchy
+}
+
+fn cells_of(level: Complex) -> List<List<Vertex>> {
+  slots = List.filled_by(level.slots.size, slot => Slot(slot)).filter(slot => level.is_cell(slot))
+  slots.map(slot => level.slots[slot].corners.sorted()).sorted()
+}
+
+fn vertices_of(level: Complex) -> Set<Vertex> { Set.of(cells_of(level).flat_map(cell => cell)) }
+
+test "each level is the whole mesh of a thin sample of the one below" {
+  (points, seed) = grid()
+  hierarchy = connected(points, seed, List.filled_by(points.size, i => Vertex(i)))
+  expect hierarchy.samples.size >= 2
+
+  var below = vertices_of(hierarchy.full)
+  expect below.size == points.size
+  for sample in hierarchy.samples {
+    vertices = vertices_of(sample)
+    expect below.has_all(vertices)
+    expect below.size / 64 < vertices.size - seed.size <= 4 + below.size / 16
+    expect cells_of(sample) == cells_of(connected(points, seed, vertices.keys()).full)
+    below = vertices
+  }
+}
+
+// A wrong start would only make walks long, which no answer would show.
+test "a walk starts near its target" {
+  (points, seed) = grid()
+  hierarchy = connected(points, seed, List.filled_by(points.size, i => Vertex(i)))
+  squares =
+    points.sum(point => Offset(point, points[hierarchy.vertex_near(points, point)]).square())
+
+  // One point in 32 is sampled, so they're about 3 apart.
+  expect squares < 3 * 3 * points.size
+}

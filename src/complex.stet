@@ -12,7 +12,7 @@ pub type Vertex = u32
 // A position in the list of tetrahedra. Using them all would take over 128 GB.
 pub type Slot = u32
 
-const infinity: Vertex = 0xffff_ffff
+pub const infinity: Vertex = 0xffff_ffff
 const unlinked: Slot = 0xffff_ffff
 
 // The corners are in an order of positive volume. For a ghost, that's with any point beyond its

@@ -2,9 +2,10 @@
 
 must not panic
 
-part proofs/sphere
+part proofs/sphere, proofs/lifting
 
 import ./geometry { Offset, Point, determinant }
+import ./proofs/vectors { Vector, drop, volume_alternates, volume_of }
 
 // Whether the corners' sphere encloses a fifth point. Their volume must be positive.
 //

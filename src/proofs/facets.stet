@@ -1,10 +1,18 @@
 // Lifted into four dimensions, Delaunay tetrahedra are the facets of a convex hull. Infinity is
 // lifted too, to a place high above the points, so ghosts are facets like any other.
 
+part ghosts
+
 import ../complex { Vertex, infinity }
-import ../geometry { Corner, Point }
-import ../sphere { lift, stretch }
-import ./vectors { Frame, Vector, corners_have_no_drop, drop, drops_add, exchange, upward }
+import ../geometry { Corner, Point, determinant }
+import ../sphere {
+  encloses, encloses_means_below, height_is_bounded, lift, lifting_keeps_volume, signs_scale,
+  stretch,
+}
+import ./vectors {
+  Frame, Vector, corners_have_no_drop, drop, exchange, product_is_bounded, trading_places_negates,
+  upward, upward_measures_volume, volume_is_small, volume_of,
+}
 
 pub type Corners = [Vertex; 4]
 

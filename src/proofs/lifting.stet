@@ -167,7 +167,7 @@ proof fn bulk_breaks_ties(corners: [Point; 4], w: Weights, point: Point) {
   stretch_dwarfs_bulk(corners[3])
 }
 
-proof fn signs_scale(scale: Int, n: Int) {
+pub proof fn signs_scale(scale: Int, n: Int) {
   require scale > 0
 
   claim if n > 0 {

@@ -28,6 +28,51 @@ spec fn minor(a: Vector, b: Vector, c: Vector) -> Int {
   a.x * (b.y * c.z - b.z * c.y) - a.y * (b.x * c.z - b.z * c.x) + a.z * (b.x * c.y - b.y * c.x)
 }
 
+// Whether a vector, apart from its height, is no larger than a sum of four points.
+pub spec fn Vector.is_small(self) -> Bool {
+  limit = 1 << 32
+  -4 <= @mass <= 4 and -limit < @x < limit and -limit < @y < limit and -limit < @z < limit
+}
+
+pub proof fn volume_is_small(a: Vector, b: Vector, c: Vector, d: Vector) {
+  require a.is_small(), b.is_small(), c.is_small(), d.is_small()
+
+  claim -(1 << 104) <= volume_of(a, b, c, d) <= 1 << 104
+
+  term_is_small(a, b, c, d)
+  term_is_small(b, a, c, d)
+  term_is_small(c, a, b, d)
+  term_is_small(d, a, b, c)
+  unfold volume_of(a, b, c, d)
+}
+
+proof fn term_is_small(a: Vector, b: Vector, c: Vector, d: Vector) {
+  require a.is_small(), b.is_small(), c.is_small(), d.is_small()
+
+  claim -(1 << 102) <= a.mass * minor(b, c, d) <= 1 << 102
+
+  cubic_is_small(b.x, c.y, d.z, c.z, d.y)
+  cubic_is_small(b.y, c.x, d.z, c.z, d.x)
+  cubic_is_small(b.z, c.x, d.y, c.y, d.x)
+  product_is_bounded(a.mass, 4, minor(b, c, d), 1 << 100)
+}
+
+proof fn cubic_is_small(a: Int, b: Int, c: Int, d: Int, e: Int) {
+  require every n in [a, b, c, d, e] { -(1 << 32) < n < 1 << 32 }
+
+  claim -(1 << 97) <= a * (b * c - d * e) <= 1 << 97
+
+  product_is_bounded(b, 1 << 32, c, 1 << 32)
+  product_is_bounded(d, 1 << 32, e, 1 << 32)
+  product_is_bounded(a, 1 << 32, b * c - d * e, 1 << 65)
+}
+
+pub proof fn product_is_bounded(a: Int, a_limit: Int, b: Int, b_limit: Int) {
+  require -a_limit <= a <= a_limit, -b_limit <= b <= b_limit
+
+  claim -a_limit * b_limit <= a * b <= a_limit * b_limit
+}
+
 // How far p is below the hyperplane through a, b, c and d. This is a determinant of all five.
 pub spec fn drop(a: Vector, b: Vector, c: Vector, d: Vector, p: Vector) -> Int {
   opaque
@@ -53,11 +98,16 @@ pub proof fn volume_alternates(a: Vector, b: Vector, c: Vector, d: Vector, p: Ve
   claim volume_of(a, b, p, d) == -volume_of(a, b, d, p)
 }
 
-pub proof fn drop_alternates(a: Vector, b: Vector, c: Vector, d: Vector, p: Vector, q: Vector) {
+proof fn drop_alternates(a: Vector, b: Vector, c: Vector, d: Vector, p: Vector, q: Vector) {
   claim drop(q, b, c, d, p) == drop(b, c, d, p, q)
   claim drop(a, q, c, d, p) == -drop(a, c, d, p, q)
   claim drop(a, b, q, d, p) == drop(a, b, d, p, q)
   claim drop(a, b, c, q, p) == -drop(a, b, c, p, q)
+}
+
+pub proof fn trading_places_negates(a: Vector, b: Vector, c: Vector, d: Vector, p: Vector) {
+  claim drop(p, b, c, d, a) == -drop(a, b, c, d, p), drop(a, p, c, d, b) == -drop(a, b, c, d, p)
+  claim drop(a, b, p, d, c) == -drop(a, b, c, d, p), drop(a, b, c, p, d) == -drop(a, b, c, d, p)
 }
 
 spec fn Vector.dot(self, other: Vector) -> Int {

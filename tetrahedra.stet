@@ -156,7 +156,7 @@ fn Mesh.connect_from(edit self, first: Size) {
   } else if @span is :space(a, b, c, d) {
     corners = [@vertices[a], @vertices[b], @vertices[c], @vertices[d]]
     others = vertices_between(0, @points.size).filter(vertex => not corners.has(vertex))
-    var connected = Hierarchy(corners)
+    var connected = Hierarchy(@points, corners)
     connected.insert_all(@points, others)
     @hierarchy = connected
   }

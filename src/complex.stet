@@ -3,7 +3,14 @@
 // Each face of the hull has a ghost on its outer side: a tetrahedron whose fourth corner is at
 // infinity. Every face then has two sides, and a point outside the hull is inserted like any other.
 
-import ./geometry { Corner, Offset, Point, volume, volume_with }
+part proofs/sound
+
+import ./proofs/facets {
+  Corners, Sites, across_is_mutual, face_has_two_sides, far_corner, first_facets, is_across,
+  is_corner, is_same, shares_face,
+}
+import ./proofs/vectors { Vector }
+import ./geometry { Corner, Offset, Point, determinant, volume, volume_with }
 import ./sphere
 
 // A position in the caller's list of points.
@@ -34,6 +41,7 @@ pub type Complex {
   is_removed: List<Bool> = [],
   vacant: List<Slot> = [],
   homes: List<Slot> = [],  // For each connected vertex, a tetrahedron that has it as a corner.
+  pub readonly sites: ProofOnly<Sites>,
 }
 
 // A face between a removed tetrahedron and one that stays.
@@ -41,13 +49,27 @@ type Wall { removed: Slot, face: Corner }
 
 type Cavity { removed: List<Slot>, walls: List<Wall> }
 
-// Makes one tetrahedron, whose volume must be positive, and its four ghosts.
-pub fn Complex.new(corners: [Vertex; 4]) -> Complex {
+// Makes one tetrahedron and its four ghosts.
+pub fn Complex.new(points: [Point], corners: [Vertex; 4]) -> Complex {
+  proved require is_seed(points, corners)
+
+  claim result.is_sound() and result.is_over(points)
+  claim every vertex: Vertex {
+    result.sites.points.has(vertex) == is_corner(corners, vertex)
+  }
+
   first = Tetrahedron { corners, neighbors: [1, 2, 3, 4] }
-  var complex = Complex {}
+  var complex = Complex { sites: proof_only(Sites.of(corners, placed(points, corners))) }
   for vertex in corners { complex.make_room_for(vertex) }
   _ = complex.add(first)
   for face in 0..4 {
+    invariant complex.has_room() and complex.vacant.is_empty() and complex.slots.size == face + 1
+    invariant every slot: Slot { complex.is_live(slot) == (slot <= face) }
+    invariant every slot in 0..face + 1 { complex.slots[slot] == first_tetrahedra(corners)[slot] }
+    invariant every vertex: Vertex {
+      if is_corner(corners, vertex) { complex.is_around(complex.home(vertex), vertex) }
+    }
+
     var ghost = first
     ghost.corners[face] = infinity
     ghost.neighbors[face] = 0
@@ -55,9 +77,11 @@ pub fn Complex.new(corners: [Vertex; 4]) -> Complex {
     // A ghost sees the face from the other side.
     ghost.corners.swap((face + 1) % 4, (face + 2) % 4)
     ghost.neighbors.swap((face + 1) % 4, (face + 2) % 4)
+    prove ghost == first_tetrahedra(corners)[face + 1] by { cases face }
     _ = complex.add(ghost)
   }
 
+  proof seed_is_hull(complex, points, corners)
   complex
 }
 
@@ -206,10 +230,45 @@ fn Complex.link_sides(edit self, wall: Wall) {
 }
 
 fn Complex.add(edit self, take tetrahedron: Tetrahedron) -> Slot {
+  proved require @has_room()
+
+  claim @has_room() and identical(@sites, old @sites) and not (old self).is_taken(result)
+  claim if (old @vacant).is_empty() {
+    result == old @slots.size and @slots.size == result + 1 and @vacant.is_empty()
+  }
+
+  claim result < @slots.size and @slots[result] == tetrahedron and @slots.size >= old @slots.size
+  claim every slot: Slot {
+    @is_live(slot) == (slot == result or (old self).is_live(slot))
+  }
+
+  claim every slot: Slot {
+    @is_taken(slot) == (slot == result or (old self).is_taken(slot))
+  }
+
+  claim every slot in 0..old @slots.size { slot == result or @slots[slot] == (old @slots)[slot] }
+  claim every vertex: Vertex {
+    @home(vertex)
+      == if vertex != infinity and is_corner(tetrahedron.corners, vertex) {
+        result
+      } else {
+        (old self).home(vertex)
+      }
+  }
+
   slot = @vacant.pop() else @new_slot()
   @slots[slot] = tetrahedron
   @is_removed[slot] = false
-  for vertex in tetrahedron.corners {
+  for at, vertex in tetrahedron.corners {
+    invariant every other: Vertex {
+      @home(other)
+        == if other != infinity and tetrahedron.corners[..at].has(other) {
+          slot
+        } else {
+          (old self).home(other)
+        }
+    }
+
     if vertex != infinity { @homes[vertex] = slot }
   }
 

@@ -1,7 +1,7 @@
 // Inserts a fifth point into one tetrahedron, checks the links, and counts the cells and ghosts.
 fn counts_with(fifth: Point) -> (Int, Int) {
   points = [Point(0, 0, 0), Point(6, 0, 0), Point(0, 6, 0), Point(0, 0, 6), fifth]
-  var complex = Complex([0, 1, 2, 3]), cells = 0, ghosts = 0
+  var complex = Complex(points, [0, 1, 2, 3]), cells = 0, ghosts = 0
   complex.insert(points, 4, Vertex(each(0..4)))
   for slot, here in complex.slots {
     if complex.is_removed[slot] { continue }

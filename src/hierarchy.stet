@@ -20,8 +20,8 @@ pub type Hierarchy {
 }
 
 // The corners' volume must be positive.
-pub fn Hierarchy.new(corners: [Vertex; 4]) -> Hierarchy {
-  Hierarchy { full: Complex(corners), seed: corners }
+pub fn Hierarchy.new(points: [Point], corners: [Vertex; 4]) -> Hierarchy {
+  Hierarchy { full: Complex(points, corners), seed: corners }
 }
 
 // Connects some vertices. No two vertices of the hierarchy may be at the same point.
@@ -33,7 +33,7 @@ pub fn Hierarchy.insert_all(edit self, points: [Point], take vertices: List<Vert
 fn Hierarchy.insert(edit self, points: [Point], vertex: Vertex) {
   var height = 0
   while @rng.below(thinning) == 0 { height += 1 }
-  while @samples.size < height { @samples.push(Complex(@seed)) }
+  while @samples.size < height { @samples.push(Complex(points, @seed)) }
 
   // Going up, each search only uses the levels that don't have the vertex yet.
   point = points[vertex]

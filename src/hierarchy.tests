@@ -11,7 +11,7 @@ fn grid() -> (List<Point>, [Vertex; 4]) {
 }
 
 fn connected(points: [Point], seed: [Vertex; 4], vertices: [Vertex]) -> Hierarchy {
-  var hierarchy = Hierarchy(seed)
+  var hierarchy = Hierarchy(points, seed)
   hierarchy.insert_all(points, vertices.filter(vertex => not seed.has(vertex)))
   hierarchy
 }

@@ -3,15 +3,12 @@
 // Each face of the hull has a ghost on its outer side: a tetrahedron whose fourth corner is at
 // infinity. Every face then has two sides, and a point outside the hull is inserted like any other.
 
-part proofs/sound
+part proofs/sound, proofs/paths
 
-import ./proofs/facets {
-  Corners, Sites, across_is_mutual, face_has_two_sides, far_corner, first_facets, is_across,
-  is_corner, is_same, shares_face,
-}
-import ./proofs/vectors { Vector }
+import ./proofs/facets { Corners, Sites, far_corner, is_across, is_corner, is_same, shares_face }
+import ./proofs/vectors { Vector, sign_of_product, upward }
 import ./geometry { Corner, Offset, Point, determinant, volume, volume_with }
-import ./sphere
+import ./sphere { lift }
 
 // A position in the caller's list of points.
 pub type Vertex = u32

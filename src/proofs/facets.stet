@@ -1,17 +1,18 @@
 // Lifted into four dimensions, Delaunay tetrahedra are the facets of a convex hull. Infinity is
 // lifted too, to a place high above the points, so ghosts are facets like any other.
 
-part ghosts
+part ghosts, directions
 
 import ../complex { Vertex, infinity }
 import ../geometry { Corner, Point, determinant }
 import ../sphere {
-  encloses, encloses_means_below, height_is_bounded, lift, lifting_keeps_volume, signs_scale,
-  stretch,
+  encloses, encloses_contents, encloses_means_below, height_is_bounded, lift, lifting_keeps_volume,
+  signs_scale, stretch,
 }
 import ./vectors {
-  Frame, Vector, corners_have_no_drop, drop, exchange, product_is_bounded, trading_places_negates,
-  upward, upward_measures_volume, volume_is_small, volume_of,
+  Frame, Vector, corners_have_no_drop, drop, exchange, product_is_bounded, drop_negates, drops_add,
+  floor_separates, sign_of_product, trading_places_negates, upward, upward_measures_volume,
+  volume_is_small, volume_of,
 }
 
 pub type Corners = [Vertex; 4]
@@ -194,11 +195,6 @@ pub proof fn face_orders_spheres(
   lead_across_face(sites, t, face, u, p, q)
   facet_is_empty(sites, u, t[face])
   sign_of_product(sites.drop(u, sites.lifted(t[face])), sites.drop_with(t, face, q, p))
-}
-
-pub proof fn sign_of_product(a: Int, b: Int) {
-  claim (a * b > 0) == ((a > 0 and b > 0) or (a < 0 and b < 0))
-  claim (a * b == 0) == (a == 0 or b == 0)
 }
 
 // Which corner of u isn't one of t's.

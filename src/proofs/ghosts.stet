@@ -97,14 +97,7 @@ pub proof fn ghost_tie_is_right(
   claim (sites.drop(t, lift(point)) > 0) == (sites.drop(behind, lift(point)) > 0)
   claim (sites.drop(t, lift(point)) < 0) == (sites.drop(behind, lift(point)) < 0)
 
-  [a, b, c, d] = sites.places(t, point)
-  prove sites.drop_with(t, face, lift(point), upward()) == 0 by {
-    corners_are_lifted(sites, t, point)
-    upward_measures_volume(lift(a), lift(b), lift(c), lift(d))
-    lifting_keeps_volume(a, b, c, d)
-    unfold sites.drop_with(t, face, lift(point), upward())
-  }
-
+  weight_at_infinity(sites, t, face, point)
   face_orders_spheres(sites, t, face, behind, upward(), lift(point))
   sign_of_product(sites.drop(t, upward()), sites.drop(behind, lift(point)))
   sign_of_product(sites.drop(t, lift(point)), sites.drop(behind, upward()))

@@ -89,7 +89,7 @@ pub proof fn face_has_two_owners(complex: Complex, slot: Slot, face: Corner, oth
   if is_corner(u, t[face]) {
     prove is_same(t, u)
   } else {
-    face_has_two_sides(complex.sites, t, face, u, complex.corners(complex.link(slot, face)))
+    facets.face_has_two_sides(complex.sites, t, face, u, complex.corners(complex.link(slot, face)))
   }
 }
 
@@ -109,7 +109,7 @@ proof fn links_are_mutual(complex: Complex, slot: Slot, face: Corner) {
     complex.link(other, back) == slot
 
   prove complex.is_linked(slot, face)
-  across_is_mutual(
+  facets.across_is_mutual(
     complex.sites,
     complex.corners(slot),
     face,
@@ -160,7 +160,7 @@ proof fn seed_is_hull(complex: Complex, points: [Point], corners: Corners) {
   prove at[0] != at[1] and at[0] != at[2] and at[0] != at[3]
   prove at[1] != at[2] and at[1] != at[3] and at[2] != at[3]
   prove complex.sites.are_corners(corners)
-  first_facets(complex.sites, corners, at)
+  facets.first_facets(complex.sites, corners, at)
   prove every slot: Slot {
     if slot < 5 { complex.sites.is_facet(complex.corners(slot)) }
   } by {

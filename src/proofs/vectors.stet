@@ -15,6 +15,10 @@ pub spec fn Vector.plus(self, other: Vector) -> Vector {
   }
 }
 
+pub spec fn Vector.negated(self) -> Vector {
+  Vector { mass: -@mass, x: -@x, y: -@y, z: -@z, height: -@height }
+}
+
 // The signed volume of four vectors, without their heights.
 pub spec fn volume_of(a: Vector, b: Vector, c: Vector, d: Vector) -> Int {
   opaque
@@ -155,6 +159,36 @@ pub proof fn drops_add(a: Vector, b: Vector, c: Vector, d: Vector, p: Vector, q:
 }
 
 proof fn dots_add(n: Vector, p: Vector, q: Vector) { claim n.dot(p.plus(q)) == n.dot(p) + n.dot(q) }
+
+pub proof fn drop_negates(a: Vector, b: Vector, c: Vector, d: Vector, p: Vector) {
+  claim drop(a, b, c, d, p.negated()) == -drop(a, b, c, d, p)
+}
+
+// The height above a floor that's this far below 0.
+pub spec fn Vector.raised(self, floor: Int) -> Int { @height + floor * @mass }
+
+// What's within four corners, but under a floor that they're above, is below their hyperplane.
+pub proof fn floor_separates(a: Vector, b: Vector, c: Vector, d: Vector, p: Vector, floor: Int) {
+  require a.raised(floor) >= 0, b.raised(floor) >= 0, c.raised(floor) >= 0, d.raised(floor) >= 0
+  require volume_of(p, b, c, d) >= 0, volume_of(a, p, c, d) >= 0, volume_of(a, b, p, d) >= 0
+  require volume_of(a, b, c, p) >= 0, volume_of(a, b, c, d) >= 0, p.raised(floor) <= 0
+
+  claim drop(a, b, c, d, p) >= 0
+
+  volume_alternates(a, b, c, d, p)
+  expand_five(Vector { mass: floor, height: 1 }, a, b, c, d, p)
+  prove every v: Vector { Vector { mass: floor, height: 1 }.dot(v) == v.raised(floor) }
+  sign_of_product(a.raised(floor), volume_of(b, c, d, p))
+  sign_of_product(b.raised(floor), volume_of(a, c, d, p))
+  sign_of_product(c.raised(floor), volume_of(a, b, d, p))
+  sign_of_product(d.raised(floor), volume_of(a, b, c, p))
+  sign_of_product(p.raised(floor), volume_of(a, b, c, d))
+}
+
+pub proof fn sign_of_product(a: Int, b: Int) {
+  claim (a * b > 0) == ((a > 0 and b > 0) or (a < 0 and b < 0))
+  claim (a * b == 0) == (a == 0 or b == 0)
+}
 
 // Four vectors that define a hyperplane.
 pub spec data Frame { a: Vector, b: Vector, c: Vector, d: Vector }

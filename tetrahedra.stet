@@ -227,7 +227,12 @@ pub fn Mesh.locate(self, query: Query) -> Location fails NoCell {
   probe = Probe.of(query) else fail :outside_hull
   connected = @hierarchy else panic("points are connected as soon as they aren't coplanar")
   start = connected.vertex_near(@points, probe.nearby_point())
-  slot = connected.full.walk(@points, start, (corners, face) => probe.weight(corners, face) < 0)
+  slot = connected.full.walk(
+    @points,
+    start,
+    proof_only(probe.vector()),
+    (corners, face) => probe.weight(corners, face) < 0,
+  )
   cell = cell_in(connected.full, slot) else fail :outside_hull
 
   corners = connected.full.slots[slot].positions(@points)

@@ -3,9 +3,11 @@
 // Each face of the hull has a ghost on its outer side: a tetrahedron whose fourth corner is at
 // infinity. Every face then has two sides, and a point outside the hull is inserted like any other.
 
-part proofs/sound, proofs/paths
+part proofs/sound, proofs/paths, proofs/digging
 
-import ./proofs/facets { Corners, Sites, far_corner, is_across, is_corner, is_same, shares_face }
+import ./proofs/facets {
+  Corners, Sites, far_corner, is_across, is_corner, is_same, shares_face, weight_in,
+}
 import ./proofs/vectors { Vector, sign_of_product, upward }
 import ./geometry { Corner, Offset, Point, determinant, volume, volume_with }
 import ./sphere { lift }
@@ -101,6 +103,10 @@ fn Complex.make_room_for(edit self, vertex: Vertex) { @homes.grow_to(Int(vertex)
 
 // Walks from `start` to a point, and returns the nearest corner of the tetrahedron that's there.
 pub fn Complex.vertex_near(self, points: [Point], point: Point, start: Vertex) -> Vertex {
+  proved require @is_sound(), @is_over(points), @sites.points.has(start)
+
+  claim @sites.points.has(result)
+
   var nearest = start, least = u64.max_value()
   for vertex in @slots[@walk_to(points, point, start)].corners {
     if vertex == infinity { continue }
@@ -112,7 +118,17 @@ pub fn Complex.vertex_near(self, points: [Point], point: Point, start: Vertex) -
 }
 
 fn Complex.walk_to(self, points: [Point], point: Point, start: Vertex) -> Slot {
-  @walk(points, start, (corners, face) => volume_with(corners, face, point) < 0)
+  proved require @is_sound(), @is_over(points), @sites.points.has(start)
+
+  claim @ends_walk(result, lift(point))
+
+  proof facets.weights_of_point(point)
+  @walk(
+    points,
+    start,
+    proof_only(lift(point)),
+    (corners, face) => volume_with(corners, face, point) < 0,
+  )
 }
 
 // Walks to a cell that contains a target, or else to a ghost whose face the target is strictly
@@ -121,37 +137,73 @@ pub fn Complex.walk(
   self,
   points: [Point],
   start: Vertex,
+  target: ProofOnly<Vector>,
   is_beyond: fn([Point; 4], Corner) -> Bool,
 ) -> Slot {
+  proved require @is_sound(), @is_over(points), @sites.points.has(start)
+  proved require every corners: [Point; 4] {
+    every face: Corner {
+      is_beyond(corners, face) == (weight_in(corners, face, target) < 0)
+    }
+  }
+
+  claim terminates
+  claim @ends_walk(result, target)
   claim result < @slots.size
   claim @slots[result].is_ghost()
     or every face in 0..4 { not is_beyond(@slots[result].positions(points), face) }
 
   var slot = @cell_at(start)
   loop {
+    invariant @is_live(slot) and (@holds_cell(slot) or @ends_walk(slot, target))
+    decreases @steps_left(slot, upward(), target)
+
     here = @slots[slot]
     if here.is_ghost() { return slot }
 
     corners = here.positions(points)
+    proof facets.weights_in_cell(@sites, here.corners, corners, target)
     exit = first_face(face => is_beyond(corners, face)) else return slot
+    proof step_gains(self, slot, exit, upward(), target)
+    prove @leads_to(Side { slot, face: exit }, here.neighbors[exit], target)
     slot = here.neighbors[exit]
   }
 }
 
 fn Complex.cell_at(self, vertex: Vertex) -> Slot {
+  proved require @is_sound(), @sites.points.has(vertex)
+
+  claim @holds_cell(result)
+
   home = @homes[vertex]
   if @slots[home].is_ghost() { @slots[home].cell_behind() } else { home }
 }
 
 // Removes every tetrahedron whose sphere encloses the point. They're all connected to `first`.
 fn Complex.dig(edit self, points: [Point], first: Slot, point: Point) -> Cavity {
+  proved require @is_hull(), @is_over(points), @sites.is_free(point)
+  proved require @is_live(first), @drop(first, lift(point)) > 0
+
+  claim result.is_complete(old self, lift(point)) and @is_without(old self, result.removed)
+
   var cavity = Cavity { removed: [first], walls: [] }, searched = 0
   @is_removed[first] = true
   while cavity.removed.get(searched) is some(removed) {
+    invariant cavity.is_right(old self, lift(point)) and cavity.removed.has(first)
+    invariant @is_without(old self, cavity.removed)
+      and searched >= 0
+      and cavity.is_searched(old self, searched, 0)
+
     for face in 0..4 {
+      invariant cavity.is_right(old self, lift(point)) and cavity.removed.has(first)
+      invariant @is_without(old self, cavity.removed)
+        and cavity.is_searched(old self, searched, face)
+      invariant cavity.removed.get(searched) == removed
+
+      prove (old self).is_linked(removed, face)
       neighbor = @slots[removed].neighbors[face]
       if @is_removed[neighbor] { continue }
-      if @encloses(points, neighbor, point) {
+      if @encloses(points, neighbor, point, proof_only(old self)) {
         @is_removed[neighbor] = true
         cavity.removed.push(neighbor)
       } else {
@@ -162,20 +214,38 @@ fn Complex.dig(edit self, points: [Point], first: Slot, point: Point) -> Cavity 
     searched += 1
   }
 
+  proof search_misses_nothing(old self, cavity, first, point)
   cavity
 }
 
 // A ghost's sphere is all that's beyond its face. In the face's own plane, it's the face's circle,
 // which is where that plane cuts the sphere of the cell behind it. So that cell breaks the ties.
-fn Complex.encloses(self, points: [Point], slot: Slot, point: Point) -> Bool {
+fn Complex.encloses(
+  self,
+  points: [Point],
+  slot: Slot,
+  point: Point,
+  whole: ProofOnly<Complex>,
+) -> Bool {
+  proved require whole.is_hull(), whole.is_over(points), whole.sites.is_free(point)
+  proved require whole.is_live(slot), identical(@slots, whole.slots)
+
+  claim result == (whole.drop(slot, lift(point)) > 0)
+
+  proof verdict_is_right(whole, slot, point)
+  proof unfold whole.cell_by(slot)
   var judge = @slots[slot]
   if judge.is_ghost() {
     [a, b, c, d] = map_corners(judge.corners, at => if at == infinity { point } else { points[at] })
     beyond = volume(a, b, c, d)
+    prove [a, b, c, d] == whole.sites.places(whole.corners(slot), point)
+    prove beyond == whole.sites.volume(whole.corners(slot), point)
     if beyond != 0 { return beyond > 0 }
     judge = @slots[judge.cell_behind()]
   }
 
+  prove judge.corners == whole.corners(whole.cell_by(slot))
+  prove placed(points, judge.corners) == whole.sites.places(judge.corners, point)
   sphere.encloses(judge.positions(points), point)
 }
 

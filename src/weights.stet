@@ -3,6 +3,7 @@
 must not panic
 
 import ./geometry { Coordinate, Corner, Offset, Point, max_coordinate, volume }
+import ./proofs/vectors { Vector }
 
 // With much more than this, a weight wouldn't fit in 128 bits.
 pub const max_denominator = 1_000_000_000
@@ -92,3 +93,5 @@ pub spec fn Query.is_mean_of(self, corners: [Point; 4], weights: [i128; 4], tota
     and weighted_sum(weights, a.y, b.y, c.y, d.y) * @denominator == @y * total
     and weighted_sum(weights, a.z, b.z, c.z, d.z) * @denominator == @z * total
 }
+
+pub spec fn Probe.vector(self) -> Vector { Vector { mass: @denominator, x: @x, y: @y, z: @z } }

@@ -110,6 +110,47 @@ proof fn weights_are_volumes(sites: Sites, t: Corners, q: Vector) {
   upward_measures_volume(a, b, c, q)
 }
 
+// A weight in a cell, from its corners' points.
+pub spec fn weight_in(corners: [Point; 4], face: Corner, q: Vector) -> Int {
+  opaque
+  (a, b, c, d) = (lift(corners[0]), lift(corners[1]), lift(corners[2]), lift(corners[3]))
+  match face {
+    0 => volume_of(q, b, c, d)
+    1 => volume_of(a, q, c, d)
+    2 => volume_of(a, b, q, d)
+    3 => volume_of(a, b, c, q)
+  }
+}
+
+pub proof fn weights_in_cell(sites: Sites, t: Corners, at: [Point; 4], q: Vector) {
+  require sites.are_corners(t), not is_corner(t, infinity), sites.places(t, at[0]) == at
+
+  claim every face: Corner { sites.weight(t, face, q) == weight_in(at, face, q) }
+
+  prove sites.frame(t)
+      == Frame { a: lift(at[0]), b: lift(at[1]), c: lift(at[2]), d: lift(at[3]) } by {
+    corners_are_lifted(sites, t, at[0])
+  }
+
+  weights_are_volumes(sites, t, q)
+}
+
+pub proof fn weights_of_point(point: Point) {
+  claim every corners: [Point; 4] {
+    every face: Corner {
+      weight_in(corners, face, lift(point)) == volume_with(corners, face, point)
+    }
+  } by {
+    [a, b, c, d] = corners
+    lifting_keeps_volume(point, b, c, d)
+    lifting_keeps_volume(a, point, c, d)
+    lifting_keeps_volume(a, b, point, d)
+    lifting_keeps_volume(a, b, c, point)
+    unfold weight_in(corners, face, lift(point))
+    cases face
+  }
+}
+
 // Two facets that share a face are on opposite sides of it.
 proof fn sides_are_opposite(sites: Sites, t: Corners, face: Corner, u: Corners, q: Vector) {
   require sites.is_facet(t), sites.is_facet(u), is_across(t, face, u)

@@ -3,10 +3,10 @@
 // Each face of the hull has a ghost on its outer side: a tetrahedron whose fourth corner is at
 // infinity. Every face then has two sides, and a point outside the hull is inserted like any other.
 
-part proofs/sound, proofs/paths, proofs/digging
+part proofs/sound, proofs/paths, proofs/digging, proofs/building
 
 import ./proofs/facets {
-  Corners, Sites, far_corner, is_across, is_corner, is_same, shares_face, weight_in,
+  Corners, Sites, far_corner, is_across, is_corner, is_same, joined, shares_face, weight_in,
 }
 import ./proofs/vectors { Vector, sign_of_product, upward }
 import ./geometry { Corner, Offset, Point, determinant, volume, volume_with }
@@ -95,7 +95,7 @@ pub fn Complex.insert(edit self, points: [Point], vertex: Vertex, start: Vertex)
   point = points[vertex]
   cavity = @dig(points, @walk_to(points, point, start), point)
   @make_room_for(vertex)
-  @refill(points, cavity, vertex)
+  @refill(points, cavity, vertex, proof_only(old self))
 }
 
 // The vertex gets its home when its first tetrahedron is added.
@@ -250,8 +250,29 @@ fn Complex.encloses(
 }
 
 // Joins the vertex to each wall of the cavity.
-fn Complex.refill(edit self, points: [Point], cavity: Cavity, vertex: Vertex) {
-  for wall in cavity.walls { @build_on(points, wall, vertex) }
+fn Complex.refill(
+  edit self,
+  points: [Point],
+  cavity: Cavity,
+  vertex: Vertex,
+  whole: ProofOnly<Complex>,
+) {
+  proved require @is_refilling(whole, vertex),
+    @has_built(whole, cavity.walls, 0),
+    has_no_repeats(cavity.walls)
+
+  claim identical(@sites, old @sites)
+
+  for at, wall in cavity.walls {
+    invariant @is_refilling(whole, vertex) and @has_built(whole, cavity.walls, at)
+
+    spec before = self
+    @build_on(points, wall, vertex, whole)
+    spec step = Building { whole, before, after: self, wall, vertex }
+    proof building_keeps_refilling(step)
+    proof building_advances(step, cavity.walls, at)
+  }
+
   for wall in cavity.walls { @link_sides(wall) }
 
   // Linking reads the removed tetrahedra, so their slots can't be reused any sooner.
@@ -259,7 +280,18 @@ fn Complex.refill(edit self, points: [Point], cavity: Cavity, vertex: Vertex) {
 }
 
 // Makes the tetrahedron between a wall and the vertex, and points both sides of the wall at it.
-fn Complex.build_on(edit self, points: [Point], wall: Wall, vertex: Vertex) {
+fn Complex.build_on(
+  edit self,
+  points: [Point],
+  wall: Wall,
+  vertex: Vertex,
+  whole: ProofOnly<Complex>,
+) {
+  proved require @is_refilling(whole, vertex), @is_bare(whole, wall)
+
+  claim @adds_to(old self, whole, wall, vertex)
+
+  proof bare_wall_has_one_link(self, whole, wall, vertex)
   outer = @slots[wall.removed].neighbors[wall.face]
   var built = Tetrahedron { corners: @slots[wall.removed].corners, neighbors: [unlinked; 4] }
   built.corners[wall.face] = vertex
@@ -270,8 +302,12 @@ fn Complex.build_on(edit self, points: [Point], wall: Wall, vertex: Vertex) {
   }
 
   slot = @add(built)
-  @slots[outer].neighbors[position(@slots[outer].neighbors, wall.removed)] = slot
-  @slots[wall.removed].neighbors[wall.face] = slot
+  prove slot != outer and slot != wall.removed and outer == whole.link(wall.removed, wall.face)
+  back = position(@slots[outer].neighbors, wall.removed)
+  prove @link(outer, back) == wall.removed
+  prove back == whole.back_face(wall.removed, wall.face)
+  @set_link(outer, back, slot)
+  @set_link(wall.removed, wall.face, slot)
 }
 
 // Links the tetrahedron on a wall to those on the three walls beside it. Each is found by turning
@@ -296,6 +332,18 @@ fn Complex.link_sides(edit self, wall: Wall) {
   }
 }
 
+fn Complex.set_link(edit self, from: Slot, face: Corner, to: Slot) {
+  claim @differs_only_in_links(old self)
+  claim every slot: Slot {
+    every side: Corner {
+      @link(slot, side)
+        == if slot == from and side == face { to } else { (old self).link(slot, side) }
+    }
+  }
+
+  @slots[from].neighbors[face] = to
+}
+
 fn Complex.add(edit self, take tetrahedron: Tetrahedron) -> Slot {
   proved require @has_room()
 
@@ -304,7 +352,9 @@ fn Complex.add(edit self, take tetrahedron: Tetrahedron) -> Slot {
     result == old @slots.size and @slots.size == result + 1 and @vacant.is_empty()
   }
 
-  claim result < @slots.size and @slots[result] == tetrahedron and @slots.size >= old @slots.size
+  claim result < @slots.size
+    and @slots[result] == tetrahedron
+    and @slots.size == max(old @slots.size, result + 1)
   claim every slot: Slot {
     @is_live(slot) == (slot == result or (old self).is_live(slot))
   }
@@ -314,6 +364,13 @@ fn Complex.add(edit self, take tetrahedron: Tetrahedron) -> Slot {
   }
 
   claim every slot in 0..old @slots.size { slot == result or @slots[slot] == (old @slots)[slot] }
+  claim every slot: Slot { slot == result or @corners(slot) == (old self).corners(slot) }
+  claim every slot: Slot {
+    every face: Corner {
+      slot == result or @link(slot, face) == (old self).link(slot, face)
+    }
+  }
+
   claim every vertex: Vertex {
     @home(vertex)
       == if vertex != infinity and is_corner(tetrahedron.corners, vertex) {
@@ -354,6 +411,8 @@ pub fn map_corners<T, R: Plain>(items: [T; 4], convert: fn(T) -> R) -> [R; 4] {
 }
 
 fn position(links: [u32; 4], wanted: u32) -> Corner {
+  claim links[result] == wanted
+
   first_face(face => links[face] == wanted) else panic("neighbors share a face and link both ways")
 }
 

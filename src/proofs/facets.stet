@@ -1,7 +1,7 @@
 // Lifted into four dimensions, Delaunay tetrahedra are the facets of a convex hull. Infinity is
 // lifted too, to a place high above the points, so ghosts are facets like any other.
 
-part ghosts, directions
+part faces, ghosts, directions
 
 import ../complex { Vertex, infinity }
 import ../geometry { Corner, Point, determinant, volume_with }

@@ -107,6 +107,7 @@ proof fn links_are_mutual(complex: Complex, slot: Slot, face: Corner) {
   claim complex.is_linked(slot, face),
     complex.is_linked(other, back),
     complex.link(other, back) == slot
+  claim complex.back_face(other, back) == face
 
   prove complex.is_linked(slot, face)
   facets.across_is_mutual(
@@ -116,6 +117,12 @@ proof fn links_are_mutual(complex: Complex, slot: Slot, face: Corner) {
     complex.corners(complex.link(slot, face)),
   )
   face_has_two_owners(complex, complex.link(slot, face), complex.back_face(slot, face), slot)
+  facets.across_is_mutual(
+    complex.sites,
+    complex.corners(complex.link(slot, face)),
+    complex.back_face(slot, face),
+    complex.corners(slot),
+  )
 }
 
 // Whether these can be the corners of a first tetrahedron.

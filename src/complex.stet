@@ -3,10 +3,10 @@
 // Each face of the hull has a ghost on its outer side: a tetrahedron whose fourth corner is at
 // infinity. Every face then has two sides, and a point outside the hull is inserted like any other.
 
-part proofs/sound, proofs/paths, proofs/digging, proofs/building
+part proofs/sound, proofs/paths, proofs/digging, proofs/building, proofs/linking
 
 import ./proofs/facets {
-  Corners, Sites, far_corner, is_across, is_corner, is_same, joined, shares_face, weight_in,
+  Corners, Sites, far_corner, is_across, is_corner, is_same, joined, shares_face, turned, weight_in,
 }
 import ./proofs/vectors { Vector, sign_of_product, upward }
 import ./geometry { Corner, Offset, Point, determinant, volume, volume_with }
@@ -273,7 +273,16 @@ fn Complex.refill(
     proof building_advances(step, cavity.walls, at)
   }
 
-  for wall in cavity.walls { @link_sides(wall) }
+  spec all_built = self
+  for at, wall in cavity.walls {
+    invariant @relinks(all_built, whole)
+    invariant every done in cavity.walls[..at] {
+      @is_closed(all_built.link(done.removed, done.face))
+    }
+
+    proof relinking_keeps_linking(all_built, self, whole, vertex)
+    @link_sides(wall, proof_only(vertex), whole)
+  }
 
   // Linking reads the removed tetrahedra, so their slots can't be reused any sooner.
   @vacant.extend(cavity.removed)
@@ -310,26 +319,56 @@ fn Complex.build_on(
   @set_link(wall.removed, wall.face, slot)
 }
 
-// Links the tetrahedron on a wall to those on the three walls beside it. Each is found by turning
-// around their common edge, through the removed tetrahedra.
-fn Complex.link_sides(edit self, wall: Wall) {
-  start = @slots[wall.removed]
-  built = start.neighbors[wall.face]
+// Links the tetrahedron on a wall to those on the three walls beside it.
+fn Complex.link_sides(edit self, wall: Wall, vertex: ProofOnly<Vertex>, whole: ProofOnly<Complex>) {
+  proved require @is_linking(whole, vertex), @is_covered(whole, wall)
+
+  claim @relinks(old self, whole) and @is_closed(@link(wall.removed, wall.face))
+
+  built = @slots[wall.removed].neighbors[wall.face]
   for side in 0..4 {
+    invariant @relinks(old self, whole) and every face in 0..side { @is_linked(built, face) }
+
+    proof relinking_keeps_linking(old self, self, whole, vertex)
     if @slots[built].neighbors[side] != unlinked { continue }
-
-    // The face between `from` and `to` is made of the edge and `tip`.
-    var from = wall.removed, to = start.neighbors[side], tip = start.corners[wall.face]
-    while @is_removed[to] {
-      here = @slots[to]
-      exit = position(here.corners, tip)
-      tip = here.corners[position(here.neighbors, from)]
-      (from, to) = (to, here.neighbors[exit])
-    }
-
-    @slots[built].neighbors[side] = to
-    @slots[to].neighbors[position(@slots[to].corners, tip)] = built
+    (other, face) = @beside(wall, side, vertex, whole)
+    @set_link(built, side, other)
+    @set_link(other, face, built)
   }
+}
+
+// Returns the tetrahedron on the next wall, and its face toward the one on this wall. It's found by
+// turning around the walls' common edge, through the removed tetrahedra.
+fn Complex.beside(
+  self,
+  wall: Wall,
+  side: Corner,
+  vertex: ProofOnly<Vertex>,
+  whole: ProofOnly<Complex>,
+) -> (Slot, Corner) {
+  proved require @is_linking(whole, vertex), @is_covered(whole, wall), side != wall.face
+
+  claim @is_built(whole, result.0)
+    and @meets(@link(wall.removed, wall.face), side, result.0, result.1)
+
+  // The face between `from` and `to` is made of the edge and `tip`.
+  start = @slots[wall.removed]
+  var from = wall.removed, exit = side, to = start.neighbors[side], tip = start.corners[wall.face]
+  prove Turn { wall, side, from, exit, tip }.order(whole) == whole.corners(from)
+  while @is_removed[to] {
+    invariant to == @link(from, exit) and @is_turning(whole, Turn { wall, side, from, exit, tip })
+
+    spec turn = Turn { wall, side, from, exit, tip }
+    here = @slots[to]
+    entry = position(here.neighbors, from)
+    exit = position(here.corners, tip)
+    proof turn_goes_on(self, whole, vertex, turn, entry, exit)
+    (from, to, tip) = (to, here.neighbors[exit], here.corners[entry])
+  }
+
+  face = position(@slots[to].corners, tip)
+  proof turn_ends(self, whole, vertex, Turn { wall, side, from, exit, tip }, face)
+  (to, face)
 }
 
 fn Complex.set_link(edit self, from: Slot, face: Corner, to: Slot) {

@@ -18,7 +18,7 @@ spec fn Complex.is_refilling(self, whole: Complex, vertex: Vertex) -> Bool {
     and @sites.is_anchored()
     and @sites.extends(whole.sites, vertex)
     and @keeps_old_slots(whole, vertex)
-    and @redirects_only_walls(whole)
+    and @redirects_only_walls(whole, vertex)
     and @redirects_both_sides(whole)
     and @builds_facets(whole, vertex)
     and @builds_once(whole)
@@ -43,13 +43,15 @@ spec fn Complex.is_redirected(self, whole: Complex, slot: Slot, face: Corner) ->
 }
 
 // An old link only changes at a wall, to what's built on that wall.
-spec fn Complex.redirects_only_walls(self, whole: Complex) -> Bool {
+spec fn Complex.redirects_only_walls(self, whole: Complex, vertex: Vertex) -> Bool {
   every slot: Slot {
     every face: Corner {
       if whole.is_live(slot) and @is_redirected(whole, slot, face) {
         @is_built(whole, @link(slot, face))
           and @is_linked(slot, face)
           and @is_live(slot) != @is_live(whole.link(slot, face))
+          and (@is_live(slot)
+            or @corners(@link(slot, face)) == joined(whole.corners(slot), face, vertex))
       }
     }
   }
@@ -78,7 +80,10 @@ spec fn Complex.builds_facets(self, whole: Complex, vertex: Vertex) -> Bool {
   })
     and every slot: Slot {
       every face: Corner {
-        if @is_built(whole, slot) { @link(slot, face) == unlinked or @is_linked(slot, face) }
+        if @is_built(whole, slot) {
+          (@link(slot, face) == unlinked and @corners(slot)[face] != vertex)
+            or @is_linked(slot, face)
+        }
       }
     }
 }
@@ -122,12 +127,14 @@ spec fn Complex.is_bare(self, whole: Complex, wall: Wall) -> Bool {
     and not @is_redirected(whole, wall.removed, wall.face)
 }
 
+spec fn Complex.is_covered(self, whole: Complex, wall: Wall) -> Bool {
+  @is_dug(whole, wall.removed) and @is_redirected(whole, wall.removed, wall.face)
+}
+
 // Whether the first few walls have been built on, and nothing else has been built.
 spec fn Complex.has_built(self, whole: Complex, walls: [Wall], count: Int) -> Bool {
   0 <= count <= walls.size
-    and (every at in 0..count {
-      @is_dug(whole, walls[at].removed) and @is_redirected(whole, walls[at].removed, walls[at].face)
-    })
+    and (every at in 0..count { @is_covered(whole, walls[at]) })
     and (every at in count..walls.size { @is_bare(whole, walls[at]) })
     and (every wall: Wall {
       if @is_bare(whole, wall) { walls.has(wall) }
@@ -216,7 +223,7 @@ proof fn building_keeps_old_slots(step: Building) {
 proof fn building_redirects_a_wall(step: Building) {
   require step.is_done()
 
-  claim step.after.redirects_only_walls(step.whole)
+  claim step.after.redirects_only_walls(step.whole, step.vertex)
 
   Building { whole, after, wall, vertex, .. } = step
   (outer, back) = (whole.link(wall.removed, wall.face), whole.back_face(wall.removed, wall.face))

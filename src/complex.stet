@@ -3,7 +3,7 @@
 // Each face of the hull has a ghost on its outer side: a tetrahedron whose fourth corner is at
 // infinity. Every face then has two sides, and a point outside the hull is inserted like any other.
 
-part proofs/sound, proofs/paths, proofs/digging, proofs/building, proofs/linking
+part proofs/sound, proofs/paths, proofs/digging, proofs/building, proofs/linking, proofs/refilling
 
 import ./proofs/facets {
   Corners, Sites, far_corner, is_across, is_corner, is_same, joined, shares_face, turned, weight_in,
@@ -53,9 +53,7 @@ pub fn Complex.new(points: [Point], corners: [Vertex; 4]) -> Complex {
   proved require is_seed(points, corners)
 
   claim result.is_sound() and result.is_over(points)
-  claim every vertex: Vertex {
-    result.sites.points.has(vertex) == is_corner(corners, vertex)
-  }
+  claim every vertex: Vertex { result.connects(vertex) == is_corner(corners, vertex) }
 
   first = Tetrahedron { corners, neighbors: [1, 2, 3, 4] }
   var complex = Complex { sites: proof_only(Sites.of(corners, placed(points, corners))) }
@@ -89,12 +87,23 @@ pub fn Complex.is_cell(self, slot: Slot) -> Bool {
   slot < @slots.size and not @is_removed[slot] and not @slots[slot].is_ghost()
 }
 
-// Connects a vertex, searching for its place from `start`. No vertex that's already connected may
-// be at the same point.
+// Connects a vertex, searching for its place from `start`.
 pub fn Complex.insert(edit self, points: [Point], vertex: Vertex, start: Vertex) {
+  proved require @is_sound(), @is_over(points), @connects(start)
+  proved require vertex < points.size, vertex != infinity, @sites.is_free(points[vertex])
+
+  claim @is_sound() and @is_over(points)
+  claim every other: Vertex {
+    @connects(other) == (other == vertex or (old self).connects(other))
+  }
+
   point = points[vertex]
-  cavity = @dig(points, @walk_to(points, point, start), point)
+  first = @walk_to(points, point, start)
+  proof walk_ends_in_sphere(self, first, point)
+  cavity = @dig(points, first, point)
   @make_room_for(vertex)
+  @sites = proof_only(@sites.including(vertex, point))
+  proof refill_can_start(old self, self, cavity, vertex, point)
   @refill(points, cavity, vertex, proof_only(old self))
 }
 
@@ -103,9 +112,9 @@ fn Complex.make_room_for(edit self, vertex: Vertex) { @homes.grow_to(Int(vertex)
 
 // Walks from `start` to a point, and returns the nearest corner of the tetrahedron that's there.
 pub fn Complex.vertex_near(self, points: [Point], point: Point, start: Vertex) -> Vertex {
-  proved require @is_sound(), @is_over(points), @sites.points.has(start)
+  proved require @is_sound(), @is_over(points), @connects(start)
 
-  claim @sites.points.has(result)
+  claim @connects(result)
 
   var nearest = start, least = u64.max_value()
   for vertex in @slots[@walk_to(points, point, start)].corners {
@@ -118,7 +127,7 @@ pub fn Complex.vertex_near(self, points: [Point], point: Point, start: Vertex) -
 }
 
 fn Complex.walk_to(self, points: [Point], point: Point, start: Vertex) -> Slot {
-  proved require @is_sound(), @is_over(points), @sites.points.has(start)
+  proved require @is_sound(), @is_over(points), @connects(start)
 
   claim @ends_walk(result, lift(point))
 
@@ -140,7 +149,7 @@ pub fn Complex.walk(
   target: ProofOnly<Vector>,
   is_beyond: fn([Point; 4], Corner) -> Bool,
 ) -> Slot {
-  proved require @is_sound(), @is_over(points), @sites.points.has(start)
+  proved require @is_sound(), @is_over(points), @connects(start)
   proved require every corners: [Point; 4] {
     every face: Corner {
       is_beyond(corners, face) == (weight_in(corners, face, target) < 0)
@@ -171,7 +180,7 @@ pub fn Complex.walk(
 }
 
 fn Complex.cell_at(self, vertex: Vertex) -> Slot {
-  proved require @is_sound(), @sites.points.has(vertex)
+  proved require @is_sound(), @connects(vertex)
 
   claim @holds_cell(result)
 
@@ -184,6 +193,7 @@ fn Complex.dig(edit self, points: [Point], first: Slot, point: Point) -> Cavity 
   proved require @is_hull(), @is_over(points), @sites.is_free(point)
   proved require @is_live(first), @drop(first, lift(point)) > 0
 
+  claim identical(@sites, old @sites)
   claim result.is_complete(old self, lift(point)) and @is_without(old self, result.removed)
 
   var cavity = Cavity { removed: [first], walls: [] }, searched = 0
@@ -257,11 +267,9 @@ fn Complex.refill(
   vertex: Vertex,
   whole: ProofOnly<Complex>,
 ) {
-  proved require @is_refilling(whole, vertex),
-    @has_built(whole, cavity.walls, 0),
-    has_no_repeats(cavity.walls)
+  proved require @awaits_refill(whole, cavity, vertex)
 
-  claim identical(@sites, old @sites)
+  claim @is_sound() and identical(@sites, old @sites)
 
   for at, wall in cavity.walls {
     invariant @is_refilling(whole, vertex) and @has_built(whole, cavity.walls, at)
@@ -283,6 +291,10 @@ fn Complex.refill(
     proof relinking_keeps_linking(all_built, self, whole, vertex)
     @link_sides(wall, proof_only(vertex), whole)
   }
+
+  proof relinking_keeps_linking(all_built, self, whole, vertex)
+  prove every slot: Slot { cavity.removed.has(slot) == @is_dug(whole, slot) }
+  proof refill_is_sound(self, whole, vertex, cavity.removed)
 
   // Linking reads the removed tetrahedra, so their slots can't be reused any sooner.
   @vacant.extend(cavity.removed)

@@ -70,8 +70,7 @@ spec fn has_no_repeats<T: Exact>(items: [T]) -> Bool {
 spec fn Complex.is_without(self, whole: Complex, removed: [Slot]) -> Bool {
   identical(@slots, whole.slots)
     and identical(@vacant, whole.vacant)
-    and identical(@homes, whole.homes)
-    and identical(@sites, whole.sites)
+    and (every vertex: Vertex { @home(vertex) == whole.home(vertex) })
     and @is_removed.size == whole.is_removed.size
     and every slot: Slot {
       @is_live(slot) == (whole.is_live(slot) and not removed.has(slot))

@@ -257,6 +257,18 @@ pub spec fn Sites.extends(self, earlier: Sites, added: Vertex) -> Bool {
   }
 }
 
+pub spec fn Sites.including(self, vertex: Vertex, point: Point) -> Sites {
+  Sites { ..self, points: @points.with_entry(vertex, point) }
+}
+
+pub proof fn including_extends(sites: Sites, added: Vertex, point: Point) {
+  require not sites.has(added)
+
+  spec next = sites.including(added, point)
+
+  claim next.extends(sites, added), next.lifted(added) == lift(point)
+}
+
 proof fn drop_is_kept(sites: Sites, next: Sites, added: Vertex, t: Corners, p: Vector) {
   require next.extends(sites, added), sites.is_facet(t)
 

@@ -3,9 +3,13 @@
 part of complex
 
 pub spec fn Complex.is_sound(self) -> Bool {
-  @is_hull() and @has_room() and every vertex: Vertex {
-    if @sites.points.has(vertex) { @is_around(@home(vertex), vertex) }
+  @is_hull() and @has_room() and (any slot: Slot { @is_live(slot) }) and every vertex: Vertex {
+    if @connects(vertex) { @is_around(@home(vertex), vertex) }
   }
+}
+
+pub spec fn Complex.connects(self, vertex: Vertex) -> Bool {
+  vertex != infinity and @sites.points.has(vertex)
 }
 
 // Whether the tetrahedra are different facets, with another across each of their faces.

@@ -3,11 +3,11 @@
 pub module
 
 import ./src/blend { exact_mean, mean }
-import ./src/complex { Complex, Slot, Vertex, map_corners }
-import ./src/geometry
-import ./src/hierarchy { Hierarchy }
+import ./src/complex { Complex, Slot, has_no_repeats, is_seed, map_corners }
+import ./src/geometry { Vertex }
+import ./src/hierarchy { Hierarchy, are_sites }
 import ./src/span { Span, are_coplanar, span_decides_coplanarity }
-import ./src/weights { Probe, are_shares }
+import ./src/weights { Probe, are_shares, weights_of_probe }
 
 // No coordinate of a point is further than this from 0.
 pub const max_coordinate = geometry.max_coordinate
@@ -37,6 +37,8 @@ pub type Mesh<Value: Owned> {
   claim @values.size == @points.size
   claim is_index_of(@vertices, @points)
   claim @span.is_of(@points)
+  claim if @hierarchy is some(connected) { connects_all(connected, @points) }
+  claim (@hierarchy is none) == (@span is not :space(_, _, _, _))
 
 // A tetrahedron of one mesh. Its corners are indexes of points, and the first three run
 // counterclockwise as seen from the last.
@@ -96,8 +98,7 @@ pub fn Mesh.insert(edit self, point: Point, take value: Value) -> Int fails Dupl
 
   if @vertices.has(point) { fail Duplicate { point } }
   index = @points.size
-  @store(point, value)
-  @connect_from(index)
+  @add([(point, value)])
   index
 }
 
@@ -114,14 +115,7 @@ pub fn Mesh.insert_all(edit self, take measurements: List<(Point, Value)>) fails
   }
 
   @refuse_duplicates(measurements.map(measurement => measurement.0))
-  first = @points.size
-  for at, (point, value) in take measurements {
-    invariant @points == old @points + added[..at]
-
-    @store(point, value)
-  }
-
-  @connect_from(first)
+  @add(measurements)
 }
 
 fn Mesh.refuse_duplicates(self, points: [Point]) fails Duplicate {
@@ -136,33 +130,52 @@ fn Mesh.refuse_duplicates(self, points: [Point]) fails Duplicate {
   }
 }
 
-fn Mesh.store(edit self, point: Point, take value: Value) {
-  proved require not @points.has(point)
+// Stores measurements and connects them. Coplanar points wait until there's a tetrahedron to join.
+fn Mesh.add(edit self, take measurements: List<(Point, Value)>) {
+  spec added = (old measurements).map(measurement => measurement.0)
+  proved require are_new(added, @points)
 
-  claim @points == old @points + [point] and identical(@values, old @values + [old value])
+  claim @points == old @points + added
+  claim identical(@values, old @values + (old measurements).map(measurement => measurement.1))
 
-  @vertices[point] = Vertex(@points.size)
-  @points.push(point)
-  @values.push(value)
-  @span = @span.including(point)
-}
+  first = @points.size
+  for at, (point, value) in take measurements {
+    invariant @points == old @points + added[..at]
+    invariant is_index_of(@vertices, @points) and @span.is_of(@points)
+    invariant if old @span is :space(_, _, _, _) { @span == old @span }
 
-// Connects the points from `first` on. Coplanar points wait until there's a tetrahedron to join.
-fn Mesh.connect_from(edit self, first: Size) {
-  claim @points == old @points and identical(@values, old @values)
+    prove not @points.has(point)
+    @vertices[point] = Vertex(@points.size)
+    @points.push(point)
+    @values.push(value)
+    @span = @span.including(point)
+  }
 
   if edit @hierarchy is some(connected) {
     connected.insert_all(@points, vertices_between(first, @points.size))
   } else if @span is :space(a, b, c, d) {
-    corners = [@vertices[a], @vertices[b], @vertices[c], @vertices[d]]
-    others = vertices_between(0, @points.size).filter(vertex => not corners.has(vertex))
-    var connected = Hierarchy(@points, corners)
-    connected.insert_all(@points, others)
-    @hierarchy = connected
+    @hierarchy = connect(@points, [@vertices[a], @vertices[b], @vertices[c], @vertices[d]])
   }
 }
 
+// Connects all the points, starting from a tetrahedron of four of them.
+fn connect(points: [Point], corners: [Vertex; 4]) -> Hierarchy {
+  proved require are_sites(points), is_seed(points, corners)
+
+  claim connects_all(result, points)
+
+  var connected = Hierarchy(points, corners)
+  others = vertices_between(0, points.size).filter(vertex => not corners.has(vertex))
+  connected.insert_all(points, others)
+  connected
+}
+
 fn vertices_between(first: Size, end: Size) -> List<Vertex> {
+  claim has_no_repeats(result)
+  claim every vertex: Vertex { result.has(vertex) == (first <= vertex < end) } by {
+    prove if first <= vertex < end { result[vertex - first] == vertex }
+  }
+
   List.filled_by(end - first, i => Vertex(first + i))
 }
 
@@ -226,6 +239,7 @@ pub fn Mesh.locate(self, query: Query) -> Location fails NoCell {
   if @is_coplanar() { fail :coplanar }
   probe = Probe.of(query) else fail :outside_hull
   connected = @hierarchy else panic("points are connected as soon as they aren't coplanar")
+  proof weights_of_probe(probe)
   start = connected.vertex_near(@points, probe.nearby_point())
   slot = connected.full.walk(
     @points,
@@ -278,8 +292,14 @@ spec fn Mesh.positions(self, cell: Cell) -> [Point; 4] {
 }
 
 spec fn is_index_of(vertices: Map<Point, Vertex>, points: [Point]) -> Bool {
-  (every index, point in points { vertices.get(point) is some(vertex) and vertex == index })
+  vertices.size == points.size
+    and (every index, point in points { vertices.get(point) is some(vertex) and vertex == index })
     and every point, vertex in vertices { vertex < points.size and points[vertex] == point }
+}
+
+spec fn connects_all(connected: Hierarchy, points: [Point]) -> Bool {
+  connected.is_over(points)
+    and every vertex: Vertex { connected.full.connects(vertex) == (vertex < points.size) }
 }
 
 // Whether no added point is already known, or is added twice.

@@ -9,16 +9,12 @@ import ./proofs/facets {
   Corners, Sites, far_corner, is_across, is_corner, is_same, joined, shares_face, turned, weight_in,
 }
 import ./proofs/vectors { Vector, sign_of_product, upward }
-import ./geometry { Corner, Offset, Point, determinant, volume, volume_with }
+import ./geometry { Corner, Offset, Point, Vertex, determinant, infinity, volume, volume_with }
 import ./sphere { lift }
-
-// A position in the caller's list of points.
-pub type Vertex = u32
 
 // A position in the list of tetrahedra. Using them all would take over 128 GB.
 pub type Slot = u32
 
-pub const infinity: Vertex = 0xffff_ffff
 const unlinked: Slot = 0xffff_ffff
 
 // The corners are in an order of positive volume. For a ghost, that's with any point beyond its

@@ -34,6 +34,12 @@ fn checked(coordinate: Int) -> Coordinate {
   Coordinate.of(coordinate) else fail OutOfRange { coordinate }
 }
 
+// A position in the caller's list of points.
+pub type Vertex = u32
+
+// The one vertex that has no point.
+pub const infinity: Vertex = 0xffff_ffff
+
 const max_length = 2 * max_coordinate
 const max_area = 2 * max_length * max_length
 

@@ -5,8 +5,8 @@
 // it reached. Unlike a grid or a tree of boxes, this suits points of any spread, such as boreholes.
 
 import random { Rng }
-import ./complex { Complex, Vertex }
-import ./geometry { Point }
+import ./complex { Complex, has_no_repeats, is_seed }
+import ./geometry { Point, Vertex, infinity }
 import ./z_order
 
 // Each sample has about one in this many of the vertices below it.
@@ -18,27 +18,77 @@ pub type Hierarchy {
   seed: [Vertex; 4],            // Every level starts from this tetrahedron.
   rng: Rng = random.new(0),
 }
+  claim @full.is_sound() and every sample in @samples { sample.is_sound() }
+  claim every vertex in @seed {
+    @full.connects(vertex) and every sample in @samples { sample.connects(vertex) }
+  }
+  // A vertex of one level is in all those below it.
+  claim every level, sample in @samples {
+    every vertex: Vertex {
+      if sample.connects(vertex) {
+        @full.connects(vertex) and every lower in 0..level { @samples[lower].connects(vertex) }
+      }
+    }
+  }
 
-// The corners' volume must be positive.
 pub fn Hierarchy.new(points: [Point], corners: [Vertex; 4]) -> Hierarchy {
+  proved require is_seed(points, corners)
+
+  claim result.is_over(points)
+  claim every vertex: Vertex { result.full.connects(vertex) == corners.has(vertex) }
+
   Hierarchy { full: Complex(points, corners), seed: corners }
 }
 
-// Connects some vertices. No two vertices of the hierarchy may be at the same point.
+// Connects some vertices.
 pub fn Hierarchy.insert_all(edit self, points: [Point], take vertices: List<Vertex>) {
+  proved require @is_over(points), are_sites(points), has_no_repeats(vertices)
+  proved require every vertex in vertices { vertex < points.size and not @full.connects(vertex) }
+
+  claim @is_over(points)
+  claim every vertex: Vertex {
+    @full.connects(vertex) == ((old @full).connects(vertex) or (old vertices).has(vertex))
+  }
+
   z_order.arrange(edit vertices, points)
-  for vertex in vertices { @insert(points, vertex) }
+  prove has_no_repeats(vertices)
+    and every vertex: Vertex { vertices.has(vertex) == (old vertices).has(vertex) }
+  for at, vertex in vertices {
+    invariant @is_over(points)
+    invariant every other: Vertex {
+      @full.connects(other) == ((old @full).connects(other) or vertices[..at].has(other))
+    }
+
+    @insert(points, vertex)
+  }
 }
 
 fn Hierarchy.insert(edit self, points: [Point], vertex: Vertex) {
+  proved require @is_over(points),
+    are_sites(points),
+    vertex < points.size,
+    not @full.connects(vertex)
+
+  claim @is_over(points)
+  claim every other: Vertex {
+    @full.connects(other) == ((old @full).connects(other) or other == vertex)
+  }
+
   var height = 0
   while @rng.below(thinning) == 0 { height += 1 }
-  while @samples.size < height { @samples.push(Complex(points, @seed)) }
+  while @samples.size < height {
+    invariant @is_over(points)
+
+    @samples.push(Complex(points, @seed))
+  }
 
   // Going up, each search only uses the levels that don't have the vertex yet.
   point = points[vertex]
   @full.insert(points, vertex, @vertex_near(points, point))
   for level in 0..height {
+    invariant @is_over(points)
+      and every at, sample in @samples { sample.connects(vertex) == (at < level) }
+
     start = @descend(points, point, level + 1)
     @samples[level].insert(points, vertex, start)
   }
@@ -46,14 +96,41 @@ fn Hierarchy.insert(edit self, points: [Point], vertex: Vertex) {
 
 // Returns a vertex from which the walk to a point in the full complex is short.
 pub fn Hierarchy.vertex_near(self, points: [Point], point: Point) -> Vertex {
+  proved require @is_over(points)
+
+  claim @full.connects(result)
+
   @descend(points, point, 0)
 }
 
 fn Hierarchy.descend(self, points: [Point], point: Point, last_level: Size) -> Vertex {
+  proved require @is_over(points), last_level <= @samples.size
+
+  claim @reaches(result, last_level)
+
   var vertex = @seed[0]
-  for sample in reverse @samples[last_level..] {
-    vertex = sample.vertex_near(points, point, vertex)
+  for level in reverse last_level..@samples.size {
+    invariant @reaches(vertex, level)
+
+    vertex = @samples[level].vertex_near(points, point, vertex)
   }
 
   vertex
+}
+
+// Whether a vertex is in the full complex, and in this many of the samples.
+spec fn Hierarchy.reaches(self, vertex: Vertex, height: Int) -> Bool {
+  @full.connects(vertex)
+    and every level, sample in @samples { level >= height or sample.connects(vertex) }
+}
+
+pub spec fn Hierarchy.is_over(self, points: [Point]) -> Bool {
+  is_seed(points, @seed)
+    and @full.is_over(points)
+    and every sample in @samples { sample.is_over(points) }
+}
+
+// Whether each point can be a vertex of its own.
+pub spec fn are_sites(points: [Point]) -> Bool {
+  points.size <= infinity and has_no_repeats(points)
 }

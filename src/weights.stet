@@ -3,6 +3,7 @@
 must not panic
 
 import ./geometry { Coordinate, Corner, Offset, Point, max_coordinate, volume }
+import ./proofs/facets { weight_in }
 import ./proofs/vectors { Vector }
 
 // With much more than this, a weight wouldn't fit in 128 bits.
@@ -95,3 +96,14 @@ pub spec fn Query.is_mean_of(self, corners: [Point; 4], weights: [i128; 4], tota
 }
 
 pub spec fn Probe.vector(self) -> Vector { Vector { mass: @denominator, x: @x, y: @y, z: @z } }
+
+pub proof fn weights_of_probe(probe: Probe) {
+  claim every corners: [Point; 4] {
+    every face: Corner {
+      probe.weight(corners, face) == weight_in(corners, face, probe.vector())
+    }
+  } by {
+    unfold weight_in(corners, face, probe.vector())
+    cases face
+  }
+}

@@ -30,6 +30,8 @@ fn spread(number: u16) -> u64 {
 // larger than the last and each along the curve. The sampling keeps cavities small, which they
 // aren't when a grid arrives row by row, and the curve keeps each insertion's cells in the cache.
 pub fn arrange(edit numbers: [u32], points: [Point]) {
+  claim is_permutation(numbers, old numbers)
+
   var rng = random.new(points.size), end = numbers.size
   rng.shuffle(edit numbers)
   while end > 1 {

@@ -60,7 +60,7 @@ proof fn verdict_is_right(complex: Complex, slot: Slot, point: Point) {
   }
 }
 
-spec fn has_no_repeats<T: Exact>(items: [T]) -> Bool {
+pub spec fn has_no_repeats<T: Exact>(items: [T]) -> Bool {
   every j in 0..items.size {
     every i in 0..j { not identical(items[i], items[j]) }
   }

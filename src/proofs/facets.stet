@@ -3,8 +3,7 @@
 
 part faces, ghosts, directions
 
-import ../complex { Vertex, infinity }
-import ../geometry { Corner, Point, determinant, volume_with }
+import ../geometry { Corner, Point, Vertex, determinant, infinity, volume_with }
 import ../sphere {
   encloses, encloses_contents, encloses_means_below, height_is_bounded, lift, lifting_keeps_volume,
   signs_scale, stretch,

@@ -2,9 +2,14 @@
 
 pub module
 
+part src/proofs/cells
+
 import ./src/blend { exact_mean, mean }
-import ./src/complex { Complex, Slot, has_no_repeats, is_seed, map_corners }
-import ./src/geometry { Vertex }
+import ./src/complex { Complex, Slot, has_no_repeats, is_seed, map_corners, vertex_is_a_corner }
+import ./src/geometry { Corner, Vertex, infinity }
+import ./src/proofs/facets { is_same, overlap, surrounds, weight_in }
+import ./src/proofs/vectors { Vector }
+import ./src/sphere { corner_has_no_depth, depth, encloses, is_delaunay, lift }
 import ./src/hierarchy { Hierarchy, are_sites }
 import ./src/span { Span, are_coplanar, span_decides_coplanarity }
 import ./src/weights { Probe, are_shares, weights_of_probe }
@@ -205,9 +210,41 @@ pub fn Mesh.is_coplanar(self) -> Bool {
 
 // Returns every cell, in no particular order.
 pub fn Mesh.cells(self) -> List<Cell> {
+  claim every cell: Cell { result.has(cell) == @has_cell(cell) }
+  claim result.is_empty() == @is_coplanar() by {
+    if @hierarchy is not none { point_is_a_corner(self, 0) }
+  }
+
+  // No cell is flat, and no point is strictly inside any cell's sphere.
+  claim every cell in result {
+    is_delaunay(@positions(cell), @points)
+      and every point in @points { depth(@positions(cell), point) <= 0 }
+  } by {
+    cell_is_delaunay(self, cell)
+  }
+
+  // No two cells overlap, so none is listed twice.
+  claim every at, cell in result {
+    every before in 0..at { not overlap(@positions(result[before]), @positions(cell)) }
+  } by {
+    cells_are_apart(self, result[before], cell)
+  }
+
+  // No point is left out.
+  claim every index in 0..@points.size {
+    if not @is_coplanar() {
+      any cell in result { cell.corners.has(index) }
+    }
+  } by {
+    point_is_a_corner(self, index)
+  }
+
   connected = @hierarchy else return []
   var cells = List<Cell>()
   for slot in 0..connected.full.slots.size {
+    invariant has_no_repeats(cells)
+    invariant every cell: Cell { cells.has(cell) == (@has_cell(cell) and cell.slot < slot) }
+
     if cell_in(connected.full, Slot(slot)) is some(cell) { cells.push(cell) }
   }
 
@@ -224,6 +261,8 @@ pub fn Mesh.neighbors(self, cell: Cell) -> [Cell?; 4] fails StaleCell {
 }
 
 fn cell_in(full: Complex, slot: Slot) -> Cell? {
+  claim result == if full.holds_cell(slot) { cell_at(full, slot) } else { none }
+
   if not full.is_cell(slot) { return none }
   Cell { corners: map_corners(full.slots[slot].corners, vertex => Int(vertex)), slot }
 }
@@ -233,7 +272,8 @@ fn cell_in(full: Complex, slot: Slot) -> Cell? {
 pub fn Mesh.locate(self, query: Query) -> Location fails NoCell {
   claim (fails :coplanar) == @is_coplanar()
   claim if succeeds {
-    query.is_mean_of(@positions(result.cell), result.weights, result.total)
+    @has_cell(result.cell)
+      and query.is_mean_of(@positions(result.cell), result.weights, result.total)
   }
 
   if @is_coplanar() { fail :coplanar }
@@ -286,7 +326,25 @@ fn Cell.numbers<Value, Number: Plain>(
   [number_of(values[a]), number_of(values[b]), number_of(values[c]), number_of(values[d])]
 }
 
+// Whether `cells` lists a cell.
+spec fn Mesh.has_cell(self, cell: Cell) -> Bool {
+  opaque
+
+  claim if result { @has_corners(cell) and @hierarchy is not none }
+
+  @hierarchy is some(connected)
+    and connected.full.holds_cell(cell.slot)
+    and cell == cell_at(connected.full, cell.slot)
+}
+
+spec fn Mesh.has_corners(self, cell: Cell) -> Bool {
+  [a, b, c, d] = cell.corners
+  0 <= min(min(a, b), min(c, d)) and max(max(a, b), max(c, d)) < @points.size
+}
+
 spec fn Mesh.positions(self, cell: Cell) -> [Point; 4] {
+  opaque
+  if not @has_corners(cell) { return [Point { x: 0, y: 0, z: 0 }; 4] }
   [a, b, c, d] = cell.corners
   [@points[a], @points[b], @points[c], @points[d]]
 }

@@ -93,6 +93,13 @@ pub spec fn depth(corners: [Point; 4], point: Point) -> Int {
   weighted_squares(corners, weights_at(corners, point), point)
 }
 
+// Whether a tetrahedron has a positive volume, and every other point is outside its sphere or loses
+// the tie.
+pub spec fn is_delaunay(corners: [Point; 4], points: [Point]) -> Bool {
+  determinant(corners[0], corners[1], corners[2], corners[3]) > 0
+    and every point in points { corners.has(point) or not encloses(corners, point) }
+}
+
 spec data Weights { a: Int, b: Int, c: Int, d: Int }
 
 // Each corner's weight is the volume that's left when the point takes its place.

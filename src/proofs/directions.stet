@@ -122,6 +122,16 @@ pub spec fn weight_in(corners: [Point; 4], face: Corner, q: Vector) -> Int {
   }
 }
 
+// Whether a place is strictly inside a tetrahedron of positive volume.
+pub spec fn surrounds(corners: [Point; 4], place: Vector) -> Bool {
+  every face in 0..4 { weight_in(corners, face, place) > 0 }
+}
+
+pub spec fn overlap(a: [Point; 4], b: [Point; 4]) -> Bool {
+  opaque
+  any place: Vector { surrounds(a, place) and surrounds(b, place) }
+}
+
 pub proof fn weights_in_cell(sites: Sites, t: Corners, at: [Point; 4], q: Vector) {
   require sites.are_corners(t), not is_corner(t, infinity), sites.places(t, at[0]) == at
 
@@ -160,6 +170,25 @@ proof fn sides_are_opposite(sites: Sites, t: Corners, face: Corner, u: Corners, 
   across_is_mutual(sites, t, face, u)
   face_orders_spheres(sites, t, face, u, upward(), q)
   face_orders_spheres(sites, u, far_corner(t, u), t, upward(), q)
+}
+
+// Two facets only meet where they have the same corners.
+pub proof fn only_shared_corners_weigh(sites: Sites, t: Corners, u: Corners, q: Vector) {
+  require sites.is_facet(t), sites.is_facet(u), sites.contains(t, q), sites.contains(u, q)
+
+  claim every face: Corner { is_corner(u, t[face]) or sites.weight(t, face, q) == 0 } by {
+    sign_of_lead(sites, t, face, u, upward(), q)
+    cases face
+  }
+
+  leads_add_up(sites, t, u, upward(), q)
+  leads_add_up(sites, u, t, upward(), q)
+  prove every face: Corner {
+    sites.lead_at(t, face, u, upward(), q) >= 0 and sites.lead_at(u, face, t, upward(), q) >= 0
+  } by {
+    sign_of_lead(sites, t, face, u, upward(), q)
+    sign_of_lead(sites, u, face, t, upward(), q)
+  }
 }
 
 // A point that's beyond a cell's face is inside the sphere of a ghost on that face.

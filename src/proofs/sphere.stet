@@ -30,6 +30,15 @@ pub proof fn depth_measures_the_sphere(corners: [Point; 4], sphere: Sphere, poin
   )
 }
 
+pub proof fn corner_has_no_depth(corners: [Point; 4], point: Point) {
+  require corners.has(point)
+
+  claim depth(corners, point) == 0
+
+  prove depth(corners, corners[0]) == 0 and depth(corners, corners[1]) == 0
+  prove depth(corners, corners[2]) == 0 and depth(corners, corners[3]) == 0
+}
+
 spec fn total(weights: Weights) -> Int { weights.a + weights.b + weights.c + weights.d }
 
 // Whether p is the center of mass of corners that have the weights w.

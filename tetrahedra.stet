@@ -2,12 +2,14 @@
 
 pub module
 
-part src/proofs/cells
+part src/proofs/cells, src/proofs/neighbors
 
 import ./src/blend { exact_mean, mean }
-import ./src/complex { Complex, Slot, has_no_repeats, is_seed, map_corners, vertex_is_a_corner }
-import ./src/geometry { Corner, Vertex, infinity }
-import ./src/proofs/facets { is_same, overlap, surrounds, weight_in }
+import ./src/complex {
+  Complex, Slot, face_has_two_owners, has_no_repeats, is_seed, map_corners, vertex_is_a_corner,
+}
+import ./src/geometry { Corner, Vertex, infinity, is_on_hull, volume_with }
+import ./src/proofs/facets { far_corner, is_same, overlap, surrounds, weight_in }
 import ./src/proofs/vectors { Vector }
 import ./src/sphere { corner_has_no_depth, depth, encloses, is_delaunay, lift }
 import ./src/hierarchy { Hierarchy, are_sites }
@@ -253,10 +255,28 @@ pub fn Mesh.cells(self) -> List<Cell> {
 
 // Returns the cell across the face that's opposite each corner, or none for a face of the hull.
 pub fn Mesh.neighbors(self, cell: Cell) -> [Cell?; 4] fails StaleCell {
+  claim succeeds == @has_cell(cell)
+
+  // Just one other cell has an inner face, and it's the neighbor. No other has a face of the hull.
+  claim if succeeds {
+    every face: Corner {
+      (result[face] is none) == is_on_hull(@positions(cell), face, @points)
+    }
+  }
+
+  claim if succeeds {
+    every face: Corner {
+      every other: Cell {
+        (result[face] == other) == (@has_cell(other) and cell.adjoins(face, other))
+      }
+    }
+  }
+
   connected = @hierarchy else fail StaleCell {}
 
   // A removed cell never comes back, so a slot that has been reused has other corners.
   if cell_in(connected.full, cell.slot) != cell { fail StaleCell {} }
+  proof links_give_neighbors(self, cell)
   map_corners(connected.full.slots[cell.slot].neighbors, slot => cell_in(connected.full, slot))
 }
 
@@ -347,6 +367,11 @@ spec fn Mesh.positions(self, cell: Cell) -> [Point; 4] {
   if not @has_corners(cell) { return [Point { x: 0, y: 0, z: 0 }; 4] }
   [a, b, c, d] = cell.corners
   [@points[a], @points[b], @points[c], @points[d]]
+}
+
+// Whether a different cell has all three corners of one of this cell's faces.
+spec fn Cell.adjoins(self, face: Corner, other: Cell) -> Bool {
+  other != self and every corner in 0..4 { corner == face or other.corners.has(@corners[corner]) }
 }
 
 spec fn is_index_of(vertices: Map<Point, Vertex>, points: [Point]) -> Bool {

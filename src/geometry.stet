@@ -84,9 +84,18 @@ pub type Corner = Int where 0 <= it < 4
 // Returns the volume when `point` takes one corner's place. If the corners' own volume is positive,
 // this is negative exactly when the point is beyond the opposite face.
 pub fn volume_with(corners: [Point; 4], corner: Corner, point: Point) -> i128 {
+  spec at = corners.with_item_at(corner, point)
+
+  claim result == determinant(at[0], at[1], at[2], at[3])
+
   var moved = corners
   moved[corner] = point
   volume(moved[0], moved[1], moved[2], moved[3])
+}
+
+// Whether no point is beyond a face of a tetrahedron of positive volume.
+pub spec fn is_on_hull(corners: [Point; 4], face: Corner, points: [Point]) -> Bool {
+  every point in points { volume_with(corners, face, point) >= 0 }
 }
 
 // What claims mean by a volume: the determinant whose rows are (1, x, y, z) for each point.

@@ -172,6 +172,19 @@ proof fn sides_are_opposite(sites: Sites, t: Corners, face: Corner, u: Corners, 
   face_orders_spheres(sites, u, far_corner(t, u), t, upward(), q)
 }
 
+pub proof fn far_corner_is_beyond(sites: Sites, t: Corners, face: Corner, u: Corners) {
+  require sites.is_facet(t), sites.is_facet(u), is_across(t, face, u)
+
+  claim sites.weight(t, face, sites.lifted(u[far_corner(t, u)])) < 0
+
+  far = u[far_corner(t, u)]
+  across_is_mutual(sites, t, face, u)
+  facet_is_empty(sites, t, far)
+  facet_is_empty(sites, u, far)
+  sign_of_product(sites.drop(t, sites.lifted(far)), sites.drop(u, upward()))
+  face_orders_spheres(sites, t, face, u, upward(), sites.lifted(far))
+}
+
 // Two facets only meet where they have the same corners.
 pub proof fn only_shared_corners_weigh(sites: Sites, t: Corners, u: Corners, q: Vector) {
   require sites.is_facet(t), sites.is_facet(u), sites.contains(t, q), sites.contains(u, q)

@@ -62,7 +62,7 @@ pub spec fn Complex.link(self, slot: Slot, face: Corner) -> Slot {
 
 pub spec fn Complex.home(self, vertex: Vertex) -> Slot { @homes.get(vertex) else unlinked }
 
-spec fn Complex.is_linked(self, slot: Slot, face: Corner) -> Bool {
+pub spec fn Complex.is_linked(self, slot: Slot, face: Corner) -> Bool {
   @is_live(@link(slot, face)) and is_across(@corners(slot), face, @corners(@link(slot, face)))
 }
 

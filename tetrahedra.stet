@@ -6,7 +6,8 @@ part src/proofs/cells, src/proofs/neighbors
 
 import ./src/blend { exact_mean, mean }
 import ./src/complex {
-  Complex, Slot, face_has_two_owners, has_no_repeats, is_seed, map_corners, vertex_is_a_corner,
+  Complex, Side, Slot, face_has_two_owners, has_no_repeats, is_seed, map_corners,
+  vertex_is_a_corner,
 }
 import ./src/geometry { Corner, Vertex, infinity, is_on_hull, volume_with }
 import ./src/proofs/facets { far_corner, is_same, overlap, surrounds, weight_in }
@@ -14,7 +15,9 @@ import ./src/proofs/vectors { Vector }
 import ./src/sphere { corner_has_no_depth, depth, encloses, is_delaunay, lift }
 import ./src/hierarchy { Hierarchy, are_sites }
 import ./src/span { Span, are_coplanar, span_decides_coplanarity }
-import ./src/weights { Probe, are_shares, weights_of_probe }
+import ./src/weights {
+  Probe, are_shares, beyond_hull_is_outside, far_query_is_outside, weights_of_probe,
+}
 
 // No coordinate of a point is further than this from 0.
 pub const max_coordinate = geometry.max_coordinate
@@ -290,13 +293,16 @@ fn cell_in(full: Complex, slot: Slot) -> Cell? {
 // Finds the cell that contains a query. The hull's own surface counts as inside. Where several
 // cells meet, it's any of them, and a corner that they don't all share has no weight.
 pub fn Mesh.locate(self, query: Query) -> Location fails NoCell {
+  claim terminates
   claim (fails :coplanar) == @is_coplanar()
+  claim if fails :outside_hull { query.is_outside(@points) }
   claim if succeeds {
     @has_cell(result.cell)
       and query.is_mean_of(@positions(result.cell), result.weights, result.total)
   }
 
   if @is_coplanar() { fail :coplanar }
+  proof if query.is_far() { far_query_is_outside(query, @points) }
   probe = Probe.of(query) else fail :outside_hull
   connected = @hierarchy else panic("points are connected as soon as they aren't coplanar")
   proof weights_of_probe(probe)
@@ -307,6 +313,7 @@ pub fn Mesh.locate(self, query: Query) -> Location fails NoCell {
     proof_only(probe.vector()),
     (corners, face) => probe.weight(corners, face) < 0,
   )
+  proof walk_out_is_outside(self, slot, probe)
   cell = cell_in(connected.full, slot) else fail :outside_hull
 
   corners = connected.full.slots[slot].positions(@points)

@@ -2,7 +2,11 @@
 
 must not panic
 
-import ./geometry { Coordinate, Corner, Offset, Point, max_coordinate, volume }
+part proofs/outside
+
+import ./geometry {
+  Coordinate, Corner, Normal, Offset, Point, is_on_hull, max_coordinate, volume, volume_with,
+}
 import ./proofs/facets { weight_in }
 import ./proofs/vectors { Vector }
 
@@ -27,6 +31,8 @@ pub data Probe { x: Numerator, y: Numerator, z: Numerator, denominator: Denomina
 
 // Returns none only for a query that's further out than any point can be.
 pub fn Probe.of(query: Query) -> Probe? {
+  claim if result is some(probe) { probe.query() == query } else { query.is_far() }
+
   Probe {
     x: try Numerator.of(query.x),
     y: try Numerator.of(query.y),
@@ -60,7 +66,7 @@ pub fn Probe.weight(self, corners: [Point; 4], corner: Corner) -> i128 {
 pub fn Probe.weigh(self, corners: [Point; 4]) -> ([i128; 4], i128) {
   claim every corner in 0..4 { result.0[corner] == @weight(corners, corner) }
   claim result.1 == weighted_sum(result.0, 1, 1, 1, 1)
-  claim Query(@x, @y, @z, @denominator).is_mean_of(corners, result.0, result.1)
+  claim @query().is_mean_of(corners, result.0, result.1)
 
   [a, b, c, d] = corners
   weights = [@weight(corners, 0), @weight(corners, 1), @weight(corners, 2), @weight(corners, 3)]
@@ -94,6 +100,29 @@ pub spec fn Query.is_mean_of(self, corners: [Point; 4], weights: [i128; 4], tota
     and weighted_sum(weights, a.y, b.y, c.y, d.y) * @denominator == @y * total
     and weighted_sum(weights, a.z, b.z, c.z, d.z) * @denominator == @z * total
 }
+
+// Whether a query is outside the hull of some points, because a plane comes between them.
+pub spec fn Query.is_outside(self, points: [Point]) -> Bool {
+  any barrier: Barrier { barrier.separates(points, self) }
+}
+
+// A plane, and the side of it where x * p.x + y * p.y + z * p.z is more than `level`.
+spec data Barrier { x: Int = 0, y: Int = 0, z: Int = 0, level: Int }
+
+spec fn Barrier.excess(self, p: Query) -> Int {
+  @x * p.x + @y * p.y + @z * p.z - @level * p.denominator
+}
+
+spec fn Barrier.separates(self, points: [Point], query: Query) -> Bool {
+  @excess(query) > 0 and every point in points { @excess(Query(point.x, point.y, point.z)) <= 0 }
+}
+
+pub spec fn Query.is_far(self) -> Bool {
+  reach = max_coordinate * @denominator
+  not (-reach <= @x <= reach and -reach <= @y <= reach and -reach <= @z <= reach)
+}
+
+pub spec fn Probe.query(self) -> Query { Query(@x, @y, @z, @denominator) }
 
 pub spec fn Probe.vector(self) -> Vector { Vector { mass: @denominator, x: @x, y: @y, z: @z } }
 

@@ -76,3 +76,23 @@ proof fn only_inner_faces_are_shared<Value: Owned>(mesh: Mesh<Value>, cell: Cell
     prove volume_with(at, face, mesh.points[far]) < 0
   }
 }
+
+// A walk only leaves the cells by a face of the hull that its target is beyond.
+proof fn walk_out_is_outside<Value: Owned>(mesh: Mesh<Value>, slot: Slot, probe: Probe) {
+  require mesh.hierarchy is not none, mesh.full().ends_walk(slot, probe.vector())
+
+  claim mesh.full().holds_cell(slot) or probe.query().is_outside(mesh.points)
+
+  prove every side: Side {
+    if mesh.full().leads_to(side, slot, probe.vector()) and not mesh.full().holds_cell(slot) {
+      probe.query().is_outside(mesh.points)
+    }
+  } by {
+    cell = cell_at(mesh.full(), side.slot)
+    prove mesh.has_cell(cell)
+    only_inner_faces_are_shared(mesh, cell, side.face)
+    weights_in_mesh(mesh, cell, probe.vector())
+    weights_of_probe(probe)
+    beyond_hull_is_outside(mesh.positions(cell), side.face, probe, mesh.points)
+  }
+}

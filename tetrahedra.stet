@@ -2,15 +2,15 @@
 
 pub module
 
-part src/proofs/cells, src/proofs/neighbors
+part src/proofs/cells, src/proofs/neighbors, src/proofs/unique
 
 import ./src/blend { exact_mean, mean }
 import ./src/complex {
-  Complex, Side, Slot, face_has_two_owners, has_no_repeats, is_seed, map_corners,
+  Complex, Side, Slot, face_has_two_owners, facet_is_present, has_no_repeats, is_seed, map_corners,
   vertex_is_a_corner,
 }
 import ./src/geometry { Corner, Vertex, infinity, is_on_hull, volume_with }
-import ./src/proofs/facets { far_corner, is_same, overlap, surrounds, weight_in }
+import ./src/proofs/facets { Corners, far_corner, is_same, overlap, surrounds, weight_in }
 import ./src/proofs/vectors { Vector }
 import ./src/sphere { corner_has_no_depth, depth, encloses, is_delaunay, lift }
 import ./src/hierarchy { Hierarchy, are_sites }

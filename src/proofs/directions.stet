@@ -83,6 +83,22 @@ proof fn sign_of_lead(sites: Sites, t: Corners, face: Corner, u: Corners, p: Vec
   sign_of_product(sites.drop(u, sites.lifted(t[face])), sites.drop_with(t, face, q, p))
 }
 
+pub proof fn center_is_in_no_other(sites: Sites, t: Corners, u: Corners) {
+  require sites.is_facet(t), sites.is_facet(u), sites.contains(t, sites.center(u))
+
+  claim is_same(u, t)
+
+  center = sites.center(u)
+  center_is_outside(sites, t, u)
+  center_is_outside(sites, u, u)
+  sign_of_product(sites.drop(t, center), sites.drop(u, upward()))
+  leads_add_up(sites, t, u, upward(), center)
+  sign_of_lead(sites, t, 0, u, upward(), center)
+  sign_of_lead(sites, t, 1, u, upward(), center)
+  sign_of_lead(sites, t, 2, u, upward(), center)
+  sign_of_lead(sites, t, 3, u, upward(), center)
+}
+
 // The volume that's left when q takes a corner's place. It's negative if q is beyond that face.
 pub spec fn Sites.weight(self, t: Corners, face: Corner, q: Vector) -> Int {
   -@drop_with(t, face, q, upward())

@@ -5,8 +5,8 @@ part faces, ghosts, directions
 
 import ../geometry { Corner, Point, Vertex, determinant, infinity, volume_with }
 import ../sphere {
-  encloses, encloses_contents, encloses_means_below, height_is_bounded, lift, lifting_keeps_volume,
-  signs_scale, stretch,
+  encloses, encloses_contents, encloses_means_below, height_is_bounded, is_delaunay, lift,
+  lifting_keeps_volume, signs_scale, stretch,
 }
 import ./vectors {
   Frame, Vector, corners_have_no_drop, drop, exchange, product_is_bounded, drop_negates, drops_add,

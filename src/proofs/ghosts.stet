@@ -134,6 +134,38 @@ proof fn lean_is_slight(sites: Sites, a: Point, b: Point, c: Point, d: Point) {
   product_is_bounded(lift(a).height, (1 << 62) * stretch(), size, 1 << 104)
 }
 
+pub proof fn delaunay_is_a_facet(sites: Sites, t: Corners, at: [Point; 4], points: [Point]) {
+  require sites.is_anchored(), sites.places(t, at[0]) == at, is_delaunay(at, points)
+  require every vertex in t { vertex != infinity and sites.has(vertex) }
+  require every vertex: Vertex {
+    if sites.points.get(vertex) is some(point) {
+      points.has(point) and at.has(point) == is_corner(t, vertex)
+    }
+  }
+
+  claim sites.is_facet(t)
+
+  [a, b, c, d] = at
+  prove a != b and a != c and a != d and b != c and b != d and c != d
+  prove sites.are_corners(t)
+  drop_of_cell(sites, t, a, upward())
+  upward_measures_volume(lift(a), lift(b), lift(c), lift(d))
+  lifting_keeps_volume(a, b, c, d)
+  prove every vertex: Vertex {
+    if sites.has(vertex) and not is_corner(t, vertex) { sites.drop(t, sites.lifted(vertex)) < 0 }
+  } by {
+    drop_of_cell(sites, t, a, sites.lifted(vertex))
+    unfold sites.lifted(vertex)
+    if vertex == infinity {
+      summit_is_above(sites, a, b, c, d)
+    } else {
+      encloses_means_below(a, b, c, d, sites.points[vertex])
+    }
+  }
+
+  unfold sites.is_facet(t)
+}
+
 // The sites of a first tetrahedron, anchored at its center.
 pub spec fn Sites.of(t: Corners, at: [Point; 4]) -> Sites {
   Sites {

@@ -226,3 +226,20 @@ proof fn some_sphere_excludes(complex: Complex, from: Slot, point: Point) {
     prove complex.drop(from, lift(point)) <= 0
   }
 }
+
+// No facet is missing, since a walk to its center can end nowhere else.
+pub proof fn facet_is_present(complex: Complex, from: Slot, facet: Corners) {
+  require complex.is_hull(), complex.is_live(from), complex.sites.is_facet(facet)
+  decreases complex.steps_left(from, upward(), complex.sites.center(facet))
+  claim any slot: Slot {
+    complex.is_live(slot) and is_same(facet, complex.corners(slot))
+  }
+
+  center = complex.sites.center(facet)
+  if complex.exit_toward(from, center) is some(face) {
+    step_gains(complex, from, face, upward(), center)
+    facet_is_present(complex, complex.link(from, face), facet)
+  } else {
+    facets.center_is_in_no_other(complex.sites, complex.corners(from), facet)
+  }
+}

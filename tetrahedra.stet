@@ -215,6 +215,7 @@ pub fn Mesh.is_coplanar(self) -> Bool {
 
 // Returns every cell, in no particular order.
 pub fn Mesh.cells(self) -> List<Cell> {
+  claim never panics
   claim every cell: Cell { result.has(cell) == @has_cell(cell) }
   claim result.is_empty() == @is_coplanar() by {
     if @hierarchy is not none { point_is_a_corner(self, 0) }
@@ -258,6 +259,7 @@ pub fn Mesh.cells(self) -> List<Cell> {
 
 // Returns the cell across the face that's opposite each corner, or none for a face of the hull.
 pub fn Mesh.neighbors(self, cell: Cell) -> [Cell?; 4] fails StaleCell {
+  claim never panics
   claim succeeds == @has_cell(cell)
 
   // Just one other cell has an inner face, and it's the neighbor. No other has a face of the hull.
@@ -293,6 +295,7 @@ fn cell_in(full: Complex, slot: Slot) -> Cell? {
 // Finds the cell that contains a query. The hull's own surface counts as inside. Where several
 // cells meet, it's any of them, and a corner that they don't all share has no weight.
 pub fn Mesh.locate(self, query: Query) -> Location fails NoCell {
+  claim never panics
   claim terminates
   claim (fails :coplanar) == @is_coplanar()
   claim if fails :outside_hull { query.is_outside(@points) }
@@ -316,7 +319,9 @@ pub fn Mesh.locate(self, query: Query) -> Location fails NoCell {
   proof walk_out_is_outside(self, slot, probe)
   cell = cell_in(connected.full, slot) else fail :outside_hull
 
+  proof cell_is_delaunay(self, cell)
   corners = connected.full.slots[slot].positions(@points)
+  prove corners == @positions(cell)
   (shares, total) = probe.weigh(corners)
   if total <= 0 { panic("every cell has a positive volume") }
   Location { cell, weights: shares, total }

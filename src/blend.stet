@@ -1,6 +1,6 @@
 // Weighted means of four numbers, in floating point or exactly.
 
-import big { Integer }
+import big { Integer, is_rounded_quotient }
 import ./weights { are_shares, weighted_sum }
 
 // Numbers of no weight are left out, so a NaN or an infinity among them does no harm.
@@ -47,6 +47,8 @@ pub Fraction is Shown {
 }
 
 pub fn Fraction.rounded(self, rounding: Round) -> Int {
+  claim is_rounded_quotient(result, @numerator.value(), @denominator.value(), rounding)
+
   @numerator.div_rounded(@denominator, rounding)?.to_int()
     else panic("a mean of Ints fits in an Int")
 }

@@ -110,6 +110,7 @@ fn Complex.make_room_for(edit self, vertex: Vertex) { @homes.grow_to(Int(vertex)
 pub fn Complex.vertex_near(self, points: [Point], point: Point, start: Vertex) -> Vertex {
   proved require @is_sound(), @is_over(points), @connects(start)
 
+  claim never panics
   claim @connects(result)
 
   var nearest = start, least = u64.max_value()
@@ -125,6 +126,7 @@ pub fn Complex.vertex_near(self, points: [Point], point: Point, start: Vertex) -
 fn Complex.walk_to(self, points: [Point], point: Point, start: Vertex) -> Slot {
   proved require @is_sound(), @is_over(points), @connects(start)
 
+  claim never panics
   claim @ends_walk(result, lift(point))
 
   proof facets.weights_of_point(point)
@@ -152,9 +154,11 @@ pub fn Complex.walk(
     }
   }
 
+  claim never panics
   claim terminates
   claim @ends_walk(result, target)
   claim result < @slots.size
+  claim @slots[result].is_ghost() or are_in(@slots[result].corners, points)
   claim @slots[result].is_ghost()
     or every face in 0..4 { not is_beyond(@slots[result].positions(points), face) }
 
@@ -166,6 +170,7 @@ pub fn Complex.walk(
     here = @slots[slot]
     if here.is_ghost() { return slot }
 
+    prove @sites.is_facet(@corners(slot)) and are_in(here.corners, points)
     corners = here.positions(points)
     proof facets.weights_in_cell(@sites, here.corners, corners, target)
     exit = first_face(face => is_beyond(corners, face)) else return slot
@@ -178,6 +183,7 @@ pub fn Complex.walk(
 fn Complex.cell_at(self, vertex: Vertex) -> Slot {
   proved require @is_sound(), @connects(vertex)
 
+  claim never panics
   claim @holds_cell(result)
 
   home = @homes[vertex]

@@ -98,6 +98,7 @@ fn Hierarchy.insert(edit self, points: [Point], vertex: Vertex) {
 pub fn Hierarchy.vertex_near(self, points: [Point], point: Point) -> Vertex {
   proved require @is_over(points)
 
+  claim never panics
   claim @full.connects(result)
 
   @descend(points, point, 0)
@@ -106,6 +107,7 @@ pub fn Hierarchy.vertex_near(self, points: [Point], point: Point) -> Vertex {
 fn Hierarchy.descend(self, points: [Point], point: Point, last_level: Size) -> Vertex {
   proved require @is_over(points), last_level <= @samples.size
 
+  claim never panics
   claim @reaches(result, last_level)
 
   var vertex = @seed[0]

@@ -5,7 +5,8 @@ must not panic
 part proofs/outside
 
 import ./geometry {
-  Coordinate, Corner, Normal, Offset, Point, is_on_hull, max_coordinate, volume, volume_with,
+  Coordinate, Corner, Normal, Offset, Point, determinant, is_on_hull, max_coordinate, volume,
+  volume_with,
 }
 import ./proofs/facets { weight_in }
 import ./proofs/vectors { Vector }
@@ -65,6 +66,7 @@ pub fn Probe.weight(self, corners: [Point; 4], corner: Corner) -> i128 {
 // Returns all four weights, and their total.
 pub fn Probe.weigh(self, corners: [Point; 4]) -> ([i128; 4], i128) {
   claim every corner in 0..4 { result.0[corner] == @weight(corners, corner) }
+  claim result.1 == determinant(corners[0], corners[1], corners[2], corners[3]) * @denominator
   claim result.1 == weighted_sum(result.0, 1, 1, 1, 1)
   claim @query().is_mean_of(corners, result.0, result.1)
 

@@ -132,16 +132,18 @@ proof fn links_are_mutual(complex: Complex, slot: Slot, face: Corner) {
 // Whether these can be the corners of a first tetrahedron.
 pub spec fn is_seed(points: [Point], corners: Corners) -> Bool {
   [a, b, c, d] = corners
-  a < points.size
-    and b < points.size
-    and c < points.size
-    and d < points.size
+  are_in(corners, points)
     and not is_corner(corners, infinity)
     and determinant(points[a], points[b], points[c], points[d]) > 0
 }
 
+spec fn are_in(corners: Corners, points: [Point]) -> Bool {
+  [a, b, c, d] = corners
+  a < points.size and b < points.size and c < points.size and d < points.size
+}
+
 spec fn placed(points: [Point], corners: Corners) -> [Point; 4] {
-  require every vertex in corners { vertex < points.size }
+  require are_in(corners, points)
 
   [points[corners[0]], points[corners[1]], points[corners[2]], points[corners[3]]]
 }

@@ -6,8 +6,8 @@ part src/proofs/cells, src/proofs/neighbors, src/proofs/unique
 
 import ./src/blend { exact_mean, mean }
 import ./src/complex {
-  Complex, Side, Slot, face_has_two_owners, facet_is_present, has_no_repeats, is_seed, map_corners,
-  vertex_is_a_corner,
+  Complex, Side, Slot, face_has_two_owners, facet_is_present, has_no_repeats, has_volume,
+  map_corners, vertex_is_a_corner,
 }
 import ./src/geometry { Corner, Vertex, infinity, is_on_hull, volume_with }
 import ./src/proofs/facets { Corners, far_corner, is_same, overlap, surrounds, weight_in }
@@ -170,7 +170,7 @@ fn Mesh.add(edit self, take measurements: List<(Point, Value)>) {
 
 // Connects all the points, starting from a tetrahedron of four of them.
 fn connect(points: [Point], corners: [Vertex; 4]) -> Hierarchy {
-  proved require are_sites(points), is_seed(points, corners)
+  proved require are_sites(points), has_volume(points, corners)
 
   claim connects_all(result, points)
 

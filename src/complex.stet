@@ -24,7 +24,11 @@ pub data Tetrahedron { corners: [Vertex; 4], neighbors: [Slot; 4] }
 pub fn Tetrahedron.is_ghost(self) -> Bool { @corners.has(infinity) }
 
 // Returns the one neighbor of a ghost that isn't a ghost.
-fn Tetrahedron.cell_behind(self) -> Slot { @neighbors[position(@corners, infinity)] }
+fn Tetrahedron.cell_behind(self) -> Slot {
+  proved require @is_ghost()
+
+  @neighbors[position(@corners, infinity)]
+}
 
 pub fn Tetrahedron.positions(self, points: [Point]) -> [Point; 4] {
   [a, b, c, d] = @corners
@@ -46,7 +50,7 @@ type Cavity { removed: List<Slot>, walls: List<Wall> }
 
 // Makes one tetrahedron and its four ghosts.
 pub fn Complex.new(points: [Point], corners: [Vertex; 4]) -> Complex {
-  proved require is_seed(points, corners)
+  proved require has_volume(points, corners)
 
   claim result.is_sound() and result.is_over(points)
   claim every vertex: Vertex { result.connects(vertex) == is_corner(corners, vertex) }
@@ -88,6 +92,7 @@ pub fn Complex.insert(edit self, points: [Point], vertex: Vertex, start: Vertex)
   proved require @is_sound(), @is_over(points), @connects(start)
   proved require vertex < points.size, vertex != infinity, @sites.is_free(points[vertex])
 
+  claim never panics except [out_of_slots]
   claim @is_sound() and @is_over(points)
   claim every other: Vertex {
     @connects(other) == (other == vertex or (old self).connects(other))
@@ -195,6 +200,7 @@ fn Complex.dig(edit self, points: [Point], first: Slot, point: Point) -> Cavity 
   proved require @is_hull(), @is_over(points), @sites.is_free(point)
   proved require @is_live(first), @drop(first, lift(point)) > 0
 
+  claim never panics
   claim identical(@sites, old @sites)
   claim result.is_complete(old self, lift(point)) and @is_without(old self, result.removed)
 
@@ -242,8 +248,10 @@ fn Complex.encloses(
   proved require whole.is_hull(), whole.is_over(points), whole.sites.is_free(point)
   proved require whole.is_live(slot), identical(@slots, whole.slots)
 
+  claim never panics
   claim result == (whole.drop(slot, lift(point)) > 0)
 
+  prove whole.sites.is_facet(whole.corners(slot))
   proof verdict_is_right(whole, slot, point)
   proof unfold whole.cell_by(slot)
   var judge = @slots[slot]
@@ -269,8 +277,9 @@ fn Complex.refill(
   vertex: Vertex,
   whole: ProofOnly<Complex>,
 ) {
-  proved require @awaits_refill(whole, cavity, vertex)
+  proved require @awaits_refill(whole, cavity, vertex), @is_over(points)
 
+  claim never panics except [out_of_slots]
   claim @is_sound() and identical(@sites, old @sites)
 
   for at, wall in cavity.walls {
@@ -310,8 +319,9 @@ fn Complex.build_on(
   vertex: Vertex,
   whole: ProofOnly<Complex>,
 ) {
-  proved require @is_refilling(whole, vertex), @is_bare(whole, wall)
+  proved require @is_refilling(whole, vertex), @is_bare(whole, wall), @is_over(points)
 
+  claim never panics except [out_of_slots]
   claim @adds_to(old self, whole, wall, vertex)
 
   proof bare_wall_has_one_link(self, whole, wall, vertex)
@@ -319,6 +329,8 @@ fn Complex.build_on(
   var built = Tetrahedron { corners: @slots[wall.removed].corners, neighbors: [unlinked; 4] }
   built.corners[wall.face] = vertex
   built.neighbors[wall.face] = outer
+  prove built.corners == joined(whole.corners(wall.removed), wall.face, vertex)
+  proof wall_faces_vertex(self, whole, wall, vertex, points)
   if not built.is_ghost() {
     [a, b, c, d] = built.positions(points)
     if volume(a, b, c, d) <= 0 { panic("every wall of a cavity faces the new point") }
@@ -326,6 +338,7 @@ fn Complex.build_on(
 
   slot = @add(built)
   prove slot != outer and slot != wall.removed and outer == whole.link(wall.removed, wall.face)
+  prove @link(outer, whole.back_face(wall.removed, wall.face)) == wall.removed
   back = position(@slots[outer].neighbors, wall.removed)
   prove @link(outer, back) == wall.removed
   prove back == whole.back_face(wall.removed, wall.face)
@@ -337,6 +350,7 @@ fn Complex.build_on(
 fn Complex.link_sides(edit self, wall: Wall, vertex: ProofOnly<Vertex>, whole: ProofOnly<Complex>) {
   proved require @is_linking(whole, vertex), @is_covered(whole, wall)
 
+  claim never panics
   claim @relinks(old self, whole) and @is_closed(@link(wall.removed, wall.face))
 
   built = @slots[wall.removed].neighbors[wall.face]
@@ -362,6 +376,7 @@ fn Complex.beside(
 ) -> (Slot, Corner) {
   proved require @is_linking(whole, vertex), @is_covered(whole, wall), side != wall.face
 
+  claim never panics
   claim @is_built(whole, result.0)
     and @meets(@link(wall.removed, wall.face), side, result.0, result.1)
 
@@ -369,7 +384,10 @@ fn Complex.beside(
   start = @slots[wall.removed]
   var from = wall.removed, exit = side, to = start.neighbors[side], tip = start.corners[wall.face]
   prove Turn { wall, side, from, exit, tip }.order(whole) == whole.corners(from)
+  proof turn_has_a_way_on(self, whole, vertex, Turn { wall, side, from, exit, tip })
   while @is_removed[to] {
+    invariant to < @slots.size and is_corner(@corners(to), tip)
+    invariant @is_live(to) or @link(to, whole.back_face(from, exit)) == from
     invariant to == @link(from, exit) and @is_turning(whole, Turn { wall, side, from, exit, tip })
 
     spec turn = Turn { wall, side, from, exit, tip }
@@ -378,6 +396,7 @@ fn Complex.beside(
     exit = position(here.corners, tip)
     proof turn_goes_on(self, whole, vertex, turn, entry, exit)
     (from, to, tip) = (to, here.neighbors[exit], here.corners[entry])
+    proof turn_has_a_way_on(self, whole, vertex, Turn { wall, side, from, exit, tip })
   }
 
   face = position(@slots[to].corners, tip)
@@ -386,6 +405,9 @@ fn Complex.beside(
 }
 
 fn Complex.set_link(edit self, from: Slot, face: Corner, to: Slot) {
+  proved require from < @slots.size
+
+  claim never panics
   claim @differs_only_in_links(old self)
   claim every slot: Slot {
     every side: Corner {
@@ -398,8 +420,11 @@ fn Complex.set_link(edit self, from: Slot, face: Corner, to: Slot) {
 }
 
 fn Complex.add(edit self, take tetrahedron: Tetrahedron) -> Slot {
-  proved require @has_room()
+  proved require @has_room(),
+    every vertex in tetrahedron.corners { vertex == infinity or vertex < @homes.size }
 
+  claim never panics except [out_of_slots]
+  claim @homes.size == old @homes.size
   claim @has_room() and identical(@sites, old @sites) and not (old self).is_taken(result)
   claim if (old @vacant).is_empty() {
     result == old @slots.size and @slots.size == result + 1 and @vacant.is_empty()
@@ -453,17 +478,22 @@ fn Complex.add(edit self, take tetrahedron: Tetrahedron) -> Slot {
 }
 
 fn Complex.new_slot(edit self) -> Slot {
-  if @slots.size == unlinked { panic("a mesh has room for only 2^32 - 1 tetrahedra") }
+  if @slots.size == unlinked { out_of_slots() }
   @slots.push(Tetrahedron { corners: [infinity; 4], neighbors: [unlinked; 4] })
   @is_removed.push(true)
   Slot(@slots.size - 1)
 }
+
+fn out_of_slots() -> never { panic("a mesh has room for only 2^32 - 1 tetrahedra") }
 
 pub fn map_corners<T, R: Plain>(items: [T; 4], convert: fn(T) -> R) -> [R; 4] {
   [convert(items[0]), convert(items[1]), convert(items[2]), convert(items[3])]
 }
 
 fn position(links: [u32; 4], wanted: u32) -> Corner {
+  proved require links.has(wanted)
+
+  claim never panics
   claim links[result] == wanted
 
   first_face(face => links[face] == wanted) else panic("neighbors share a face and link both ways")

@@ -5,7 +5,7 @@
 // it reached. Unlike a grid or a tree of boxes, this suits points of any spread, such as boreholes.
 
 import random { Rng }
-import ./complex { Complex, has_no_repeats, is_seed }
+import ./complex { Complex, has_no_repeats, has_volume }
 import ./geometry { Point, Vertex, infinity }
 import ./z_order
 
@@ -32,7 +32,7 @@ pub type Hierarchy {
   }
 
 pub fn Hierarchy.new(points: [Point], corners: [Vertex; 4]) -> Hierarchy {
-  proved require is_seed(points, corners)
+  proved require has_volume(points, corners)
 
   claim result.is_over(points)
   claim every vertex: Vertex { result.full.connects(vertex) == corners.has(vertex) }
@@ -127,7 +127,7 @@ spec fn Hierarchy.reaches(self, vertex: Vertex, height: Int) -> Bool {
 }
 
 pub spec fn Hierarchy.is_over(self, points: [Point]) -> Bool {
-  is_seed(points, @seed)
+  has_volume(points, @seed)
     and @full.is_over(points)
     and every sample in @samples { sample.is_over(points) }
 }

@@ -14,6 +14,7 @@ spec fn Complex.is_built(self, whole: Complex, slot: Slot) -> Bool {
 spec fn Complex.is_refilling(self, whole: Complex, vertex: Vertex) -> Bool {
   whole.is_sound()
     and @has_room()
+    and @has_room_for_homes()
     and @has_no_twins()
     and @sites.is_anchored()
     and @sites.extends(whole.sites, vertex)
@@ -160,6 +161,7 @@ spec fn Complex.adds_to(self, before: Complex, whole: Complex, wall: Wall, verte
   Wall { removed, face } = wall
   (built, outer) = (@link(removed, face), whole.link(removed, face))
   @has_room()
+    and @homes.size == before.homes.size
     and identical(@sites, before.sites)
     and not before.is_taken(built)
     and not before.is_live(built)
@@ -347,6 +349,14 @@ proof fn bare_wall_has_one_link(complex: Complex, whole: Complex, wall: Wall, ve
   spec outer = whole.link(wall.removed, wall.face)
 
   claim whole.is_live(outer)
+  claim complex.link(outer, whole.back_face(wall.removed, wall.face)) == wall.removed by {
+    side = Side { slot: wall.removed, face: wall.face }
+    links_are_mutual(whole, wall.removed, wall.face)
+    unfold complex.redirects_both_sides(whole)
+    prove complex.matches_other_side(whole, side)
+    unfold complex.matches_other_side(whole, side)
+  }
+
   claim every face: Corner {
     if complex.link(outer, face) == wall.removed {
       face == whole.back_face(wall.removed, wall.face)
@@ -354,6 +364,27 @@ proof fn bare_wall_has_one_link(complex: Complex, whole: Complex, wall: Wall, ve
   } by {
     links_are_mutual(whole, wall.removed, wall.face)
     prove whole.is_linked(outer, face) and whole.link(outer, face) == wall.removed
+  }
+}
+
+proof fn wall_faces_vertex(
+  complex: Complex,
+  whole: Complex,
+  wall: Wall,
+  vertex: Vertex,
+  points: [Point],
+) {
+  require complex.is_refilling(whole, vertex), complex.is_bare(whole, wall), complex.is_over(points)
+
+  spec built = joined(whole.corners(wall.removed), wall.face, vertex)
+
+  claim complex.sites.are_corners(built), is_corner(built, infinity) or has_volume(points, built)
+
+  (t, u) = (whole.corners(wall.removed), whole.corners(whole.link(wall.removed, wall.face)))
+  prove whole.is_linked(wall.removed, wall.face)
+  facets.wall_makes_facet(whole.sites, complex.sites, vertex, t, wall.face, u)
+  if not is_corner(joined(t, wall.face, vertex), infinity) {
+    facets.cell_has_volume(complex.sites, joined(t, wall.face, vertex), points[vertex])
   }
 }
 

@@ -20,6 +20,19 @@ spec fn Complex.is_turning(self, whole: Complex, turn: Turn) -> Bool {
     and whole.sites.is_order_of(turn.order(whole), whole.corners(turn.from))
 }
 
+proof fn turn_has_a_way_on(complex: Complex, whole: Complex, vertex: Vertex, turn: Turn) {
+  require complex.is_linking(whole, vertex), complex.is_turning(whole, turn)
+
+  spec to = complex.link(turn.from, turn.exit)
+
+  claim to < complex.slots.size, is_corner(complex.corners(to), turn.tip)
+  claim complex.is_live(to) or complex.link(to, whole.back_face(turn.from, turn.exit)) == turn.from
+
+  links_are_mutual(whole, turn.from, turn.exit)
+  prove is_corner(whole.corners(turn.from), turn.tip)
+    and whole.corners(turn.from)[turn.exit] != turn.tip
+}
+
 proof fn turn_goes_on(
   complex: Complex,
   whole: Complex,

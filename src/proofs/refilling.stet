@@ -18,6 +18,7 @@ proof fn refill_can_start(
   vertex: Vertex,
   point: Point,
 ) {
+  require complex.has_room_for_homes()
   require whole.is_sound(), not whole.sites.has(vertex), cavity.is_complete(whole, lift(point))
   require complex.is_without(whole, cavity.removed),
     identical(complex.sites, whole.sites.including(vertex, point))

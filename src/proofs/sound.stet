@@ -46,6 +46,12 @@ spec fn Complex.has_room(self) -> Bool {
     }
 }
 
+spec fn Complex.has_room_for_homes(self) -> Bool {
+  every vertex: Vertex {
+    if @connects(vertex) { vertex < @homes.size }
+  }
+}
+
 pub spec fn Complex.is_live(self, slot: Slot) -> Bool {
   slot < @slots.size and slot < @is_removed.size and not @is_removed[slot]
 }
@@ -129,8 +135,8 @@ proof fn links_are_mutual(complex: Complex, slot: Slot, face: Corner) {
   )
 }
 
-// Whether these can be the corners of a first tetrahedron.
-pub spec fn is_seed(points: [Point], corners: Corners) -> Bool {
+// Whether these are four of the points, in an order of positive volume.
+pub spec fn has_volume(points: [Point], corners: Corners) -> Bool {
   [a, b, c, d] = corners
   are_in(corners, points)
     and not is_corner(corners, infinity)
@@ -161,7 +167,7 @@ spec fn first_tetrahedra(corners: Corners) -> [Tetrahedron; 5] {
 }
 
 proof fn seed_is_hull(complex: Complex, points: [Point], corners: Corners) {
-  require is_seed(points, corners),
+  require has_volume(points, corners),
     identical(complex.sites, Sites.of(corners, placed(points, corners)))
   require every slot: Slot { complex.is_live(slot) == (slot < 5) }
   require complex.slots.size == 5,

@@ -10,11 +10,11 @@ import ./src/complex {
   map_corners, vertex_is_a_corner,
 }
 import ./src/geometry { Corner, Vertex, infinity, is_on_hull, volume_with }
+import ./src/hierarchy { Hierarchy, are_sites }
 import ./src/proofs/facets { Corners, far_corner, is_same, overlap, surrounds, weight_in }
 import ./src/proofs/vectors { Vector }
-import ./src/sphere { corner_has_no_depth, depth, encloses, is_delaunay, lift }
-import ./src/hierarchy { Hierarchy, are_sites }
 import ./src/span { Span, are_coplanar, span_decides_coplanarity }
+import ./src/sphere { corner_has_no_depth, depth, encloses, is_delaunay, lift }
 import ./src/weights {
   Probe, are_shares, beyond_hull_is_outside, far_query_is_outside, weights_of_probe,
 }
@@ -182,9 +182,7 @@ fn connect(points: [Point], corners: [Vertex; 4]) -> Hierarchy {
 
 fn vertices_between(first: Size, end: Size) -> List<Vertex> {
   claim has_no_repeats(result)
-  claim every vertex: Vertex { result.has(vertex) == (first <= vertex < end) } by {
-    prove if first <= vertex < end { result[vertex - first] == vertex }
-  }
+  claim every vertex: Vertex { result.has(vertex) == (first <= vertex < end) }
 
   List.filled_by(end - first, i => Vertex(first + i))
 }
@@ -321,7 +319,6 @@ pub fn Mesh.locate(self, query: Query) -> Location fails NoCell {
 
   proof cell_is_delaunay(self, cell)
   corners = connected.full.slots[slot].positions(@points)
-  prove corners == @positions(cell)
   (shares, total) = probe.weigh(corners)
   if total <= 0 { panic("every cell has a positive volume") }
   Location { cell, weights: shares, total }

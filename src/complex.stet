@@ -2,14 +2,17 @@
 //
 // Each face of the hull has a ghost on its outer side: a tetrahedron whose fourth corner is at
 // infinity. Every face then has two sides, and a point outside the hull is inserted like any other.
+//
+// proofs/sound.stet says what holds between insertions. A parameter called `whole` is only for the
+// proofs, and is the complex as it was before the insertion began.
 
 part proofs/sound, proofs/paths, proofs/digging, proofs/building, proofs/linking, proofs/refilling
 
+import ./geometry { Corner, Offset, Point, Vertex, determinant, infinity, volume, volume_with }
 import ./proofs/facets {
   Corners, Sites, far_corner, is_across, is_corner, is_same, joined, shares_face, turned, weight_in,
 }
 import ./proofs/vectors { Vector, sign_of_product, upward }
-import ./geometry { Corner, Offset, Point, Vertex, determinant, infinity, volume, volume_with }
 import ./sphere { lift }
 
 // A position in the list of tetrahedra. Using them all would take over 128 GB.
@@ -40,7 +43,7 @@ pub type Complex {
   is_removed: List<Bool> = [],
   vacant: List<Slot> = [],
   homes: List<Slot> = [],  // For each connected vertex, a tetrahedron that has it as a corner.
-  pub readonly sites: ProofOnly<Sites>,
+  pub readonly sites: ProofOnly<Sites>,  // The connected vertices, and where they are.
 }
 
 // A face between a removed tetrahedron and one that stays.
@@ -74,7 +77,6 @@ pub fn Complex.new(points: [Point], corners: [Vertex; 4]) -> Complex {
     // A ghost sees the face from the other side.
     ghost.corners.swap((face + 1) % 4, (face + 2) % 4)
     ghost.neighbors.swap((face + 1) % 4, (face + 2) % 4)
-    prove ghost == first_tetrahedra(corners)[face + 1] by { cases face }
     _ = complex.add(ghost)
   }
 
@@ -207,7 +209,6 @@ fn Complex.dig(edit self, points: [Point], first: Slot, point: Point) -> Cavity 
   var cavity = Cavity { removed: [first], walls: [] }, searched = 0
   @is_removed[first] = true
   while cavity.removed.get(searched) is some(removed) {
-    invariant cavity.is_right(old self, lift(point)) and cavity.removed.has(first)
     invariant @is_without(old self, cavity.removed)
       and searched >= 0
       and cavity.is_searched(old self, searched, 0)
@@ -294,7 +295,6 @@ fn Complex.refill(
 
   spec all_built = self
   for at, wall in cavity.walls {
-    invariant @relinks(all_built, whole)
     invariant every done in cavity.walls[..at] {
       @is_closed(all_built.link(done.removed, done.face))
     }
@@ -304,7 +304,6 @@ fn Complex.refill(
   }
 
   proof relinking_keeps_linking(all_built, self, whole, vertex)
-  prove every slot: Slot { cavity.removed.has(slot) == @is_dug(whole, slot) }
   proof refill_is_sound(self, whole, vertex, cavity.removed)
 
   // Linking reads the removed tetrahedra, so their slots can't be reused any sooner.
@@ -338,9 +337,7 @@ fn Complex.build_on(
 
   slot = @add(built)
   prove slot != outer and slot != wall.removed and outer == whole.link(wall.removed, wall.face)
-  prove @link(outer, whole.back_face(wall.removed, wall.face)) == wall.removed
   back = position(@slots[outer].neighbors, wall.removed)
-  prove @link(outer, back) == wall.removed
   prove back == whole.back_face(wall.removed, wall.face)
   @set_link(outer, back, slot)
   @set_link(wall.removed, wall.face, slot)
@@ -386,8 +383,6 @@ fn Complex.beside(
   prove Turn { wall, side, from, exit, tip }.order(whole) == whole.corners(from)
   proof turn_has_a_way_on(self, whole, vertex, Turn { wall, side, from, exit, tip })
   while @is_removed[to] {
-    invariant to < @slots.size and is_corner(@corners(to), tip)
-    invariant @is_live(to) or @link(to, whole.back_face(from, exit)) == from
     invariant to == @link(from, exit) and @is_turning(whole, Turn { wall, side, from, exit, tip })
 
     spec turn = Turn { wall, side, from, exit, tip }

@@ -54,7 +54,6 @@ pub fn Hierarchy.insert_all(edit self, points: [Point], take vertices: List<Vert
   prove has_no_repeats(vertices)
     and every vertex: Vertex { vertices.has(vertex) == (old vertices).has(vertex) }
   for at, vertex in vertices {
-    invariant @is_over(points)
     invariant every other: Vertex {
       @full.connects(other) == ((old @full).connects(other) or vertices[..at].has(other))
     }
@@ -76,11 +75,7 @@ fn Hierarchy.insert(edit self, points: [Point], vertex: Vertex) {
 
   var height = 0
   while @rng.below(thinning) == 0 { height += 1 }
-  while @samples.size < height {
-    invariant @is_over(points)
-
-    @samples.push(Complex(points, @seed))
-  }
+  while @samples.size < height { @samples.push(Complex(points, @seed)) }
 
   // Going up, each search only uses the levels that don't have the vertex yet.
   point = points[vertex]
@@ -112,6 +107,7 @@ fn Hierarchy.descend(self, points: [Point], point: Point, last_level: Size) -> V
 
   var vertex = @seed[0]
   for level in reverse last_level..@samples.size {
+    // Each search starts from a vertex that its level has too.
     invariant @reaches(vertex, level)
 
     vertex = @samples[level].vertex_near(points, point, vertex)

@@ -133,8 +133,5 @@ pub proof fn weights_of_probe(probe: Probe) {
     every face: Corner {
       probe.weight(corners, face) == weight_in(corners, face, probe.vector())
     }
-  } by {
-    unfold weight_in(corners, face, probe.vector())
-    cases face
   }
 }

@@ -207,19 +207,12 @@ proof fn building_keeps_refilling(step: Building) {
 
   claim step.after.is_refilling(step.whole, step.vertex)
 
-  building_keeps_old_slots(step)
   building_redirects_a_wall(step)
   building_redirects_both_sides(step)
   building_makes_a_facet(step)
   building_makes_no_twin(step)
   building_covers_one_wall(step)
   building_moves_homes(step)
-}
-
-proof fn building_keeps_old_slots(step: Building) {
-  require step.is_done()
-
-  claim step.after.keeps_old_slots(step.whole, step.vertex)
 }
 
 proof fn building_redirects_a_wall(step: Building) {
@@ -252,9 +245,6 @@ proof fn building_redirects_both_sides(step: Building) {
     if whole.is_live(side.slot) { after.matches_other_side(whole, side) }
   } by {
     links_are_mutual(whole, side.slot, side.face)
-    prove before.matches_other_side(whole, side)
-    unfold before.matches_other_side(whole, side)
-    unfold after.matches_other_side(whole, side)
   }
 }
 
@@ -301,7 +291,6 @@ proof fn building_covers_one_wall(step: Building) {
   claim step.after.builds_once(step.whole)
 
   Building { whole, before, after, wall, vertex } = step
-  unfold before.builds_once(whole)
   prove every other: Wall {
     every built: Slot {
       if after.is_dug(whole, other.removed) and after.stands_on(whole, built, other) {
@@ -319,9 +308,6 @@ proof fn building_covers_one_wall(step: Building) {
         other.face,
       )
       face_has_two_owners(whole, wall.removed, wall.face, other.removed)
-      prove other == wall
-    } else {
-      prove before.stands_on(whole, built, other)
     }
   }
 }
@@ -333,13 +319,6 @@ proof fn building_moves_homes(step: Building) {
 
   Building { whole, before, after, .. } = step
   unfold before.moves_homes(whole)
-  prove every vertex: Vertex {
-    if vertex != infinity {
-      after.has_moved(whole, vertex) or after.has_stayed(whole, vertex)
-    }
-  } by {
-    prove before.has_moved(whole, vertex) or before.has_stayed(whole, vertex)
-  }
 }
 
 // The tetrahedron outside a bare wall links to the cavity by that wall's face, and by no other.
@@ -352,18 +331,13 @@ proof fn bare_wall_has_one_link(complex: Complex, whole: Complex, wall: Wall, ve
   claim complex.link(outer, whole.back_face(wall.removed, wall.face)) == wall.removed by {
     side = Side { slot: wall.removed, face: wall.face }
     links_are_mutual(whole, wall.removed, wall.face)
-    unfold complex.redirects_both_sides(whole)
     prove complex.matches_other_side(whole, side)
-    unfold complex.matches_other_side(whole, side)
   }
 
   claim every face: Corner {
     if complex.link(outer, face) == wall.removed {
       face == whole.back_face(wall.removed, wall.face)
     }
-  } by {
-    links_are_mutual(whole, wall.removed, wall.face)
-    prove whole.is_linked(outer, face) and whole.link(outer, face) == wall.removed
   }
 }
 
@@ -381,7 +355,6 @@ proof fn wall_faces_vertex(
   claim complex.sites.are_corners(built), is_corner(built, infinity) or has_volume(points, built)
 
   (t, u) = (whole.corners(wall.removed), whole.corners(whole.link(wall.removed, wall.face)))
-  prove whole.is_linked(wall.removed, wall.face)
   facets.wall_makes_facet(whole.sites, complex.sites, vertex, t, wall.face, u)
   if not is_corner(joined(t, wall.face, vertex), infinity) {
     facets.cell_has_volume(complex.sites, joined(t, wall.face, vertex), points[vertex])

@@ -58,7 +58,6 @@ proof fn point_is_a_corner<Value: Owned>(mesh: Mesh<Value>, index: Int) {
 
   claim any cell: Cell { mesh.has_cell(cell) and cell.corners.has(index) }
 
-  point_is_a_site(mesh, index)
   (full, vertex) = (mesh.full(), Vertex(index))
   vertex_is_a_corner(full, full.home(vertex), vertex)
   prove every slot: Slot {

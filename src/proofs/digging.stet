@@ -30,7 +30,6 @@ proof fn walk_ends_in_sphere(complex: Complex, slot: Slot, point: Point) {
     prove every side: Side {
       if complex.leads_to(side, slot, lift(point)) { complex.drop(slot, lift(point)) > 0 }
     } by {
-      prove complex.is_linked(side.slot, side.face)
       facets.ghost_encloses_beyond(sites, complex.corners(side.slot), side.face, t, point)
     }
   }
@@ -51,10 +50,8 @@ proof fn verdict_is_right(complex: Complex, slot: Slot, point: Point) {
   claim below != 0, complex.verdict(slot, point) == (below > 0)
 
   (sites, t, judge) = (complex.sites, complex.corners(slot), complex.corners(complex.cell_by(slot)))
-  unfold complex.cell_by(slot)
   facets.cell_test_is_right(sites, judge, point)
   if t.find(infinity) is some(face) {
-    prove complex.is_linked(slot, face)
     facets.ghost_test_is_right(sites, t, point)
     if sites.volume(t, point) == 0 { facets.ghost_tie_is_right(sites, t, face, judge, point) }
   }

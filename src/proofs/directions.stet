@@ -9,16 +9,10 @@ pub spec fn Sites.center(self, t: Corners) -> Vector {
 
 proof fn drop_of_sum(sites: Sites, t: Corners, p: Vector, q: Vector) {
   claim sites.drop(t, p.plus(q)) == sites.drop(t, p) + sites.drop(t, q)
-
-  Frame { a, b, c, d } = sites.frame(t)
-  drops_add(a, b, c, d, p, q)
 }
 
 pub proof fn drop_of_negated(sites: Sites, t: Corners, p: Vector) {
   claim sites.drop(t, p.negated()) == -sites.drop(t, p)
-
-  Frame { a, b, c, d } = sites.frame(t)
-  drop_negates(a, b, c, d, p)
 }
 
 // The center of a facet's lifted corners is on its own hyperplane, and above every other's.
@@ -30,10 +24,11 @@ pub proof fn center_is_outside(sites: Sites, t: Corners, u: Corners) {
   claim if is_same(u, t) { below == 0 } else { below < 0 }
 
   Frame { a, b, c, d } = sites.frame(u)
-  unfold sites.center(u)
   drop_of_sum(sites, t, a, b)
   drop_of_sum(sites, t, a.plus(b), c)
   drop_of_sum(sites, t, a.plus(b).plus(c), d)
+
+  // None of u's corners is below t, and only those that t shares are on it.
   facet_is_empty(sites, t, u[0])
   facet_is_empty(sites, t, u[1])
   facet_is_empty(sites, t, u[2])
@@ -59,16 +54,15 @@ pub proof fn some_face_leads_toward(sites: Sites, t: Corners, u: Corners, q: Vec
   claim sites.leads_toward(t, sites.face_toward(t, u, q), u, q)
 
   center = sites.center(u)
-  center_is_outside(sites, t, u)
   center_is_outside(sites, u, u)
   sign_of_product(sites.drop(t, center), sites.drop(u, q))
-  prove sites.lead(t, u, center, q) < 0
   leads_add_up(sites, t, u, center, q)
+
+  // The sum is negative, so one of its four terms is.
   sign_of_lead(sites, t, 0, u, center, q)
   sign_of_lead(sites, t, 1, u, center, q)
   sign_of_lead(sites, t, 2, u, center, q)
   sign_of_lead(sites, t, 3, u, center, q)
-  unfold sites.face_toward(t, u, q)
 }
 
 proof fn sign_of_lead(sites: Sites, t: Corners, face: Corner, u: Corners, p: Vector, q: Vector) {
@@ -80,7 +74,6 @@ proof fn sign_of_lead(sites: Sites, t: Corners, face: Corner, u: Corners, p: Vec
   claim (lead > 0) == (not is_corner(u, t[face]) and sites.drop_with(t, face, q, p) < 0)
 
   facet_is_empty(sites, u, t[face])
-  sign_of_product(sites.drop(u, sites.lifted(t[face])), sites.drop_with(t, face, q, p))
 }
 
 pub proof fn center_is_in_no_other(sites: Sites, t: Corners, u: Corners) {
@@ -121,9 +114,6 @@ proof fn weights_are_volumes(sites: Sites, t: Corners, q: Vector) {
 
   Frame { a, b, c, d } = sites.frame(t)
   upward_measures_volume(q, b, c, d)
-  upward_measures_volume(a, q, c, d)
-  upward_measures_volume(a, b, q, d)
-  upward_measures_volume(a, b, c, q)
 }
 
 // A weight in a cell, from its corners' points.
@@ -153,11 +143,6 @@ pub proof fn weights_in_cell(sites: Sites, t: Corners, at: [Point; 4], q: Vector
 
   claim every face: Corner { sites.weight(t, face, q) == weight_in(at, face, q) }
 
-  prove sites.frame(t)
-      == Frame { a: lift(at[0]), b: lift(at[1]), c: lift(at[2]), d: lift(at[3]) } by {
-    corners_are_lifted(sites, t, at[0])
-  }
-
   weights_are_volumes(sites, t, q)
 }
 
@@ -172,8 +157,6 @@ pub proof fn weights_of_point(point: Point) {
     lifting_keeps_volume(a, point, c, d)
     lifting_keeps_volume(a, b, point, d)
     lifting_keeps_volume(a, b, c, point)
-    unfold weight_in(corners, face, lift(point))
-    cases face
   }
 }
 
@@ -194,10 +177,7 @@ pub proof fn far_corner_is_beyond(sites: Sites, t: Corners, face: Corner, u: Cor
   claim sites.weight(t, face, sites.lifted(u[far_corner(t, u)])) < 0
 
   far = u[far_corner(t, u)]
-  across_is_mutual(sites, t, face, u)
   facet_is_empty(sites, t, far)
-  facet_is_empty(sites, u, far)
-  sign_of_product(sites.drop(t, sites.lifted(far)), sites.drop(u, upward()))
   face_orders_spheres(sites, t, face, u, upward(), sites.lifted(far))
 }
 
@@ -207,7 +187,6 @@ pub proof fn only_shared_corners_weigh(sites: Sites, t: Corners, u: Corners, q: 
 
   claim every face: Corner { is_corner(u, t[face]) or sites.weight(t, face, q) == 0 } by {
     sign_of_lead(sites, t, face, u, upward(), q)
-    cases face
   }
 
   leads_add_up(sites, t, u, upward(), q)
@@ -215,7 +194,6 @@ pub proof fn only_shared_corners_weigh(sites: Sites, t: Corners, u: Corners, q: 
   prove every face: Corner {
     sites.lead_at(t, face, u, upward(), q) >= 0 and sites.lead_at(u, face, t, upward(), q) >= 0
   } by {
-    sign_of_lead(sites, t, face, u, upward(), q)
     sign_of_lead(sites, u, face, t, upward(), q)
   }
 }
@@ -235,7 +213,6 @@ pub proof fn ghost_encloses_beyond(
 
   claim sites.drop(ghost, lift(point)) > 0
 
-  across_is_mutual(sites, t, face, ghost)
   sides_are_opposite(sites, t, face, ghost, lift(point))
   weight_at_infinity(sites, ghost, far_corner(t, ghost), point)
   ghost_test_is_right(sites, ghost, point)
@@ -261,12 +238,9 @@ pub proof fn cell_encloses_contents(sites: Sites, t: Corners, point: Point) {
 
   [a, b, c, d] = sites.places(t, point)
   if sites.places(t, point).has(point) {
-    drop_of_cell(sites, t, point, lift(point))
     corners_have_no_drop(lift(a), lift(b), lift(c), lift(d))
   } else {
-    prove sites.frame(t) == Frame { a: lift(a), b: lift(b), c: lift(c), d: lift(d) } by {
-      corners_are_lifted(sites, t, point)
-    }
+    prove sites.frame(t) == Frame { a: lift(a), b: lift(b), c: lift(c), d: lift(d) }
 
     weights_are_volumes(sites, t, lift(point))
     lifting_keeps_volume(point, b, c, d)
@@ -290,13 +264,13 @@ pub proof fn far_side_excludes(sites: Sites, t: Corners, point: Point) {
   weights_are_volumes(sites, t, away)
   upward_measures_volume(a, b, c, d)
   drop_of_negated(sites, t, lift(point))
-  height_is_bounded(point)
+
+  // One floor is under all the corners, and over the opposite of any point.
   is_above_floor(sites, t[0])
   is_above_floor(sites, t[1])
   is_above_floor(sites, t[2])
   is_above_floor(sites, t[3])
   unfold sites.drop(t, upward())
-  unfold sites.drop(t, away)
   floor_separates(a, b, c, d, away, stretch())
 }
 
@@ -307,5 +281,4 @@ proof fn is_above_floor(sites: Sites, vertex: Vertex) {
 
   unfold sites.lifted(vertex)
   product_is_bounded(stretch(), stretch(), sites.anchor.mass, 4)
-  if sites.points.get(vertex) is some(point) { height_is_bounded(point) }
 }

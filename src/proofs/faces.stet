@@ -31,8 +31,6 @@ pub proof fn joined_has_one_old_face(
   require shares_face(u, side, joined(t, face, vertex))
 
   claim shares_face(t, face, u), if t == u { side == face }
-
-  cases face, side
 }
 
 // The corners of t, with others in place of the two that aren't on one of its edges.
@@ -52,14 +50,12 @@ proof fn order_keeps_outside(sites: Sites, order: Corners, t: Corners, vertex: V
 
   p = sites.lifted(vertex)
   leads_add_up(sites, order, t, upward(), p)
+
+  // Both orders have the same hyperplane, so neither leads.
   corner_has_no_drop(sites, t, order[0])
   corner_has_no_drop(sites, t, order[1])
   corner_has_no_drop(sites, t, order[2])
   corner_has_no_drop(sites, t, order[3])
-  prove sites.lead(order, t, upward(), p) == 0
-  facet_is_empty(sites, t, vertex)
-  sign_of_product(sites.drop(order, upward()), sites.drop(t, p))
-  sign_of_product(sites.drop(order, p), sites.drop(t, upward()))
 }
 
 // A turn around an edge, from t into u, keeps going the same way.
@@ -79,12 +75,10 @@ pub proof fn turning_keeps_order(
 
   claim sites.is_order_of(next, u) by {
     prove sites.are_corners(next) and is_same(next, u)
-    same_is_mutual(sites, next, u)
     order_keeps_outside(sites, order, t, tip)
     joining_negates(sites, order, face, tip)
     joining_negates(sites, joined(order, face, tip), side, order[face])
     prove joined(joined(order, face, tip), side, order[face]) == next
-    prove joined(order, face, tip)[side] == order[side]
     order_keeps_outside(sites, next, u, order[side])
   }
 }
@@ -95,9 +89,6 @@ proof fn joining_negates(sites: Sites, t: Corners, face: Corner, vertex: Vertex)
 
   Frame { a, b, c, d } = sites.frame(t)
   trading_places_negates(a, b, c, d, sites.lifted(vertex))
-  unfold sites.drop(joined(t, face, vertex), sites.lifted(t[face]))
-  unfold sites.drop(t, sites.lifted(vertex))
-  cases face
 }
 
 pub proof fn swapping_negates(sites: Sites, t: Corners, face: Corner, side: Corner) {
@@ -108,11 +99,7 @@ pub proof fn swapping_negates(sites: Sites, t: Corners, face: Corner, side: Corn
   swapped = turned(t, face, t[side], side, t[face])
   (f, g) = (sites.frame(t), sites.frame(swapped))
   upward_measures_volume(f.a, f.b, f.c, f.d)
-  upward_measures_volume(g.a, g.b, g.c, g.d)
   any_swap_negates(f.a, f.b, f.c, f.d)
-  unfold sites.drop(t, upward())
-  unfold sites.drop(swapped, upward())
-  cases face, side
 }
 
 proof fn any_swap_negates(a: Vector, b: Vector, c: Vector, d: Vector) {

@@ -9,9 +9,9 @@ import ../sphere {
   lifting_keeps_volume, signs_scale, stretch,
 }
 import ./vectors {
-  Frame, Vector, corners_have_no_drop, drop, exchange, product_is_bounded, drop_negates, drops_add,
-  floor_separates, sign_of_product, trading_places_negates, upward, upward_measures_volume,
-  volume_is_small, volume_of,
+  Frame, Vector, corners_have_no_drop, drop, exchange, floor_separates, product_is_bounded,
+  sign_of_product, trading_places_negates, upward, upward_measures_volume, volume_is_small,
+  volume_of,
 }
 
 pub type Corners = [Vertex; 4]
@@ -127,7 +127,6 @@ pub proof fn facet_is_empty(sites: Sites, t: Corners, vertex: Vertex) {
   claim if is_corner(t, vertex) { below == 0 } else { below < 0 }
 
   corner_has_no_drop(sites, t, vertex)
-  unfold sites.is_facet(t)
 }
 
 proof fn corner_has_no_drop(sites: Sites, t: Corners, vertex: Vertex) {
@@ -135,7 +134,6 @@ proof fn corner_has_no_drop(sites: Sites, t: Corners, vertex: Vertex) {
 
   Frame { a, b, c, d } = sites.frame(t)
   corners_have_no_drop(a, b, c, d)
-  unfold sites.drop(t, sites.lifted(vertex))
 }
 
 // If p is outside both spheres, this is positive when q is deeper in t than in u, relative to p.
@@ -170,11 +168,12 @@ proof fn lead_across_face(
   claim sites.lead(t, u, p, q) == sites.lead_at(t, face, u, p, q)
 
   leads_add_up(sites, t, u, p, q)
+
+  // The three shared corners add nothing to the sum.
   corner_has_no_drop(sites, u, t[0])
   corner_has_no_drop(sites, u, t[1])
   corner_has_no_drop(sites, u, t[2])
   corner_has_no_drop(sites, u, t[3])
-  cases face
 }
 
 // The spheres through one face are in a single order, from one side of it to the other.
@@ -192,8 +191,6 @@ pub proof fn face_orders_spheres(
   claim (sites.lead(t, u, p, q) < 0) == (sites.drop_with(t, face, q, p) > 0)
 
   lead_across_face(sites, t, face, u, p, q)
-  facet_is_empty(sites, u, t[face])
-  sign_of_product(sites.drop(u, sites.lifted(t[face])), sites.drop_with(t, face, q, p))
 }
 
 // Which corner of u isn't one of t's.
@@ -210,7 +207,6 @@ pub proof fn across_is_mutual(sites: Sites, t: Corners, face: Corner, u: Corners
   claim is_across(u, far_corner(t, u), t)
 
   unfold far_corner(t, u)
-  cases face
 }
 
 // No three facets share a face.
@@ -230,10 +226,9 @@ pub proof fn face_has_two_sides(sites: Sites, t: Corners, face: Corner, u: Corne
   } else {
     facet_is_empty(sites, t, p)
     facet_is_empty(sites, t, q)
-    facet_is_empty(sites, u, p)
-    facet_is_empty(sites, u, q)
     facet_is_empty(sites, w, p)
-    facet_is_empty(sites, w, q)
+
+    // The two far corners would each have to come before the other in the face's order.
     prove sites.lead(t, u, sites.lifted(p), sites.lifted(q)) > 0
     prove sites.lead(t, w, sites.lifted(p), sites.lifted(q)) < 0
     face_orders_spheres(sites, t, face, u, sites.lifted(p), sites.lifted(q))
@@ -268,32 +263,11 @@ pub proof fn including_extends(sites: Sites, added: Vertex, point: Point) {
   claim next.extends(sites, added), next.lifted(added) == lift(point)
 }
 
-proof fn drop_is_kept(sites: Sites, next: Sites, added: Vertex, t: Corners, p: Vector) {
-  require next.extends(sites, added), sites.is_facet(t)
-
-  claim next.frame(t) == sites.frame(t), next.drop(t, p) == sites.drop(t, p)
-
-  prove next.frame(t) == sites.frame(t)
-
-  unfold next.drop(t, p)
-  unfold sites.drop(t, p)
-}
-
 // A facet stays one if the new vertex is outside its sphere.
 pub proof fn facet_is_kept(sites: Sites, next: Sites, added: Vertex, t: Corners) {
   require next.extends(sites, added), sites.is_facet(t), sites.drop(t, next.lifted(added)) < 0
 
   claim next.is_facet(t)
-
-  drop_is_kept(sites, next, added, t, upward())
-  prove every vertex: Vertex {
-    if next.has(vertex) and not is_corner(t, vertex) { next.drop(t, next.lifted(vertex)) < 0 }
-  } by {
-    drop_is_kept(sites, next, added, t, next.lifted(vertex))
-    if vertex != added { facet_is_empty(sites, t, vertex) }
-  }
-
-  unfold next.is_facet(t)
 }
 
 // If the new vertex is inside the sphere on just one side of a face, they make a new facet.
@@ -311,42 +285,15 @@ pub proof fn wall_makes_facet(
   claim next.is_facet(joined(t, face, added))
 
   (built, q) = (joined(t, face, added), next.lifted(added))
-  prove next.drop(built, upward()) < 0 by {
-    drop_of_joined(sites, next, added, t, face, upward())
-    sphere_is_between(sites, t, face, u, upward(), q)
-  }
+  prove next.drop(built, upward()) < 0 by { sphere_is_between(sites, t, face, u, upward(), q) }
 
   prove every vertex: Vertex {
     if next.has(vertex) and not is_corner(built, vertex) {
       next.drop(built, next.lifted(vertex)) < 0
     }
   } by {
-    facet_is_empty(sites, t, vertex)
-    facet_is_empty(sites, u, vertex)
-    drop_of_joined(sites, next, added, t, face, sites.lifted(vertex))
     sphere_is_between(sites, t, face, u, sites.lifted(vertex), q)
   }
-
-  prove next.are_corners(built)
-  unfold next.is_facet(built)
-}
-
-proof fn drop_of_joined(
-  sites: Sites,
-  next: Sites,
-  added: Vertex,
-  t: Corners,
-  face: Corner,
-  p: Vector,
-) {
-  require next.extends(sites, added), sites.is_facet(t)
-
-  claim next.drop(joined(t, face, added), p) == sites.drop_with(t, face, next.lifted(added), p)
-
-  drop_is_kept(sites, next, added, t, p)
-  unfold next.drop(joined(t, face, added), p)
-  unfold sites.drop_with(t, face, next.lifted(added), p)
-  cases face
 }
 
 // What's outside the spheres on both sides of a wall is outside the new one.
@@ -364,7 +311,5 @@ proof fn sphere_is_between(
 
   claim sites.drop_with(t, face, q, p) < 0
 
-  sign_of_product(sites.drop(t, p), sites.drop(u, q))
-  sign_of_product(sites.drop(t, q), sites.drop(u, p))
   face_orders_spheres(sites, t, face, u, p, q)
 }

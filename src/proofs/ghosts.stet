@@ -28,9 +28,7 @@ pub proof fn cell_has_volume(sites: Sites, t: Corners, point: Point) {
   claim sites.volume(t, point) > 0
 
   [a, b, c, d] = sites.places(t, point)
-  drop_of_cell(sites, t, point, upward())
   upward_measures_volume(lift(a), lift(b), lift(c), lift(d))
-  lifting_keeps_volume(a, b, c, d)
 }
 
 proof fn drop_of_cell(sites: Sites, t: Corners, point: Point, p: Vector) {
@@ -41,7 +39,6 @@ proof fn drop_of_cell(sites: Sites, t: Corners, point: Point, p: Vector) {
   claim sites.drop(t, p) == drop(lift(at[0]), lift(at[1]), lift(at[2]), lift(at[3]), p)
 
   corners_are_lifted(sites, t, point)
-  unfold sites.drop(t, p)
 }
 
 proof fn corners_are_lifted(sites: Sites, t: Corners, point: Point) {
@@ -77,7 +74,6 @@ pub proof fn ghost_test_is_right(sites: Sites, t: Corners, point: Point) {
   prove sites.drop(t, lift(point)) == -drop(lift(a), lift(b), lift(c), lift(d), sites.summit()) by {
     corners_are_lifted(sites, t, point)
     trading_places_negates(lift(a), lift(b), lift(c), lift(d), sites.summit())
-    unfold sites.drop(t, lift(point))
   }
 
   summit_is_above(sites, a, b, c, d)
@@ -99,8 +95,6 @@ pub proof fn ghost_tie_is_right(
 
   weight_at_infinity(sites, t, face, point)
   face_orders_spheres(sites, t, face, behind, upward(), lift(point))
-  sign_of_product(sites.drop(t, upward()), sites.drop(behind, lift(point)))
-  sign_of_product(sites.drop(t, lift(point)), sites.drop(behind, upward()))
 }
 
 // Infinity is so high that its lean can't take it under any hyperplane that isn't upright.
@@ -118,7 +112,6 @@ proof fn summit_is_above(sites: Sites, a: Point, b: Point, c: Point, d: Point) {
   lean_is_slight(sites, d, a, b, c)
   lifting_keeps_volume(a, b, c, d)
   signs_scale(sites.summit().height, volume_of(lift(a), lift(b), lift(c), lift(d)))
-  unfold drop(lift(a), lift(b), lift(c), lift(d), sites.summit())
 }
 
 proof fn lean_is_slight(sites: Sites, a: Point, b: Point, c: Point, d: Point) {
@@ -128,10 +121,8 @@ proof fn lean_is_slight(sites: Sites, a: Point, b: Point, c: Point, d: Point) {
 
   claim -(1 << 166) * stretch() <= lean <= (1 << 166) * stretch()
 
-  size = volume_of(lift(b), lift(c), lift(d), sites.summit())
   volume_is_small(lift(b), lift(c), lift(d), sites.summit())
   height_is_bounded(a)
-  product_is_bounded(lift(a).height, (1 << 62) * stretch(), size, 1 << 104)
 }
 
 pub proof fn delaunay_is_a_facet(sites: Sites, t: Corners, at: [Point; 4], points: [Point]) {
@@ -147,7 +138,6 @@ pub proof fn delaunay_is_a_facet(sites: Sites, t: Corners, at: [Point; 4], point
 
   [a, b, c, d] = at
   prove a != b and a != c and a != d and b != c and b != d and c != d
-  prove sites.are_corners(t)
   drop_of_cell(sites, t, a, upward())
   upward_measures_volume(lift(a), lift(b), lift(c), lift(d))
   lifting_keeps_volume(a, b, c, d)
@@ -162,8 +152,6 @@ pub proof fn delaunay_is_a_facet(sites: Sites, t: Corners, at: [Point; 4], point
       encloses_means_below(a, b, c, d, sites.points[vertex])
     }
   }
-
-  unfold sites.is_facet(t)
 }
 
 // The sites of a first tetrahedron, anchored at its center.
@@ -191,15 +179,12 @@ pub proof fn first_facets(sites: Sites, t: Corners, at: [Point; 4]) {
   claim sites.is_facet([t[3], t[1], infinity, t[0]]), sites.is_facet([t[1], t[0], t[2], infinity])
 
   Frame { a, b, c, d } = sites.frame(t)
-  prove a == lift(at[0]) and b == lift(at[1]) and c == lift(at[2]) and d == lift(at[3]) by {
-    corners_are_lifted(sites, t, at[0])
-  }
+  prove a == lift(at[0]) and b == lift(at[1]) and c == lift(at[2]) and d == lift(at[3])
 
   prove sites.lifted(infinity) == sites.summit()
   summit_is_above(sites, at[0], at[1], at[2], at[3])
   lifting_keeps_volume(at[0], at[1], at[2], at[3])
   five_sides_face_out(a, b, c, d, sites.lifted(infinity))
-  facet_among_five(sites, t, infinity)
   facet_among_five(sites, [infinity, t[2], t[1], t[3]], t[0])
   facet_among_five(sites, [t[0], infinity, t[3], t[2]], t[1])
   facet_among_five(sites, [t[3], t[1], infinity, t[0]], t[2])
@@ -241,7 +226,4 @@ proof fn facet_among_five(sites: Sites, t: Corners, fifth: Vertex) {
   claim sites.is_facet(t)
 
   upward_measures_volume(sites.frame(t).a, sites.frame(t).b, sites.frame(t).c, sites.frame(t).d)
-  unfold sites.drop(t, upward())
-  unfold sites.drop(t, sites.lifted(fifth))
-  unfold sites.is_facet(t)
 }

@@ -30,7 +30,6 @@ proof fn bulk_grows(low: Int, high: Int) {
 
   claim (1 << 100) * bulk_at(low) <= bulk_at(high)
 
-  unfold bulk_at(high)
   if low < high - 1 { bulk_grows(low, high - 1) }
 }
 
@@ -51,19 +50,10 @@ spec fn height(point: Point) -> Int {
   stretch() * square_length(point.x, point.y, point.z) - bulk_at(rank(point))
 }
 
-proof fn stretch_dwarfs_bulk(point: Point) {
-  claim (1 << 100) * bulk_at(rank(point)) <= stretch()
-
-  unfold stretch()
-  bulk_grows(rank(point), 1 << 94)
-}
-
 pub proof fn height_is_bounded(point: Point) {
   claim -stretch() <= lift(point).height <= (1 << 62) * stretch()
 
-  stretch_dwarfs_bulk(point)
   prove 0 <= square_length(point.x, point.y, point.z) <= 1 << 62
-  unfold height(point)
 }
 
 pub proof fn lifting_keeps_volume(a: Point, b: Point, c: Point, d: Point) {
@@ -83,17 +73,8 @@ pub proof fn encloses_means_below(a: Point, b: Point, c: Point, d: Point, point:
   weights_balance([a, b, c, d], point)
   drop_weighs_heights(a, b, c, d, point)
   heights_give_depth([a, b, c, d], weights, point)
-  volume_is_bounded(a, b, c, d)
-  volume_is_bounded(point, b, c, d)
-  volume_is_bounded(a, point, c, d)
-  volume_is_bounded(a, b, point, d)
-  volume_is_bounded(a, b, c, point)
   bulk_breaks_ties([a, b, c, d], weights, point)
   signs_scale(stretch(), depth([a, b, c, d], point))
-}
-
-proof fn volume_is_bounded(a: Point, b: Point, c: Point, d: Point) {
-  claim is_weight(determinant(a, b, c, d))
 }
 
 spec fn is_weight(n: Int) -> Bool { -(1 << 96) < n < 1 << 96 }
@@ -107,14 +88,12 @@ proof fn drop_weighs_heights(a: Point, b: Point, c: Point, d: Point, point: Poin
   claim drop(lift(a), lift(b), lift(c), lift(d), lift(point))
     == weighted_heights([a, b, c, d], weights_at([a, b, c, d], point), point)
 
-  weights_balance([a, b, c, d], point)
   volume_alternates(lift(a), lift(b), lift(c), lift(d), lift(point))
   lifting_keeps_volume(a, b, c, d)
   lifting_keeps_volume(point, b, c, d)
   lifting_keeps_volume(a, point, c, d)
   lifting_keeps_volume(a, b, point, d)
   lifting_keeps_volume(a, b, c, point)
-  unfold drop(lift(a), lift(b), lift(c), lift(d), lift(point))
 }
 
 // What the five points' bulks add to a drop.
@@ -138,16 +117,9 @@ proof fn heights_give_depth(corners: [Point; 4], w: Weights, point: Point) {
   claim weighted_heights(corners, w, point)
     == stretch() * weighted_squares(corners, w, point) + tilt(corners, w, point)
 
-  parallel_axis(corners, w, point, Point { x: 0, y: 0, z: 0 })
-  unfold height(point)
-  unfold pull(point, total(w))
-  unfold height(corners[0])
   unfold pull(corners[0], w.a)
-  unfold height(corners[1])
   unfold pull(corners[1], w.b)
-  unfold height(corners[2])
   unfold pull(corners[2], w.c)
-  unfold height(corners[3])
   unfold pull(corners[3], w.d)
 }
 
@@ -159,12 +131,6 @@ proof fn bulk_breaks_ties(corners: [Point; 4], w: Weights, point: Point) {
 
   claim -stretch() < tilted < stretch()
   claim tilted != 0, (tilted > 0) == is_tie_inside(corners, w, point)
-
-  stretch_dwarfs_bulk(point)
-  stretch_dwarfs_bulk(corners[0])
-  stretch_dwarfs_bulk(corners[1])
-  stretch_dwarfs_bulk(corners[2])
-  stretch_dwarfs_bulk(corners[3])
 }
 
 pub proof fn signs_scale(scale: Int, n: Int) {
@@ -187,7 +153,6 @@ pub proof fn encloses_contents(a: Point, b: Point, c: Point, d: Point, point: Po
 
   claim encloses([a, b, c, d], point)
 
-  weights_balance([a, b, c, d], point)
   squares_are_positive([a, b, c, d], weights_at([a, b, c, d], point), point)
 }
 

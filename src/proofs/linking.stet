@@ -61,8 +61,6 @@ proof fn turn_goes_on(
       and complex.corners(to) == u
     prove is_across(order, turn.side, u)
     facets.turning_keeps_order(whole.sites, order, turn.wall.face, turn.side, t, u, u[entry])
-    prove Turn { ..turn, from: to, exit, tip: u[entry] }.order(whole)
-      == turned(order, turn.wall.face, u[entry], turn.side, order[turn.wall.face])
   }
 }
 
@@ -83,8 +81,6 @@ proof fn turn_ends(complex: Complex, whole: Complex, vertex: Vertex, turn: Turn,
 
   claim complex.is_built(whole, to) and complex.meets(built, turn.side, to, face) by {
     (start, t) = (whole.corners(turn.wall.removed), whole.corners(turn.from))
-    prove whole.is_linked(turn.from, turn.exit)
-      and not complex.is_bare(whole, Wall { removed: turn.from, face: turn.exit })
     prove complex.is_redirected(whole, turn.from, turn.exit)
     prove complex.corners(to) == joined(t, turn.exit, vertex)
     prove complex.corners(built) == joined(start, turn.wall.face, vertex)
@@ -105,8 +101,6 @@ proof fn turn_never_reverses(complex: Complex, whole: Complex, vertex: Vertex, t
   start = whole.corners(wall.removed)
   if tip == start[side] {
     face_has_two_owners(whole, wall.removed, wall.face, from)
-    prove from == wall.removed
-    prove start[exit] == start[wall.face]
     facets.swapping_negates(whole.sites, start, wall.face, side)
   }
 }
@@ -123,8 +117,6 @@ proof fn walls_meet(whole: Complex, vertex: Vertex, turn: Turn, face: Corner) {
   require turn.side != turn.wall.face, turn.tip != start[turn.side], other[face] == turn.tip
 
   claim is_across(built, turn.side, other), is_across(other, face, built)
-
-  cases turn.side, turn.wall.face
 }
 
 // Whether the only changes are links, from what's been built to its right neighbors.
@@ -143,25 +135,14 @@ proof fn relinking_keeps_linking(before: Complex, after: Complex, whole: Complex
   claim after.is_linking(whole, vertex)
 
   prove after.redirects_both_sides(whole) by {
-    unfold before.redirects_both_sides(whole)
     prove every side: Side {
       if whole.is_live(side.slot) { after.matches_other_side(whole, side) }
-    } by {
-      prove before.matches_other_side(whole, side) and whole.is_linked(side.slot, side.face)
-      unfold before.matches_other_side(whole, side)
-      unfold after.matches_other_side(whole, side)
     }
   }
 
-  prove after.builds_once(whole) by {
-    unfold before.builds_once(whole)
-    unfold after.builds_once(whole)
-  }
+  prove after.builds_once(whole)
 
-  prove after.moves_homes(whole) by {
-    unfold before.moves_homes(whole)
-    unfold after.moves_homes(whole)
-  }
+  prove after.moves_homes(whole)
 }
 
 spec fn Complex.is_closed(self, slot: Slot) -> Bool {

@@ -89,7 +89,6 @@ proof fn walk_out_is_outside<Value: Owned>(mesh: Mesh<Value>, slot: Slot, probe:
     }
   } by {
     cell = cell_at(mesh.full(), side.slot)
-    prove mesh.has_cell(cell)
     only_inner_faces_are_shared(mesh, cell, side.face)
     weights_in_mesh(mesh, cell, probe.vector())
     weights_of_probe(probe)

@@ -33,8 +33,6 @@ pub proof fn beyond_hull_is_outside(
   prove every point in points { barrier.excess(Query(point.x, point.y, point.z)) <= 0 } by {
     barrier_measures_volume(corners, face, point)
   }
-
-  prove barrier.separates(points, probe.query())
 }
 
 spec fn barrier_at(corners: [Point; 4], face: Corner) -> Barrier {
@@ -55,15 +53,11 @@ spec fn barrier_through(a: Point, b: Point, c: Point) -> Barrier {
 
 proof fn barrier_measures_weight(corners: [Point; 4], face: Corner, probe: Probe) {
   claim barrier_at(corners, face).excess(probe.query()) == -probe.weight(corners, face)
-
-  unfold barrier_at(corners, face)
-  cases face
 }
 
 proof fn barrier_measures_volume(corners: [Point; 4], face: Corner, point: Point) {
   claim barrier_at(corners, face).excess(Query(point.x, point.y, point.z))
     == -volume_with(corners, face, point)
 
-  unfold barrier_at(corners, face)
   cases face
 }

@@ -36,8 +36,6 @@ proof fn fewer_are_ahead(complex: Complex, from: Slot, to: Slot, p: Vector, q: V
   decreases end
   claim complex.count_ahead(to, p, q, end) + Int(to < end) <= complex.count_ahead(from, p, q, end)
 
-  unfold complex.count_ahead(to, p, q, end)
-  unfold complex.count_ahead(from, p, q, end)
   if end > 0 {
     last = Slot(end - 1)
     fewer_are_ahead(complex, from, to, p, q, end - 1)
@@ -56,10 +54,6 @@ proof fn ratios_are_ordered(a: Int, x: Int, b: Int, y: Int, c: Int, z: Int) {
   require a < 0, b < 0, a * y - x * b < 0
 
   claim if c < 0 and b * z - y * c < 0 { a * z - x * c < 0 }
-
-  sign_of_product(c, a * y - x * b)
-  sign_of_product(a, b * z - y * c)
-  sign_of_product(b, a * z - x * c)
 }
 
 // Whether the line from p to q leaves a tetrahedron's cone by this face. If p is upward, that just
@@ -83,8 +77,6 @@ proof fn step_gains(complex: Complex, slot: Slot, face: Corner, p: Vector, q: Ve
   facets.face_orders_spheres(complex.sites, complex.corners(slot), face, complex.corners(to), p, q)
   if complex.drop(slot, p) < 0 and complex.drop(to, p) < 0 {
     fewer_are_ahead(complex, slot, to, p, q, 1 << 32)
-    unfold complex.steps_left(slot, p, q)
-    unfold complex.steps_left(to, p, q)
   }
 }
 
@@ -135,11 +127,7 @@ proof fn path_enters(
   facets.center_is_outside(sites, t, u)
   facets.some_face_leads_toward(sites, t, u, q)
   step_gains(complex, from, face, center, q)
-  if region.has(next) {
-    side = Side { slot: from, face }
-    prove complex.enters(side.slot, side.face, region, q, pivot)
-  } else {
-    facets.center_is_outside(sites, complex.corners(next), u)
+  if not region.has(next) {
     sign_of_product(complex.drop(from, center), complex.drop(next, q))
     sign_of_product(complex.drop(from, q), complex.drop(next, center))
     path_enters(complex, next, goal, region, q, pivot)
@@ -168,7 +156,6 @@ proof fn vertex_is_reached(complex: Complex, from: Slot, vertex: Vertex, point: 
   claim any slot: Slot { complex.holds_cell(slot) and complex.is_around(slot, vertex) }
 
   (sites, t) = (complex.sites, complex.corners(from))
-  prove sites.lifted(vertex) == lift(point) by { unfold sites.lifted(vertex) }
   if complex.exit_toward(from, lift(point)) is some(face) {
     next = complex.link(from, face)
     step_gains(complex, from, face, upward(), lift(point))
@@ -181,7 +168,6 @@ proof fn vertex_is_reached(complex: Complex, from: Slot, vertex: Vertex, point: 
   } else {
     facets.cell_encloses_contents(sites, t, point)
     facets.facet_is_empty(sites, t, vertex)
-    prove complex.is_around(from, vertex)
   }
 }
 
@@ -223,7 +209,6 @@ proof fn some_sphere_excludes(complex: Complex, from: Slot, point: Point) {
     some_sphere_excludes(complex, complex.link(from, face), point)
   } else {
     facets.far_side_excludes(complex.sites, complex.corners(from), point)
-    prove complex.drop(from, lift(point)) <= 0
   }
 }
 

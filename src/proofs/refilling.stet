@@ -27,13 +27,7 @@ proof fn refill_can_start(
 
   facets.including_extends(whole.sites, vertex, point)
   prove complex.keeps_old_slots(whole, vertex)
-  prove every side: Side { complex.matches_other_side(whole, side) } by {
-    unfold complex.matches_other_side(whole, side)
-  }
 
-  unfold complex.redirects_both_sides(whole)
-  unfold complex.builds_once(whole)
-  unfold complex.moves_homes(whole)
   prove complex.is_refilling(whole, vertex)
   prove every wall: Wall { complex.is_bare(whole, wall) == cavity.walls.has(wall) }
 }
@@ -49,7 +43,6 @@ proof fn refill_is_sound(complex: Complex, whole: Complex, added: Vertex, dug: [
   claim complex.is_sound()
 
   refill_makes_a_hull(complex, whole, added)
-  something_is_kept(complex, whole, added)
   prove every vertex: Vertex {
     if complex.connects(vertex) { complex.is_around(complex.home(vertex), vertex) }
   } by {
@@ -91,7 +84,6 @@ proof fn kept_slot_is_linked(complex: Complex, whole: Complex, vertex: Vertex, s
 
   Side { slot, face } = side
   links_are_mutual(whole, slot, face)
-  unfold complex.redirects_both_sides(whole)
   prove complex.matches_other_side(whole, side)
   unfold complex.matches_other_side(whole, side)
   prove not complex.is_bare(whole, Wall {
@@ -125,9 +117,7 @@ proof fn refill_finds_a_home(
     vertex_is_a_corner(complex, live, vertex)
   }
 
-  unfold complex.moves_homes(whole)
   if not complex.has_moved(whole, vertex) {
-    prove complex.has_stayed(whole, vertex)
     prove every slot: Slot {
       if complex.is_around(slot, vertex) { complex.is_around(whole.home(vertex), vertex) }
     } by {
@@ -142,7 +132,6 @@ proof fn something_is_kept(complex: Complex, whole: Complex, added: Vertex) {
   claim any slot: Slot { complex.is_live(slot) }
 
   point = complex.sites.points[added]
-  prove complex.sites.lifted(added) == lift(point) by { unfold complex.sites.lifted(added) }
   prove every live: Slot {
     if whole.is_live(live) {
       any slot: Slot { complex.is_live(slot) }
@@ -172,13 +161,10 @@ proof fn home_is_kept(
   prove whole.is_around(slot, vertex) and whole.is_around(home, vertex)
   if dug.has(home) {
     facets.drop_of_negated(whole.sites, whole.corners(slot), upward())
-    facets.drop_of_negated(whole.sites, whole.corners(home), upward())
     prove every side: Side {
       not whole.enters(side.slot, side.face, dug, downward, vertex)
     } by {
       kept_slot_is_linked(complex, whole, added, side)
-      prove complex.is_redirected(whole, side.slot, side.face)
-      prove complex.is_around(complex.link(side.slot, side.face), vertex)
     }
 
     path_enters(whole, slot, home, dug, downward, vertex)

@@ -96,9 +96,7 @@ pub proof fn face_has_two_owners(complex: Complex, slot: Slot, face: Corner, oth
 
   (t, u) = (complex.corners(slot), complex.corners(other))
   prove complex.is_linked(slot, face)
-  if is_corner(u, t[face]) {
-    prove is_same(t, u)
-  } else {
+  if not is_corner(u, t[face]) {
     facets.face_has_two_sides(complex.sites, t, face, u, complex.corners(complex.link(slot, face)))
   }
 }
@@ -120,19 +118,7 @@ proof fn links_are_mutual(complex: Complex, slot: Slot, face: Corner) {
   claim complex.back_face(other, back) == face
 
   prove complex.is_linked(slot, face)
-  facets.across_is_mutual(
-    complex.sites,
-    complex.corners(slot),
-    face,
-    complex.corners(complex.link(slot, face)),
-  )
   face_has_two_owners(complex, complex.link(slot, face), complex.back_face(slot, face), slot)
-  facets.across_is_mutual(
-    complex.sites,
-    complex.corners(complex.link(slot, face)),
-    complex.back_face(slot, face),
-    complex.corners(slot),
-  )
 }
 
 // Whether these are four of the points, in an order of positive volume.
@@ -180,18 +166,11 @@ proof fn seed_is_hull(complex: Complex, points: [Point], corners: Corners) {
   prove at[1] != at[2] and at[1] != at[3] and at[2] != at[3]
   prove complex.sites.are_corners(corners)
   facets.first_facets(complex.sites, corners, at)
-  prove every slot: Slot {
-    if slot < 5 { complex.sites.is_facet(complex.corners(slot)) }
-  } by {
-    cases slot
-  }
 
   prove every slot: Slot {
     every face: Corner {
       if slot < 5 { complex.is_linked(slot, face) }
     }
-  } by {
-    cases slot, face
   }
 
   prove complex.has_no_twins()

@@ -14,7 +14,6 @@ pub proof fn same_points_give_same_cells<Value: Owned>(
   claim other.has_cell_at(mesh.positions(cell))
 
   cell_is_delaunay(mesh, cell)
-  unfold mesh.positions(cell)
   delaunay_is_a_cell(other, mesh.positions(cell))
 }
 

@@ -47,7 +47,6 @@ pub proof fn volume_is_small(a: Vector, b: Vector, c: Vector, d: Vector) {
   term_is_small(b, a, c, d)
   term_is_small(c, a, b, d)
   term_is_small(d, a, b, c)
-  unfold volume_of(a, b, c, d)
 }
 
 proof fn term_is_small(a: Vector, b: Vector, c: Vector, d: Vector) {
@@ -58,17 +57,12 @@ proof fn term_is_small(a: Vector, b: Vector, c: Vector, d: Vector) {
   cubic_is_small(b.x, c.y, d.z, c.z, d.y)
   cubic_is_small(b.y, c.x, d.z, c.z, d.x)
   cubic_is_small(b.z, c.x, d.y, c.y, d.x)
-  product_is_bounded(a.mass, 4, minor(b, c, d), 1 << 100)
 }
 
 proof fn cubic_is_small(a: Int, b: Int, c: Int, d: Int, e: Int) {
   require every n in [a, b, c, d, e] { -(1 << 32) < n < 1 << 32 }
 
   claim -(1 << 97) <= a * (b * c - d * e) <= 1 << 97
-
-  product_is_bounded(b, 1 << 32, c, 1 << 32)
-  product_is_bounded(d, 1 << 32, e, 1 << 32)
-  product_is_bounded(a, 1 << 32, b * c - d * e, 1 << 65)
 }
 
 pub proof fn product_is_bounded(a: Int, a_limit: Int, b: Int, b_limit: Int) {
@@ -138,7 +132,6 @@ proof fn drop_is_linear(a: Vector, b: Vector, c: Vector, d: Vector, p: Vector) {
   volume_is_linear(a, c, d, p)
   volume_is_linear(b, c, d, p)
   unfold normal(a, b, c, d)
-  unfold normal(a, b, c, d).dot(p)
 }
 
 proof fn volume_is_linear(a: Vector, b: Vector, c: Vector, p: Vector) {
@@ -147,21 +140,6 @@ proof fn volume_is_linear(a: Vector, b: Vector, c: Vector, p: Vector) {
       + p.x * volume_of(a, b, c, Vector { x: 1 })
       + p.y * volume_of(a, b, c, Vector { y: 1 })
       + p.z * volume_of(a, b, c, Vector { z: 1 })
-}
-
-pub proof fn drops_add(a: Vector, b: Vector, c: Vector, d: Vector, p: Vector, q: Vector) {
-  claim drop(a, b, c, d, p.plus(q)) == drop(a, b, c, d, p) + drop(a, b, c, d, q)
-
-  drop_is_linear(a, b, c, d, p)
-  drop_is_linear(a, b, c, d, q)
-  drop_is_linear(a, b, c, d, p.plus(q))
-  dots_add(normal(a, b, c, d), p, q)
-}
-
-proof fn dots_add(n: Vector, p: Vector, q: Vector) { claim n.dot(p.plus(q)) == n.dot(p) + n.dot(q) }
-
-pub proof fn drop_negates(a: Vector, b: Vector, c: Vector, d: Vector, p: Vector) {
-  claim drop(a, b, c, d, p.negated()) == -drop(a, b, c, d, p)
 }
 
 // The height above a floor that's this far below 0.
@@ -178,11 +156,6 @@ pub proof fn floor_separates(a: Vector, b: Vector, c: Vector, d: Vector, p: Vect
   volume_alternates(a, b, c, d, p)
   expand_five(Vector { mass: floor, height: 1 }, a, b, c, d, p)
   prove every v: Vector { Vector { mass: floor, height: 1 }.dot(v) == v.raised(floor) }
-  sign_of_product(a.raised(floor), volume_of(b, c, d, p))
-  sign_of_product(b.raised(floor), volume_of(a, c, d, p))
-  sign_of_product(c.raised(floor), volume_of(a, b, d, p))
-  sign_of_product(d.raised(floor), volume_of(a, b, c, p))
-  sign_of_product(p.raised(floor), volume_of(a, b, c, d))
 }
 
 pub proof fn sign_of_product(a: Int, b: Int) {
@@ -206,11 +179,6 @@ pub proof fn exchange(t: Frame, u: Frame, p: Vector, q: Vector) {
   six_are_dependent(normal(u.a, u.b, u.c, u.d), t.a, t.b, t.c, t.d, p, q)
   drop_alternates(t.a, t.b, t.c, t.d, p, q)
   drop_is_linear(u.a, u.b, u.c, u.d, p)
-  drop_is_linear(u.a, u.b, u.c, u.d, q)
-  drop_is_linear(u.a, u.b, u.c, u.d, t.a)
-  drop_is_linear(u.a, u.b, u.c, u.d, t.b)
-  drop_is_linear(u.a, u.b, u.c, u.d, t.c)
-  drop_is_linear(u.a, u.b, u.c, u.d, t.d)
 }
 
 // Cramer's rule. It's too large to multiply out, so it's built from the rule for five vectors.
@@ -237,12 +205,6 @@ proof fn six_are_dependent(
   expand_five(n, a, b, c, e, f)
   expand_five(n, a, b, c, d, f)
   expand_five(n, a, b, c, d, e)
-  unfold drop(b, c, d, e, f)
-  unfold drop(a, c, d, e, f)
-  unfold drop(a, b, d, e, f)
-  unfold drop(a, b, c, e, f)
-  unfold drop(a, b, c, d, f)
-  unfold drop(a, b, c, d, e)
 }
 
 proof fn expand_five(n: Vector, a: Vector, b: Vector, c: Vector, d: Vector, e: Vector) {
@@ -255,14 +217,10 @@ proof fn expand_five(n: Vector, a: Vector, b: Vector, c: Vector, d: Vector, e: V
 
   (wa, wb, wc) = (volume_of(b, c, d, e), -volume_of(a, c, d, e), volume_of(a, b, d, e))
   (wd, we) = (-volume_of(a, b, c, e), volume_of(a, b, c, d))
+
+  // Everything but the height cancels.
   prove a.mass * wa + b.mass * wb + c.mass * wc + d.mass * wd + e.mass * we == 0
   prove a.x * wa + b.x * wb + c.x * wc + d.x * wd + e.x * we == 0
   prove a.y * wa + b.y * wb + c.y * wc + d.y * wd + e.y * we == 0
   prove a.z * wa + b.z * wb + c.z * wc + d.z * wd + e.z * we == 0
-  unfold n.dot(a)
-  unfold n.dot(b)
-  unfold n.dot(c)
-  unfold n.dot(d)
-  unfold n.dot(e)
-  unfold drop(a, b, c, d, e)
 }

@@ -60,29 +60,53 @@ rebuilds many cells at each step: it's 9 times slower at 50 points a side, and w
 layouts, such as two skew lines, need a number of cells that's quadratic in their points.
 
 ## What's proved
-These hold for every input, in calls that return. Those about values are checked for simple types
-of value, such as Int.
+These hold for every input, in calls that return, after any insertions. Those about a mesh are
+checked for simple types of value, such as Int.
+- No point lies strictly inside any cell's sphere, and every cell has a positive volume.
+- A face with any point beyond it belongs to exactly two cells, and `neighbors` gives the other one.
+  Any other face is on the hull: it belongs to one cell, and has no neighbor. No two cells overlap.
+- The package says that the points are coplanar exactly when one plane passes through them all. Then
+  there are no cells. Otherwise every point is a corner of a cell.
+- The same points give the same cells, in whatever order they arrive.
+- `locate` always ends. It only fails with `:outside_hull` if a plane comes between the query and
+  all the points. So once there are cells, every query in the hull gets one that `cells` lists.
+- A location's weights are never negative, add up to its total, and give back exactly the query from
+  the cell's corners. Neither blend answers without a location, so nothing is extrapolated.
+- A location's exact blend is the weighted mean of its corners' values, and a fraction is rounded in
+  the way that's asked for.
+- `neighbors` refuses a cell exactly when `cells` doesn't list it.
+- An insertion is refused exactly when it repeats a point, and then changes nothing. Otherwise it
+  adds its points and values, and keeps all the others.
+- `cells`, `neighbors` and `locate` never panic. Nor does digging or refilling a cavity, unless the
+  mesh has run out of room for tetrahedra.
 - Volumes, weights and the sphere test never round or overflow. For a point that isn't exactly on a
   cell's sphere, the test agrees with that sphere's real center and radius.
 - Two cells that share a face agree on whether each one's sphere encloses the other's far corner,
   even in a tie.
-- The package says that the points are coplanar exactly when one plane passes through them all.
-- A location's weights are never negative, add up to its total, and give back exactly the query from
-  the cell's corners. Neither blend answers without a location, so nothing is extrapolated.
-- A location's exact blend is the weighted mean of its corners' values.
-- An insertion is refused exactly when it repeats a point, and then changes nothing. Otherwise it
-  adds its points and values, and keeps all the others.
+
+The claims about a mesh are in tetrahedra.stet, apart from the one about order, in unique.stet.
+Their proofs lift the points into four dimensions, where the cells are facets of a convex hull.
+
+| In src/proofs | What they show |
+|-|-|
+| vectors, lifting | The sphere test, ties and all, tells the side of a hyperplane. |
+| facets, faces, ghosts, directions | How facets meet, and that a cavity's wall makes a new one. |
+| sound, paths | What holds between insertions, and where a walk leads. |
+| digging, building, linking, refilling | An insertion makes that hold again. |
+| cells, neighbors, outside, unique | The rules above follow from it. |
 
 ## What's checked at run time
-No cell has zero volume: each is checked as it's made, and again when a query is weighed in it.
-Reducing a fraction checks that it leaves no remainder. A failed check would be a bug, and panics.
+Reducing a fraction checks that it leaves no remainder, and rounding one checks that it fits an Int.
+A failed check would be a bug, and panics.
 
 ## What's only tested
-- That digging and refilling leaves every sphere empty, fills the hull, and gives every inner face
-  exactly two cells, which are reported as neighbors.
-- That the cells don't depend on the order of insertion, and how a grid is cut.
-- That every search ends, and that a query in the hull always gets a cell.
-- Floating-point blends, a fraction's lowest terms and its rounding, and the refusal of stale cells.
+- That an insertion ends, and that the rest of it doesn't panic: storing and ordering the points,
+  making a first tetrahedron, and choosing the samples that searches start from.
+- That those samples start a search near its target. No answer depends on that.
+- That a Cell stays usable until an insertion removes it, and that it never comes back.
+- Which six cells a grid's box is cut into.
+- Floating-point blends, and a fraction's lowest terms and text.
 
 tests/ compares small meshes with a brute-force model in big integers, on grids, spheres, lines,
-slivers and the ends of the range. test/large.stet checks meshes of 10,000 points, face by face.
+slivers and the ends of the range. test/large.stet checks meshes of 10,000 points face by face, with
+the model's arithmetic, and asks queries on and just outside every face of their hulls.

@@ -1,5 +1,5 @@
 import ./complex { Slot }
-import ./geometry { Offset }
+import ./geometry { Offset, volume }
 
 const side = 16
 
@@ -48,4 +48,29 @@ test "a walk starts near its target" {
 
   // One point in 32 is sampled, so they're about 3 apart.
   expect squares < 3 * 3 * points.size
+}
+
+// Readings along two lines, taken from each in turn. So if the lines are skew, the first four have
+// a volume.
+fn along_two_lines(count: Size, first: fn(Int) -> Point, second: fn(Int) -> Point) -> List<Point> {
+  List.filled_by(2 * count, i => if i % 2 == 0 { first(i / 2) } else { second(i / 2) })
+}
+
+// Connects all the points in one batch, starting from the first four.
+fn connected_at_once(points: [Point]) -> Hierarchy {
+  is_upright = volume(points[0], points[1], points[2], points[3]) > 0
+  seed: [Vertex; 4] = if is_upright { [0, 1, 2, 3] } else { [1, 0, 2, 3] }
+  connected(points, seed, List.filled_by(points.size, i => Vertex(i)))
+}
+
+// Slots are reused but never given back, so they count the most tetrahedra that there have been.
+fn expect_few_spare_slots(points: [Point]) {
+  full = connected_at_once(points).full
+  expect full.slots.size <= 4 * (cells_of(full).size + points.size)
+}
+
+test "two skew lines take little room when a lone point is between them" {
+  half = each(100, 200, 300)
+  lines = along_two_lines(2 * half, i => Point(i - half, 0, 0), i => Point(0, i - half, 1000))
+  expect_few_spare_slots(lines + [Point(0, 0, 500)])
 }

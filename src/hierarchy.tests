@@ -74,3 +74,31 @@ test "two skew lines take little room when a lone point is between them" {
   lines = along_two_lines(2 * half, i => Point(i - half, 0, 0), i => Point(0, i - half, 1000))
   expect_few_spare_slots(lines + [Point(0, 0, 500)])
 }
+
+type Slope = Int where -3 <= it <= 3
+type Place = Int where 0 <= it <= 400
+
+test "any two boreholes and a few sensors take room in proportion to their cells" (
+  slopes: [Slope; 4],
+  sensors: [[Place; 3]; 3],
+  count: Place,
+) {
+  holes = along_two_lines(
+    100 + count / 8,
+    i => Point(slopes[0] * i, slopes[1] * i, 3 * i),
+    i => Point(400 + slopes[2] * i, 400 + slopes[3] * i, 3 * i),
+  )
+  if volume(holes[0], holes[1], holes[2], holes[3]) == 0 { return }
+  expect_few_spare_slots(Set.of(holes + sensors.map(at => Point(at[0], at[1], at[2]))).keys())
+}
+
+// The lone point comes first, so that only a sample can be without it.
+test "no sample takes much room, even if it misses the point that keeps the mesh small" {
+  half = each(1000, 2000)
+  lines = along_two_lines(2 * half, i => Point(i - half, 0, 0), i => Point(0, i - half, 10_000))
+  points = lines + [Point(0, 0, 5000)]
+  var hierarchy = connected_at_once(lines[..4])
+  hierarchy.insert_all(points, [Vertex(lines.size)])
+  hierarchy.insert_all(points, List.filled_by(lines.size - 4, i => Vertex(i + 4)))
+  expect hierarchy.samples.sum(sample => sample.slots.size) <= hierarchy.full.slots.size / 4
+}

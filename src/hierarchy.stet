@@ -74,7 +74,7 @@ fn Hierarchy.insert(edit self, points: [Point], vertex: Vertex) {
   }
 
   var height = 0
-  while @rng.below(thinning) == 0 { height += 1 }
+  while @rng.below(thinning) == 0 and not @is_crowded(height) { height += 1 }
   while @samples.size < height { @samples.push(Complex(points, @seed)) }
 
   // Going up, each search only uses the levels that don't have the vertex yet.
@@ -87,6 +87,14 @@ fn Hierarchy.insert(edit self, points: [Point], vertex: Vertex) {
     start = @descend(points, point, level + 1)
     @samples[level].insert(points, vertex, start)
   }
+}
+
+// A sample can need more cells than all the points do, as when it has two skew lines and misses the
+// few points between them. So one that's grown past an eighth of the level below takes no vertices.
+fn Hierarchy.is_crowded(self, level: Size) -> Bool {
+  sample = @samples.get(level) else return false
+  below = if level == 0 { @full.slots.size } else { @samples[level - 1].slots.size }
+  sample.slots.size > below / 8
 }
 
 // Returns a vertex from which the walk to a point in the full complex is short.

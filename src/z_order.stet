@@ -26,17 +26,35 @@ fn spread(number: u16) -> u64 {
   (bits | (bits << 2)) & 0x2492_4924_9249
 }
 
-// Puts the numbers of some points in a good order to insert them: a few random samples, each much
-// larger than the last and each along the curve. The sampling keeps cavities small, which they
-// aren't when a grid arrives row by row, and the curve keeps each insertion's cells in the cache.
+// The curve fills one cube after another, for every side that's a power of two. Returns the power
+// of the largest cube that it leaves on the way from one place to another.
+fn scale_of_step(from: Code, to: Code) -> Int {
+  (high, low) = (from.0 ^ to.0, from.1 ^ to.1)
+  if high != 0 { 16 + (63 - high.leading_zeros()) / 3 } else { (63 - low.leading_zeros()) / 3 }
+}
+
+// This is in no point's cube, at any scale.
+const nowhere: Code = (1 << 63, 0)
+
+// Puts the numbers of some points in a good order to insert them.
+// - Coarse comes before fine: a point in every cube, and then in every cube of half that side. So a
+//   lone point is there before the crowds around it, which could need far more cells without it.
+// - Each scale comes in a few random rounds, each much larger than the last. That keeps cavities
+//   small, which they aren't when a grid arrives row by row.
+// - Each round is along the curve, which keeps each insertion's cells in the cache.
 pub fn arrange(edit numbers: [u32], points: [Point]) {
   claim is_permutation(numbers, old numbers)
 
-  var rng = random.new(points.size), end = numbers.size
-  rng.shuffle(edit numbers)
-  while end > 1 {
-    start = end / 4
-    numbers[start..end].sort_by(number => code_of(points[number]))
-    end = start
-  }
+  numbers.sort_by(number => code_of(points[number]))
+
+  // The sort is stable, and makes these keys once each, in order.
+  var rng = random.new(points.size), previous = nowhere
+  numbers.sort_by(number => {
+    code = code_of(points[number])
+    scale = scale_of_step(previous, code)
+    previous = code
+    var round = 0
+    while rng.below(4) == 0 { round -= 1 }
+    (-scale, round)
+  })
 }

@@ -3,10 +3,27 @@ test "each bit is spread to three times its place" {
   expect spread(u16(1 << bit)) == u64(1 << (3 * bit))
 }
 
-test "arranging keeps every number, and ends with most of them along the curve" {
-  points = List.filled_by(100, i => Point((i - 50) * 20_000_000, i, 0))
-  all = List.filled_by(100, i => u32(i))
+fn arranged(points: [Point]) -> List<Point> {
+  all = List.filled_by(points.size, i => u32(i))
   var numbers = copy all
   arrange(edit numbers, points)
-  expect numbers.sorted() == all and numbers != all and numbers[25..].is_sorted()
+  expect numbers.sorted() == all
+  numbers.map(number => points[number])
+}
+
+test "every cube that has points gets one before any cube of its size gets two" (
+  drawn: List<Point>,
+) {
+  points = arranged(Set.of(drawn).keys())
+  for power in 0..32 {
+    cubes = points.map(p => [unsigned(p.x), unsigned(p.y), unsigned(p.z)].map(n => n >> power))
+    count = Set.of(cubes).size
+    expect Set.of(cubes[..count]).size == count
+  }
+}
+
+test "a grid's finest scale comes in rounds, and the last has most of it, along the curve" {
+  points = arranged(List.filled_by(16 * 16 * 16, i => Point(i / 256, i / 16 % 16, i % 16)))
+  finest = points[8 * 8 * 8..].map(point => code_of(point))
+  expect finest[finest.size / 3..].is_sorted() and not finest[finest.size / 5..].is_sorted()
 }

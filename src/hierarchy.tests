@@ -1,5 +1,6 @@
 import ./complex { Slot }
-import ./geometry { Offset, volume }
+import ./geometry { Offset, volume, volume_with }
+import ./sphere { lift }
 
 const side = 16
 
@@ -101,4 +102,37 @@ test "no sample takes much room, even if it misses the point that keeps the mesh
   hierarchy.insert_all(points, [Vertex(lines.size)])
   hierarchy.insert_all(points, List.filled_by(lines.size - 4, i => Vertex(i + 4)))
   expect hierarchy.samples.sum(sample => sample.slots.size) <= hierarchy.full.slots.size / 4
+}
+
+// Returns how many faces a walk tries on average, on its way to somewhere in one of the cells.
+fn faces_tried(points: [Point]) -> Int {
+  hierarchy = connected_at_once(points)
+  full = hierarchy.full
+  var rng = random.new(1), walks = 0, tried = 0
+  while walks < 100 {
+    slot = Slot(rng.below(full.slots.size))
+    if not full.is_cell(slot) { continue }
+    corners = full.slots[slot].positions(points)
+    masses = corners.map(_ => 1 + rng.below(10).pow(2))
+    target = Point(
+      [0, 1, 2, 3].sum(at => masses[at] * corners[at].x) / masses.sum(),
+      [0, 1, 2, 3].sum(at => masses[at] * corners[at].y) / masses.sum(),
+      [0, 1, 2, 3].sum(at => masses[at] * corners[at].z) / masses.sum(),
+    )
+    start = hierarchy.vertex_near(points, target)
+    _ = full.walk(points, start, proof_only(lift(target)), (at, face) => {
+      tried += 1
+      volume_with(at, face, target) < 0
+    })
+
+    walks += 1
+  }
+
+  tried / walks
+}
+
+test "a walk between a borehole and the wells around it doesn't pass every reading" {
+  wells = [Point(90_000, 0, 0), Point(-50_000, 80_000, 0), Point(-50_000, -80_000, 0)]
+  readings = List.filled_by(100_000, i => Point(0, 0, i + 1))
+  expect faces_tried(wells + readings) < readings.size / 10
 }

@@ -105,8 +105,7 @@ test "no sample takes much room, even if it misses the point that keeps the mesh
 }
 
 // Returns how many faces a walk tries on average, on its way to somewhere in one of the cells.
-fn faces_tried(points: [Point]) -> Int {
-  hierarchy = connected_at_once(points)
+fn faces_tried(hierarchy: Hierarchy, points: [Point]) -> Int {
   full = hierarchy.full
   var rng = random.new(1), walks = 0, tried = 0
   while walks < 100 {
@@ -134,5 +133,37 @@ fn faces_tried(points: [Point]) -> Int {
 test "a walk between a borehole and the wells around it doesn't pass every reading" {
   wells = [Point(90_000, 0, 0), Point(-50_000, 80_000, 0), Point(-50_000, -80_000, 0)]
   readings = List.filled_by(100_000, i => Point(0, 0, i + 1))
-  expect faces_tried(wells + readings) < readings.size / 10
+  points = wells + readings
+  expect faces_tried(connected_at_once(points), points) < readings.size / 10
+}
+
+type Crowd = borehole | uneven_boreholes | strip | ring | sheet
+
+fn Crowd.place(self, i: Int) -> Point {
+  angle = F64(i) / 6500.0
+  match self {
+    :borehole => Point(0, 0, 20 * i)
+    :uneven_boreholes => Point(i % 3 * 300_000, i % 3 / 2 * 300_000, i * (1 + i % 3 * 10))
+    :strip => Point(20 * i, i % 2 * 40, 0)
+    :ring => Point((1e6 * angle.cos()).to_int_clamped(), (1e6 * angle.sin()).to_int_clamped(), 0)
+    :sheet => Point(i / 200 * 5000, i % 200 * 5000, 0)
+  }
+}
+
+// Each lone point is a corner of a large share of the cells.
+test "among any crowd and a few lone points, a walk costs about the square root of the cells" {
+  set_time_limit(120s)
+  (crowd, lone_count) = (each(Crowd.all), each(4, 12))
+  var rng = random.new(lone_count)
+  lone = List.filled_by(
+    lone_count,
+    _ => Point(
+      rng.below(2_000_000) - 1_000_000,
+      rng.below(2_000_000) - 1_000_000,
+      rng.below(1_000_000),
+    ),
+  )
+  points = lone + List.filled_by(40_000, i => crowd.place(i))
+  hierarchy = connected_at_once(points)
+  expect faces_tried(hierarchy, points) < 15 * hierarchy.full.slots.size.isqrt()
 }

@@ -312,7 +312,7 @@ pub fn Mesh.locate(self, query: Query) -> Location fails NoCell {
     @points,
     start,
     proof_only(probe.vector()),
-    (corners, face) => probe.weight(corners, face) < 0,
+    (corners, face) => probe.weight(corners, face),
   )
   proof walk_out_is_outside(self, slot, probe)
   cell = cell_in(connected.full, slot) else fail :outside_hull

@@ -1,4 +1,4 @@
-// Keeps every walk short, with a Delaunay hierarchy.
+// Starts every walk near its target, with a Delaunay hierarchy.
 //
 // Above the full complex is one of a random sample of its vertices, then one of a sample of those,
 // and so on. A search walks through the sparsest first, and starts in the next from the vertex that

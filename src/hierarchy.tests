@@ -121,7 +121,7 @@ fn faces_tried(hierarchy: Hierarchy, points: [Point]) -> Int {
     start = hierarchy.vertex_near(points, target)
     _ = full.walk(points, start, proof_only(lift(target)), (at, face) => {
       tried += 1
-      volume_with(at, face, target) < 0
+      volume_with(at, face, target)
     })
 
     walks += 1

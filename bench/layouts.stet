@@ -3,7 +3,7 @@
 import random { Rng }
 import tetrahedra { Point }
 
-pub type Layout = scattered | grid | sphere | clusters | flat_then_apex | boreholes
+pub type Layout = scattered | grid | sphere | clusters | flat_then_apex | boreholes | skew_holes
 
 // Returns up to `count` different points.
 pub fn Layout.points(self, count: Size) -> List<Point> {
@@ -18,6 +18,7 @@ pub fn Layout.points(self, count: Size) -> List<Point> {
       :clusters => in_cube(edit rng, i % 3 * 400_000_000, i % 5 * 200_000_000, 10_000)
       :flat_then_apex => Point(i / width, i % width, Int(i == count - 1))
       :boreholes => in_borehole(i % 100, i / 100 * 10 + rng.below(10))
+      :skew_holes => if i < 8 { sensor(edit rng, count) } else { on_skew_line(i, count) }
     }
 
     points.add(point)
@@ -33,6 +34,15 @@ fn in_cube(edit rng: Rng, x: Int, y: Int, side: Int) -> Point {
 // The holes are thousands of times further apart than the readings in each.
 fn in_borehole(hole: Int, depth: Int) -> Point {
   Point(hole * 7919 % 1009 * 1000, hole * hole % 997 * 1000, depth)
+}
+
+// Two lines cross, one far above the other. Only a few sensors between them keep the cells few.
+fn on_skew_line(i: Int, length: Int) -> Point {
+  if i % 2 == 0 { Point(i, length / 2, 0) } else { Point(length / 2, i, 4 * length) }
+}
+
+fn sensor(edit rng: Rng, length: Int) -> Point {
+  Point(rng.below(length), rng.below(length), length + rng.below(2 * length))
 }
 
 fn on_sphere(x: F64, y: F64, z: F64) -> Point {

@@ -26,18 +26,19 @@ fn spread(number: u16) -> u64 {
   (bits | (bits << 2)) & 0x2492_4924_9249
 }
 
-// The curve fills one cube after another, for every side that's a power of two. Returns the power
-// of the largest cube that it leaves on the way from one place to another.
+// The curve fills one cube after another, for each side of 1, 8, 64 and so on. Returns the power of
+// 8 of the largest cube that it leaves on the way from one place to another.
 fn scale_of_step(from: Code, to: Code) -> Int {
   (high, low) = (from.0 ^ to.0, from.1 ^ to.1)
-  if high != 0 { 16 + (63 - high.leading_zeros()) / 3 } else { (63 - low.leading_zeros()) / 3 }
+  top_bit = if high != 0 { 48 + 63 - high.leading_zeros() } else { 63 - low.leading_zeros() }
+  top_bit / 9
 }
 
 // This is in no point's cube, at any scale.
 const nowhere: Code = (1 << 63, 0)
 
 // Puts the numbers of some points in a good order to insert them.
-// - Coarse comes before fine: a point in every cube, and then in every cube of half that side. So a
+// - Coarse comes before fine: a point in every cube, and then in every cube of the next size. So a
 //   lone point is there before the crowds around it, which could need far more cells without it.
 // - Each scale comes in a few random rounds, each much larger than the last. That keeps cavities
 //   small, which they aren't when a grid arrives row by row.

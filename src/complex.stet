@@ -34,6 +34,8 @@ fn Tetrahedron.cell_behind(self) -> Slot {
 }
 
 pub fn Tetrahedron.positions(self, points: [Point]) -> [Point; 4] {
+  proved require are_in(@corners, points)
+
   [a, b, c, d] = @corners
   [points[a], points[b], points[c], points[d]]
 }

@@ -79,3 +79,12 @@ test "the largest values and the finest query don't overflow" {
   almost = wedge(max_coordinate, [value, 0, 0, 0]).blend_exact(query, n => n)
   expect almost.rounded(:down) == value - 28 * value.sign()
 }
+
+test "the largest floats don't turn an infinity of the other sign into a NaN" {
+  (huge, far) = (F64.max_value(), max_coordinate)
+  var mesh = Mesh<F64>.new()
+  mesh.insert_all([(Point(0, 0, 0), huge), (Point(far, 0, 0), huge), (Point(0, far, 0), huge)])
+  _ = mesh.insert(Point(0, 0, far), -F64.infinity())
+  query = Query(41_000_000 * max_denominator, 9_000_000 * max_denominator, 1, max_denominator)
+  expect mesh.blend(query, n => n) == -F64.infinity()
+}

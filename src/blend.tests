@@ -1,3 +1,5 @@
+import arrays
+
 // Weights can take about 124 bits.
 type Weight = i128 where 0 <= it <= 1 << 122
 
@@ -43,4 +45,25 @@ test "a factor that the weights share leaves no trace, however large it is" (
   (total, scale) = (a + b + c + d, (i128(factor) + 1) * 9_699_690)
   expect exact_mean([a * scale, b * scale, c * scale, d * scale], total * scale, numbers)
     == exact_mean([a, b, c, d], total, numbers)
+}
+
+const extremes = [F64.max_value(), -F64.max_value(), F64.infinity(), -F64.infinity(), F64.nan()]
+
+test "a float mean is in its numbers' range, however extreme they and their shares are" (
+  large: [u16; 4],
+) {
+  for slight in 0..4 {
+    var weights = arrays.map(large, weight => i128(weight) << 100)
+    weights[slight] = 1
+    for choice in 0..extremes.size.pow(4) {
+      numbers = arrays.map([1, 5, 25, 125], place => extremes[choice / place % 5])
+      used = [0, 1, 2, 3].filter(corner => weights[corner] > 0).map(corner => numbers[corner])
+      blended = mean(weights, weights.sum(), numbers)
+      if used.any(n => n.is_nan()) or (used.has(F64.infinity()) and used.has(-F64.infinity())) {
+        expect blended.is_nan()
+      } else {
+        expect used.any(n => n <= blended) and used.any(n => n >= blended)
+      }
+    }
+  }
 }

@@ -7,14 +7,19 @@ import ./weights { are_shares, weighted_sum }
 pub fn mean(weights: [i128; 4], total: i128, numbers: [F64; 4]) -> F64 {
   proved require are_shares(weights, total)
 
-  var sum = 0.0, lowest = F64.infinity(), highest = -F64.infinity()
+  var sum = 0.0, unbounded = 0.0, lowest = F64.infinity(), highest = -F64.infinity()
   for corner in 0..4 {
     if weights[corner] == 0 { continue }
     number = numbers[corner]
+    if not number.is_finite() { unbounded += number }
     sum += F64(weights[corner]) / F64(total) * number
     if number < lowest { lowest = number }
     if number > highest { highest = number }
   }
+
+  // The rest of the sum may have overflowed the other way, but it doesn't count against an
+  // infinity.
+  if not unbounded.is_finite() { return unbounded }
 
   // The true mean is in this range, so only rounding can have taken the sum out of it.
   if sum < lowest { lowest } else if sum > highest { highest } else { sum }

@@ -3,14 +3,19 @@
 import ./src/weights { weighted_sum }
 import ./tetrahedra { Fraction, Location, Mesh, Query }
 
-// An exact blend gives each corner's value that corner's weight.
-pub fn blend_numbers(location: Location, values: [Int]) -> Fraction {
-  spec at = location.cell.corners
+// Whether a fraction gives each corner's value that corner's weight.
+spec fn is_blend(fraction: Fraction, location: Location, values: [Int]) -> Bool {
+  [a, b, c, d] = location.cell.corners
+  0 <= min(min(a, b), min(c, d))
+    and max(max(a, b), max(c, d)) < values.size
+    and fraction.equals(
+      weighted_sum(location.weights, values[a], values[b], values[c], values[d]),
+      location.total,
+    )
+}
 
-  claim result.equals(
-    weighted_sum(location.weights, values[at[0]], values[at[1]], values[at[2]], values[at[3]]),
-    location.total,
-  )
+pub fn blend_numbers(location: Location, values: [Int]) -> Fraction {
+  claim is_blend(result, location, values)
 
   location.blend_exact(values, value => value)
 }
@@ -24,6 +29,9 @@ pub fn blend_floats(mesh: Mesh<F64>, query: Query) -> F64 {
 
 pub fn blend_ints(mesh: Mesh<Int>, query: Query) -> Fraction {
   claim succeeds == (mesh.locate(query) returns _)
+  claim if succeeds and mesh.locate(query) returns location {
+    is_blend(result, location, mesh.values)
+  }
 
   mesh.blend_exact(query, value => value)
 }

@@ -33,7 +33,7 @@ demo/main.stet is a longer program, which maps the water of a lake. Build and ru
 | Call | What it does |
 |-|-|
 | `Point(x, y, z)` | A whole point. It fails with `OutOfRange` past a billion either way. |
-| `Query(x, y, z, denominator: 1)` | Any three Ints, each over a denominator that must be from 1 to a billion. |
+| `Query(x, y, z, denominator: 1)` | Any three Ints, each over a denominator. It panics unless that's from 1 to a billion. |
 | `mesh.insert(point, value)` | Adds a measurement and returns its index, or fails with `Duplicate`. |
 | `mesh.insert_all(pairs)` | Adds many, or fails with `Duplicate` and adds none. |
 | `mesh.points`, `mesh.values` | What was inserted, by index. |
@@ -54,10 +54,15 @@ into six, around the diagonal from its lowest corner to its highest.
 ## Speed
 On one core, `insert_all` connects a million scattered or gridded points in about 10 seconds and
 under 700 MB, and a blend then takes 2 to 30 microseconds. bench/main.stet measures the times.
+Where one point is a corner of very many cells, as a sensor beside a borehole is, a blend's time
+grows with the square root of the cells, to about a millisecond at a million points.
 
-Use `insert_all` for points that you already have. Inserting a grid one point at a time, row by row,
-rebuilds many cells at each step: it's 9 times slower at 50 points a side, and worse beyond. Some
-layouts, such as two skew lines, need a number of cells that's quadratic in their points.
+Use `insert_all` for points that you already have, all in one call. Inserting them one at a time in
+order, along a grid's rows, a borehole or a survey line, can rebuild many cells at each step. A grid
+of a million points then takes 3 minutes, and 100,000 readings along a few lines can take over one.
+
+Some layouts, such as two skew lines with nothing between them, need a number of cells that's
+quadratic in their points: 8,000 points make 16 million.
 
 ## What's proved
 These hold for every input, in calls that return, after any insertions. Those about a mesh are
@@ -72,8 +77,8 @@ checked for simple types of value, such as Int.
   all the points. So once there are cells, every query in the hull gets one that `cells` lists.
 - A location's weights are never negative, add up to its total, and give back exactly the query from
   the cell's corners. Neither blend answers without a location, so nothing is extrapolated.
-- A location's exact blend is the weighted mean of its corners' values, and a fraction is rounded in
-  the way that's asked for.
+- An exact blend is the weighted mean of its location's corners' values, and a fraction is rounded
+  in the way that's asked for.
 - `neighbors` refuses a cell exactly when `cells` doesn't list it.
 - An insertion is refused exactly when it repeats a point, and then changes nothing. Otherwise it
   adds its points and values, and keeps all the others.
@@ -102,7 +107,8 @@ A failed check would be a bug, and panics.
 ## What's only tested
 - That an insertion ends, and that the rest of it doesn't panic: storing and ordering the points,
   making a first tetrahedron, and choosing the samples that searches start from.
-- That those samples start a search near its target. No answer depends on that.
+- That a search starts near its target and is short, and that a batch takes room in proportion to
+  its cells. No answer depends on those.
 - That a Cell stays usable until an insertion removes it, and that it never comes back.
 - Which six cells a grid's box is cut into.
 - Floating-point blends, and a fraction's lowest terms and text.

@@ -17,8 +17,7 @@ pub fn mean(weights: [i128; 4], total: i128, numbers: [F64; 4]) -> F64 {
     if number > highest { highest = number }
   }
 
-  // The rest of the sum may have overflowed the other way, but it doesn't count against an
-  // infinity.
+  // An infinity decides the mean, even if the rest of the sum overflowed the other way.
   if not unbounded.is_finite() { return unbounded }
 
   // The true mean is in this range, so only rounding can have taken the sum out of it.

@@ -97,7 +97,7 @@ fn Hierarchy.is_crowded(self, level: Size) -> Bool {
   sample.slots.size > below / 8
 }
 
-// Returns a vertex from which the walk to a point in the full complex is short.
+// Returns a vertex near a point, from which to walk to it in the full complex.
 pub fn Hierarchy.vertex_near(self, points: [Point], point: Point) -> Vertex {
   proved require @is_over(points)
 

@@ -1,4 +1,4 @@
-import arrays
+import ./complex { map_corners }
 
 // Weights can take about 124 bits.
 type Weight = i128 where 0 <= it <= 1 << 122
@@ -53,10 +53,10 @@ test "a float mean is in its numbers' range, however extreme they and their shar
   large: [u16; 4],
 ) {
   for slight in 0..4 {
-    var weights = arrays.map(large, weight => i128(weight) << 100)
+    var weights = map_corners(large, weight => i128(weight) << 100)
     weights[slight] = 1
     for choice in 0..extremes.size.pow(4) {
-      numbers = arrays.map([1, 5, 25, 125], place => extremes[choice / place % 5])
+      numbers = map_corners([1, 5, 25, 125], place => extremes[choice / place % 5])
       used = [0, 1, 2, 3].filter(corner => weights[corner] > 0).map(corner => numbers[corner])
       blended = mean(weights, weights.sum(), numbers)
       if used.any(n => n.is_nan()) or (used.has(F64.infinity()) and used.has(-F64.infinity())) {

@@ -1,17 +1,7 @@
 # Notes
 
 ## Open questions about the spec
-- **How large may a coordinate be?** The spec only says "bounded". It's a billion either way, about
-  the most for which the area of a face fits in 64 bits.
-- **Must a query be a whole point?** Then nothing could be read between the points of a unit grid.
-  So a query may have a denominator, of up to a billion.
-- **What does a second measurement at the same point mean?** Keeping either value would silently
-  lose the other, so the second is refused. The user can change the stored value instead.
-- **May a single insertion put off its work?** The spec has each one refill its cavity, so points
-  that arrive one at a time along rows or lines can take minutes, where `insert_all` takes seconds.
-  Saving them up until the next read would cure that, but reading would then change the mesh.
-- **Should a mesh have a limit on its cells?** It has none, so two skew lines of 20,000 points each
-  would take over 12 GB with no warning. A limit would refuse points that the spec allows.
+None.
 
 ## Rules that must always hold
 1. No point lies strictly inside any cell's surrounding sphere.
@@ -22,8 +12,17 @@
 6. A query in the hull gets a cell that contains it, with exact weights. One outside the hull is
    never extrapolated.
 7. No measurement is lost or overwritten by an insertion, and one that's refused changes nothing.
+8. A region's surface is closed, even where measurements equal a limit: between any two vertices,
+   its triangles run as often in one direction as in the other.
+9. The surface encloses exactly the region that the figures measure, and nothing outside the hull or
+   in an unknown cell is counted.
+10. The same measurements give the same triangles, at the same positions, in whatever order they
+    arrived. Only their listing may differ.
 
 ## Other rules
+- A coordinate goes to a billion either way, and a query may have a denominator of up to a billion.
+- A second measurement at the same point is refused. The user can change the stored value instead.
+- An insertion does its work at once, and never saves it up for a later read.
 - Fewer than four points, or none, count as coplanar. Then `cells()` is empty, and every query fails
   with `:coplanar`, even one at an inserted point.
 - The hull's surface counts as inside.
@@ -35,4 +34,27 @@
 - A floating-point blend stays within the range of the corners that have weight. A NaN or an
   infinity spreads to just the blends in which its corner has weight.
 - A cell stays usable until an insertion removes that cell, and can be the key of a Map.
-- A mesh has room for 2^32 - 1 tetrahedra, which would take over 128 GB. It panics beyond that.
+- A mesh has room for 2^32 - 1 tetrahedra, which would take over 128 GB. It panics beyond that,
+  and has no other limit on its cells.
+
+### The region between two limits
+- The region is the part of the hull where the unrounded blend is between the limits, both included.
+  Either may be infinite. A lone point, edge or face adds nothing, and a cell whose four numbers all
+  equal a limit counts whole.
+- A cell with a NaN or an infinity at any corner is unknown, and in no region. The unknown volume is
+  that of all such cells, whatever the limits.
+- A volume is never negative, and is right to within a billionth of the volume of the cells that it
+  draws on. The total is right to within that times the largest magnitude among their numbers, or to
+  the nearest float if it's too near 0 for that.
+- The total is never NaN, and is infinite only if it's too large for a float. Where huge numbers
+  cancel, so that rounding alone could have made it too large, it errs toward 0 and stays finite.
+- A vertex is a measurement, or a crossing of a limit on an edge whose numbers are strictly on
+  opposite sides of it. Its position is right to within 0.0001. Each is listed once, and is used.
+- A triangle runs counterclockwise as seen from outside the region. Before positions are rounded,
+  none has zero area, overlaps another or has the region on both sides.
+- A triangle says what's just beyond it: lower numbers, higher ones, an unknown cell or the outside
+  of the hull. On the hull that's the outside, even where the numbers equal a limit.
+- An empty region has volume 0, total 0 and an empty surface.
+- Both requests fail as bad limits if one is NaN or low is above high, and otherwise as coplanar if
+  the points are. They read the values as they are now, and change nothing.
+- Each takes time in proportion to the cells, and on a million points less than connecting them did.

@@ -9,6 +9,8 @@ import ./src/complex {
   Complex, Side, Slot, face_has_two_owners, facet_is_present, has_no_repeats, has_volume,
   map_corners, vertex_is_a_corner,
 }
+import ./src/field { Field }
+import ./src/figures
 import ./src/geometry { Corner, Vertex, infinity, is_on_hull, volume_with }
 import ./src/hierarchy { Hierarchy, are_sites }
 import ./src/proofs/facets { Corners, far_corner, is_same, overlap, surrounds, weight_in }
@@ -34,6 +36,9 @@ pub const max_denominator = weights.max_denominator
 
 // An exact blend of whole numbers.
 pub type Fraction = blend.Fraction
+
+// The `volume` and `total` of a region, and the mesh's `unknown_volume`.
+pub type Figures = figures.Figures
 
 // Points, a value for each, and the cells between them. A point's index counts the points that were
 // inserted before it, and never changes.
@@ -72,6 +77,18 @@ pub NoCell is Shown {
     match self {
       :coplanar => "the points are all coplanar, so there are no cells yet"
       :outside_hull => "the query is outside the hull of the points"
+    }
+  }
+}
+
+// Why a region can't be measured or outlined.
+pub type NoRegion = bad_limits | coplanar
+
+pub NoRegion is Shown {
+  fn text(self) -> LogLine {
+    match self {
+      :bad_limits => "a limit is NaN, or the low one is above the high one"
+      :coplanar => "the points are all coplanar, so there are no cells yet"
     }
   }
 }
@@ -354,6 +371,25 @@ fn Cell.numbers<Value, Number: Plain>(
   [a, b, c, d] = @corners
   [number_of(values[a]), number_of(values[b]), number_of(values[c]), number_of(values[d])]
 }
+
+// Measures the region: the part of the hull where the unrounded blend is from `low` to `high`.
+// Either may be infinite. A cell with a NaN or an infinity at a corner is unknown, and is left out.
+pub fn Mesh.measure(self, low: F64, high: F64, number_of: fn(Value) -> F64) -> Figures
+    fails NoRegion {
+  claim (fails :bad_limits) == are_bad_limits(low, high)
+  claim (fails :coplanar) == (@is_coplanar() and not are_bad_limits(low, high))
+
+  numbers = @field(low, high, number_of)
+  connected = @hierarchy else fail :coplanar
+  figures.measure(connected.full, @points, numbers)
+}
+
+fn Mesh.field(self, low: F64, high: F64, number_of: fn(Value) -> F64) -> Field fails NoRegion {
+  if not (low <= high) { fail :bad_limits }
+  Field { numbers: @values.map(number_of), low, high }
+}
+
+spec fn are_bad_limits(low: F64, high: F64) -> Bool { low.is_nan() or high.is_nan() or low > high }
 
 // Whether `cells` lists a cell.
 spec fn Mesh.has_cell(self, cell: Cell) -> Bool {

@@ -1,0 +1,39 @@
+// A number at each point, and how a tetrahedron stands to the region between two limits.
+
+import ./complex { map_corners }
+import ./geometry { Vertex, infinity }
+
+pub data Field { numbers: List<F64>, low: F64, high: F64 }
+
+// Why a tetrahedron has no part in the region. A ghost is outside the hull.
+pub type Beyond = lower | higher | unknown | outside
+
+pub fn Field.numbers_at(self, corners: [Vertex; 4]) -> [F64; 4] {
+  map_corners(corners, vertex => @numbers[vertex])
+}
+
+// Returns none if the region has some thickness in a tetrahedron. This only compares numbers, so
+// the figures and the surface agree exactly on which cells count.
+pub fn Field.exclusion(self, corners: [Vertex; 4]) -> Beyond? {
+  if corners.has(infinity) { return :outside }
+  [a, b, c, d] = @numbers_at(corners)
+  if not (a.is_finite() and b.is_finite() and c.is_finite() and d.is_finite()) { return :unknown }
+
+  (least, most) = (min(min(a, b), min(c, d)), max(max(a, b), max(c, d)))
+  if @low <= least and most <= @high { return none }
+  if @low < @high and least < @high and @low < most { return none }
+  if least < @low { :lower } else { :higher }
+}
+
+// A straight line that's 0 at one finite number and 1 at another.
+pub data Ramp { from: F64, to: F64 }
+
+pub fn Ramp.at(self, number: F64) -> F64 { @rise(@from, number) }
+
+// Returns how much the line rises between two numbers that are within its ends.
+pub fn Ramp.rise(self, start: F64, end: F64) -> F64 {
+  if (@to - @from).is_finite() { return (end - start) / (@to - @from) }
+
+  // Halving would round the smallest numbers, so it's kept for a ramp that's too long for a float.
+  (end / 2.0 - start / 2.0) / (@to / 2.0 - @from / 2.0)
+}

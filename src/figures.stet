@@ -1,0 +1,72 @@
+// Measures the region between two limits, a cell at a time.
+
+import ./complex { Complex, Slot }
+import ./field { Field, Ramp }
+import ./geometry { Point, volume }
+import ./tally { Tally }
+
+pub data Figures {
+  volume: F64,
+  total: F64,           // The blend's integral over the region.
+  unknown_volume: F64,  // That of all the cells with a NaN or an infinity, whatever the limits.
+}
+
+pub fn measure(complex: Complex, points: [Point], field: Field) -> Figures {
+  proved require complex.is_sound(), complex.is_over(points)
+
+  var region = Tally(), unknown_sixths: i128 = 0
+  for slot in 0..complex.slots.size {
+    if not complex.is_cell(Slot(slot)) { continue }
+    cell = complex.slots[slot]
+    exclusion = field.exclusion(cell.corners)
+    if exclusion == :lower or exclusion == :higher { continue }
+
+    [a, b, c, d] = cell.positions(points)
+    sixths = volume(a, b, c, d)
+    if exclusion == :unknown {
+      unknown_sixths += sixths
+    } else {
+      add_cell(edit region, F64(sixths), field.numbers_at(cell.corners), field)
+    }
+  }
+
+  Figures {
+    volume: region.volume(),
+    total: region.total(),
+    unknown_volume: F64(unknown_sixths) / 6.0,
+  }
+}
+
+// How a cell's volume is spread over the blend's values depends only on its four numbers. It's the
+// quadratic B-spline that has them as knots, which is a sum of four products of ramps. No term is
+// negative, so a thin seam is measured as precisely as a whole cell.
+fn add_cell(edit region: Tally, sixths: F64, numbers: [F64; 4], field: Field) {
+  var sorted = numbers
+  sorted.sort_with((one, other) => one < other)
+  [a, b, c, d] = sorted
+  if field.low <= a and d <= field.high {
+    for number in sorted { region.add(sixths / 4.0, number) }
+    return
+  }
+
+  (rising, falling) = (Ramp { from: a, to: c }, Ramp { from: d, to: b })
+  for (ramp, other) in [
+    (Ramp { from: a, to: b }, rising),
+    (Ramp { from: c, to: b }, rising),
+    (Ramp { from: b, to: c }, falling),
+    (Ramp { from: d, to: c }, falling),
+  ] {
+    // A product only counts between the ends of its first ramp.
+    start = max(min(ramp.from, ramp.to), field.low)
+    end = min(max(ramp.from, ramp.to), field.high)
+    if start >= end { continue }
+
+    // Simpson's rule is exact here, and the term at its middle is shared between the two ends.
+    (p, q) = (ramp.at(start), other.at(start))
+    (r, s) = (ramp.at(end), other.at(end))
+    middle = (p + r) * (q + s)
+    scale = sixths * Ramp { from: a, to: d }.rise(start, end) / 4.0
+    region.add(scale * (middle + 2.0 * p * q), start)
+    region.add(scale * (middle + 2.0 * r * s), end)
+  }
+}

@@ -1,0 +1,73 @@
+import tetrahedra { Figures, Mesh, Point }
+import ./clouds { grid }
+import ./surveys {
+  endless, peak, survey, tower, valley, wedge, wedge_and_far_point, wedge_points, widest_cube,
+}
+
+fn measured(mesh: Mesh<F64>, low: F64, high: F64) -> Figures { mesh.measure(low, high, n => n) }
+
+fn are(figures: Figures, volume: F64, total: F64, unknown: F64 = 0.0) -> Bool {
+  figures.volume.is_near(volume, 1e-14 * volume)
+    and figures.total.is_near(total, 1e-14 * total.abs())
+    and figures.unknown_volume == unknown
+}
+
+test "a cell is measured whole, or cut at either limit" {
+  expect are(measured(wedge(), -endless, endless), 36.0, 108.0)
+  expect are(measured(wedge(), 6.0, endless), 4.5, 33.75)
+  expect are(measured(wedge(), 4.0, 8.0), 28.0 / 3.0, 52.0)
+}
+
+test "what has no thickness measures nothing" {
+  (low, high) =
+    each((12.0, endless), (-endless, 0.0), (6.0, 6.0), (endless, endless), (-endless, -endless))
+  expect are(measured(wedge(), low, high), 0.0, 0.0)
+}
+
+test "a cell whose numbers all equal a limit is measured whole" {
+  expect are(measured(tower(), 5.0, 5.0), 1.0, 5.0)
+  expect are(measured(wedge(0.0, -0.0), 0.0, -0.0), 36.0, 0.0)
+}
+
+test "a grid is measured, with or without measurements at a limit" {
+  expect are(measured(survey(grid(3), p => F64(p.z)), 1.0, endless), 4.0, 6.0)
+  expect are(measured(valley(), 0.0, endless), 8.0, 4.0)
+  expect are(measured(peak(), 4.0, endless), 0.5, 2.5)
+  expect are(measured(peak(), 2.0, 4.0), 1.1875, 3.40625)
+}
+
+test "an unknown cell is measured apart, until its value is replaced" {
+  var mesh = wedge_and_far_point(each(F64.nan(), endless, -endless))
+  expect are(measured(mesh, 6.0, endless), 4.5, 33.75, unknown: 108.0)
+  expect are(measured(mesh, 20.0, 30.0), 0.0, 0.0, unknown: 108.0)
+  expect are(measured(mesh, -endless, endless), 36.0, 108.0, unknown: 108.0)
+  _ = mesh.replace_value(4, 0.0)
+  expect are(measured(mesh, 6.0, endless), 18.0, 135.0)
+}
+
+test "the largest coordinates and numbers are measured" {
+  expect are(measured(widest_cube(p => F64(p.x)), 0.0, endless), 4e27, 2e36)
+  expect are(measured(wedge(-1e308, 1e308), 0.0, endless), 4.5, 1.125e308)
+}
+
+test "a total is infinite when it's too large, and not when huge parts cancel" {
+  mesh = widest_cube(p => F64(p.x) * 1e299)
+  expect measured(mesh, 0.0, endless).total == endless
+  expect measured(mesh, -endless, 0.0).total == -endless
+  limit = each(endless, 1e308, 7e307, 3e307, 1e305)
+  expect measured(mesh, -limit, limit).total.is_finite()
+}
+
+test "a seam one float thick is found" {
+  thickness = (6.0).nextafter(7.0) - 6.0
+  expect are(measured(wedge(), 6.0, 6.0 + thickness), 2.25 * thickness, 13.5 * thickness)
+}
+
+test "bad limits are refused before coplanar points are" {
+  flat = survey(wedge_points()[..3], _ => 0.0)
+  expect measured(flat, 0.0, 1.0) fails :coplanar
+  expect measured(Mesh<F64>.new(), 0.0, 1.0) fails :coplanar
+  (low, high) = each((2.0, 1.0), (F64.nan(), 1.0), (0.0, F64.nan()), (endless, -endless))
+  expect measured(flat, low, high) fails :bad_limits
+  expect measured(wedge(), low, high) fails :bad_limits
+}

@@ -1,7 +1,9 @@
 import tetrahedra { Figures, Mesh, Point }
-import ./clouds { grid }
+import ./clouds { Layout, Spot, grid }
+import ./region_model { expect_measured }
 import ./surveys {
-  endless, peak, survey, tower, valley, wedge, wedge_and_far_point, wedge_points, widest_cube,
+  Cutoff, Extreme, Grade, extremes, graded, limits, lone_cell, endless, peak, survey, tower, valley,
+  wedge, wedge_and_far_point, wedge_points, widest_cube,
 }
 
 fn measured(mesh: Mesh<F64>, low: F64, high: F64) -> Figures { mesh.measure(low, high, n => n) }
@@ -70,4 +72,37 @@ test "bad limits are refused before coplanar points are" {
   (low, high) = each((2.0, 1.0), (F64.nan(), 1.0), (0.0, F64.nan()), (endless, -endless))
   expect measured(flat, low, high) fails :bad_limits
   expect measured(wedge(), low, high) fails :bad_limits
+}
+
+test "the figures of any survey match the model's" (
+  layout: Layout,
+  readings: [(Spot, Grade); 10],
+  pair: [Cutoff; 2],
+) {
+  mesh = graded(layout, readings)
+  (low, high) = limits(pair)
+  if not mesh.is_coplanar() { _ = expect_measured(mesh, low, high) }
+}
+
+test "the figures of a cell with extreme numbers match the model's" (
+  is_huge: Bool,
+  corners: [Extreme; 4],
+  pair: [Extreme; 2],
+) {
+  (low, high) = (extremes[min(pair[0], pair[1])], extremes[max(pair[0], pair[1])])
+  _ = expect_measured(lone_cell(is_huge, corners.map(at => extremes[at])), low, high)
+}
+
+test "the figures of a cell with any floats match the model's" (
+  is_huge: Bool,
+  numbers: [F64; 4],
+  low: F64,
+  high: F64,
+) {
+  mesh = lone_cell(is_huge, numbers)
+  if low <= high {
+    _ = expect_measured(mesh, low, high)
+  } else {
+    expect measured(mesh, low, high) fails :bad_limits
+  }
 }

@@ -1,7 +1,7 @@
 // Meshes of floats, for the tests of regions.
 
 import tetrahedra { Mesh, Point }
-import ./clouds { grid }
+import ./clouds { Layout, Spot, grid }
 
 pub const endless = F64.infinity()
 
@@ -43,4 +43,50 @@ pub fn valley() -> Mesh<F64> {
 pub fn widest_cube(number_at: fn(Point) -> F64) -> Mesh<F64> {
   ends = [-1_000_000_000, 1_000_000_000]
   survey(grid(2).map(p => Point(ends[p.x], ends[p.y], ends[p.z])), number_at)
+}
+
+// With so few numbers, measurements often equal a limit or each other.
+pub type Grade = Int where 0 <= it <= 7
+pub type Cutoff = Int where 0 <= it <= 6
+
+const grades = [0.0, 1.0, 2.0, 2.0, 3.0, 4.0, 7.0, F64.nan()]
+const cutoffs = [-endless, 1.0, 2.0, 2.0, 3.0, 5.0, endless]
+
+pub fn graded(layout: Layout, readings: [(Spot, Grade)]) -> Mesh<F64> {
+  numbers = Map.of(readings, reading => (layout.place(reading.0), grades[reading.1]))
+  survey(numbers.keys(), point => numbers[point])
+}
+
+pub fn limits(pair: [Cutoff; 2]) -> (F64, F64) {
+  (cutoffs[min(pair[0], pair[1])], cutoffs[max(pair[0], pair[1])])
+}
+
+// Numbers that overflow, underflow or round away in the plain formulas.
+pub type Extreme = Int where 0 <= it < 12
+
+pub const extremes = [
+  -F64.max_value(),
+  -1e308,
+  -1.0,
+  -5e-324,
+  0.0,
+  5e-324,
+  2e-323,
+  1e-300,
+  1.0,
+  1.0 + F64.epsilon(),
+  1e300,
+  F64.max_value(),
+]
+
+// One cell, which is the smallest or about the largest that can be.
+pub fn lone_cell(is_huge: Bool, numbers: [F64]) -> Mesh<F64> {
+  (near, far) = if is_huge { (-1_000_000_000, 999_999_999) } else { (0, 1) }
+  var mesh = Mesh<F64>.new()
+  for at, number in numbers {
+    ends = [1, 2, 3].map(axis => if axis == at { far } else { near })
+    _ = mesh.insert(Point(ends[0], ends[1], ends[2]), number)
+  }
+
+  mesh
 }

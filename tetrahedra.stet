@@ -13,10 +13,12 @@ import ./src/field { Field }
 import ./src/figures
 import ./src/geometry { Corner, Vertex, infinity, is_on_hull, volume_with }
 import ./src/hierarchy { Hierarchy, are_sites }
+import ./src/polygons
 import ./src/proofs/facets { Corners, far_corner, is_same, overlap, surrounds, weight_in }
 import ./src/proofs/vectors { Vector }
 import ./src/span { Span, are_coplanar, span_decides_coplanarity }
 import ./src/sphere { corner_has_no_depth, depth, encloses, is_delaunay, lift }
+import ./src/surface
 import ./src/weights {
   Probe, are_shares, beyond_hull_is_outside, far_query_is_outside, weights_of_probe,
 }
@@ -39,6 +41,14 @@ pub type Fraction = blend.Fraction
 
 // The `volume` and `total` of a region, and the mesh's `unknown_volume`.
 pub type Figures = figures.Figures
+
+// The outline of a region: its `vertices`, and `triangles` that refer to them by index.
+pub type Surface = surface.Surface
+pub type SurfaceVertex = surface.SurfaceVertex
+pub type Source = polygons.Source
+pub type Limit = field.Limit
+pub type Triangle = surface.Triangle
+pub type Beyond = field.Beyond
 
 // Points, a value for each, and the cells between them. A point's index counts the points that were
 // inserted before it, and never changes.
@@ -382,6 +392,18 @@ pub fn Mesh.measure(self, low: F64, high: F64, number_of: fn(Value) -> F64) -> F
   numbers = @field(low, high, number_of)
   connected = @hierarchy else fail :coplanar
   figures.measure(connected.full, @points, numbers)
+}
+
+// Returns the closed surface of the region that `measure` measures. The same measurements give the
+// same triangles in whatever order they arrived, though not always listed in the same order.
+pub fn Mesh.outline(self, low: F64, high: F64, number_of: fn(Value) -> F64) -> Surface
+    fails NoRegion {
+  claim (fails :bad_limits) == are_bad_limits(low, high)
+  claim (fails :coplanar) == (@is_coplanar() and not are_bad_limits(low, high))
+
+  numbers = @field(low, high, number_of)
+  connected = @hierarchy else fail :coplanar
+  surface.outline(connected.full, @points, numbers)
 }
 
 fn Mesh.field(self, low: F64, high: F64, number_of: fn(Value) -> F64) -> Field fails NoRegion {

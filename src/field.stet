@@ -5,8 +5,17 @@ import ./geometry { Vertex, infinity }
 
 pub data Field { numbers: List<F64>, low: F64, high: F64 }
 
+pub type Limit = low | high
+
 // Why a tetrahedron has no part in the region. A ghost is outside the hull.
 pub type Beyond = lower | higher | unknown | outside
+
+pub fn Field.limit(self, limit: Limit) -> F64 {
+  match limit {
+    :low => @low
+    :high => @high
+  }
+}
 
 pub fn Field.numbers_at(self, corners: [Vertex; 4]) -> [F64; 4] {
   map_corners(corners, vertex => @numbers[vertex])

@@ -1,0 +1,124 @@
+import tetrahedra { Beyond, Mesh, Point, Surface, SurfaceVertex }
+import ./clouds { grid }
+import ./surveys { endless, peak, survey, tower, valley, wedge, wedge_and_far_point, wedge_points }
+
+type Position = (F64, F64, F64)
+
+fn outlined(mesh: Mesh<F64>, low: F64, high: F64) -> Surface { mesh.outline(low, high, n => n) }
+
+data Census {
+  measurements: Int = 0,
+  crossings: Int = 0,
+  lower: Int = 0,
+  higher: Int = 0,
+  unknown: Int = 0,
+  outside: Int = 0,
+}
+
+fn census(surface: Surface) -> Census {
+  Census {
+    measurements: surface.vertices.count(vertex => vertex.source is :measurement(_)),
+    crossings: surface.vertices.count(vertex => vertex.source is :crossing(_, _, _)),
+    lower: surface.triangles.count(triangle => triangle.beyond == :lower),
+    higher: surface.triangles.count(triangle => triangle.beyond == :higher),
+    unknown: surface.triangles.count(triangle => triangle.beyond == :unknown),
+    outside: surface.triangles.count(triangle => triangle.beyond == :outside),
+  }
+}
+
+fn position(vertex: SurfaceVertex) -> Position { (vertex.x, vertex.y, vertex.z) }
+
+fn has_positions(surface: Surface, wanted: [[Int; 3]]) -> Bool {
+  surface.vertices.map(position).sorted_by(p => p)
+    == wanted.map(p => (F64(p[0]), F64(p[1]), F64(p[2]))).sorted_by(p => p)
+}
+
+// The triangles, in a form that doesn't depend on how they or the vertices are listed.
+fn shapes(surface: Surface) -> List<Text> {
+  surface.triangles
+    .map(one => "{one.beyond} {one.vertices.map(at => position(surface.vertices[at]))}")
+    .sorted()
+}
+
+// Whether a position is on the outer side of every triangle of one kind.
+fn face_toward(surface: Surface, beyond: Beyond, x: F64, y: F64, z: F64) -> Bool {
+  surface.triangles.filter(triangle => triangle.beyond == beyond).all(triangle => {
+    [a, b, c] = triangle.vertices
+        .map(at => surface.vertices[at])
+        .map(v => (v.x - x, v.y - y, v.z - z))
+      else panic("a triangle has three vertices")
+    a.0 * (b.1 * c.2 - b.2 * c.1) + a.1 * (b.2 * c.0 - b.0 * c.2) + a.2 * (b.0 * c.1 - b.1 * c.0)
+      < 0.0
+  })
+}
+
+test "a whole cell is outlined by its faces" {
+  expect census(outlined(wedge(), -endless, endless)) == Census { measurements: 4, outside: 4 }
+}
+
+test "a limit cuts a cell at its crossings" {
+  tip = outlined(wedge(), 6.0, endless)
+  expect census(tip) == Census { measurements: 1, crossings: 3, lower: 1, outside: 3 }
+  expect has_positions(tip, [[0, 0, 6], [0, 0, 3], [3, 0, 3], [0, 3, 3]])
+  expect face_toward(tip, :lower, 0.0, 0.0, 0.0)
+  expect tip.vertices.has(SurfaceVertex { source: :measurement(3), x: 0.0, y: 0.0, z: 6.0 })
+  expect tip.vertices.has(SurfaceVertex { source: :crossing(1, 3, :low), x: 3.0, y: 0.0, z: 3.0 })
+  expect outlined(wedge(-1e308, 1e308), 0.0, endless) == tip
+}
+
+test "both limits can cut one cell, and alike in any order of insertion" {
+  slab = outlined(wedge(), 4.0, 8.0)
+  expect census(slab) == Census { crossings: 6, lower: 1, higher: 1, outside: 6 }
+  expect has_positions(slab, [[0, 0, 2], [4, 0, 2], [0, 4, 2], [0, 0, 4], [2, 0, 4], [0, 2, 4]])
+
+  var waiting = wedge_points(), mesh = Mesh<F64>.new()
+  for at in [each(0..4), each(0..3), each(0..2), 0] {
+    point = waiting.remove(at)
+    _ = mesh.insert(point, F64(2 * point.z))
+  }
+
+  expect shapes(outlined(mesh, 4.0, 8.0)) == shapes(slab)
+}
+
+test "what has no thickness has no surface" {
+  (low, high) =
+    each((12.0, endless), (-endless, 0.0), (6.0, 6.0), (endless, endless), (-endless, -endless))
+  expect census(outlined(wedge(), low, high)) == Census {}
+}
+
+test "cells whose numbers all equal a limit are outlined whole" {
+  expect census(outlined(tower(), 5.0, 5.0))
+    == Census { measurements: 8, lower: 2, higher: 2, outside: 8 }
+}
+
+test "a face at a limit is on the surface only if the region ends there" {
+  expect census(outlined(survey(grid(3), p => F64(p.z)), 1.0, endless))
+    == Census { measurements: 18, lower: 8, outside: 24 }
+  expect census(outlined(valley(), 0.0, endless)) == Census { measurements: 26, outside: 48 }
+}
+
+test "a hollow shell's inner side faces its center" {
+  expect census(outlined(peak(), 4.0, endless)) == Census { crossings: 14, lower: 24 }
+  shell = outlined(peak(), 2.0, 4.0)
+  expect census(shell) == Census { crossings: 28, lower: 24, higher: 24 }
+  expect face_toward(shell, :higher, 1.0, 1.0, 1.0)
+}
+
+test "the surface stops at an unknown cell, until its value is replaced" {
+  var mesh = wedge_and_far_point(each(F64.nan(), endless, -endless))
+  expect census(outlined(mesh, 6.0, endless))
+    == Census { measurements: 1, crossings: 3, lower: 1, unknown: 1, outside: 2 }
+
+  _ = mesh.replace_value(4, 0.0)
+  whole = outlined(mesh, 6.0, endless)
+  expect census(whole) == Census { measurements: 1, crossings: 4, lower: 2, outside: 4 }
+  expect has_positions(whole, [[0, 0, 6], [0, 0, 3], [3, 0, 3], [0, 3, 3], [4, 4, 7]])
+}
+
+test "nothing is outlined with bad limits, or else with coplanar points" {
+  flat = survey(wedge_points()[..3], _ => 0.0)
+  expect outlined(flat, 0.0, 1.0) fails :coplanar
+  (low, high) = each((2.0, 1.0), (F64.nan(), 1.0), (0.0, F64.nan()), (endless, -endless))
+  expect outlined(flat, low, high) fails :bad_limits
+  expect outlined(wedge(), low, high) fails :bad_limits
+}

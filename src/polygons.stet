@@ -15,7 +15,8 @@ pub type Polygon { pub readonly sources: [Source; 5], pub readonly size: Int } w
 fn Polygon.new() -> Polygon { Polygon { sources: [:measurement(0); 5], size: 0 } }
 
 fn Polygon.add(edit self, source: Source?) {
-  @sources[@size] = source else return
+  corner = source else return
+  @sources[@size] = corner
   @size += 1
 }
 

@@ -1,6 +1,11 @@
+import random
 import tetrahedra { Beyond, Mesh, Point, Surface, SurfaceVertex }
-import ./clouds { grid }
-import ./surveys { endless, peak, survey, tower, valley, wedge, wedge_and_far_point, wedge_points }
+import ./clouds { Layout, Spot, grid }
+import ./surface_model { expect_outlined }
+import ./surveys {
+  Cutoff, Extreme, Grade, extremes, graded, limits, lone_cell, endless, peak, survey, tower, valley,
+  wedge, wedge_and_far_point, wedge_points,
+}
 
 type Position = (F64, F64, F64)
 
@@ -121,4 +126,44 @@ test "nothing is outlined with bad limits, or else with coplanar points" {
   (low, high) = each((2.0, 1.0), (F64.nan(), 1.0), (0.0, F64.nan()), (endless, -endless))
   expect outlined(flat, low, high) fails :bad_limits
   expect outlined(wedge(), low, high) fails :bad_limits
+}
+
+test "a cell's surface meets the model, however its numbers stand to the limits" {
+  numbers = [each(0..5), each(0..5), each(0..5), each(0..5)].map(n => F64(n))
+  expect_outlined(lone_cell(false, numbers), 1.0, each(1.0, 3.0))
+}
+
+test "the surface of any survey meets the model" (
+  layout: Layout,
+  readings: [(Spot, Grade); 8],
+  pair: [Cutoff; 2],
+) {
+  mesh = graded(layout, readings)
+  (low, high) = limits(pair)
+  if not mesh.is_coplanar() { expect_outlined(mesh, low, high) }
+}
+
+test "the surface of a cell with extreme numbers meets the model" (
+  corners: [Extreme; 4],
+  pair: [Extreme; 2],
+) {
+  (low, high) = (extremes[min(pair[0], pair[1])], extremes[max(pair[0], pair[1])])
+  expect_outlined(lone_cell(true, corners.map(at => extremes[at])), low, high)
+}
+
+test "the same measurements give the same triangles in any order" (
+  layout: Layout,
+  readings: [(Spot, Grade); 24],
+  pair: [Cutoff; 2],
+  seed: u32,
+) {
+  mesh = graded(layout, readings)
+  if mesh.is_coplanar() { return }
+  var order = List.filled_by(mesh.points.size, index => index), other = Mesh<F64>.new()
+  var rng = random.new(seed)
+  rng.shuffle(edit order)
+  for index in order { _ = other.insert(mesh.points[index], mesh.values[index]) }
+
+  (low, high) = limits(pair)
+  expect shapes(outlined(other, low, high)) == shapes(outlined(mesh, low, high))
 }

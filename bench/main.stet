@@ -20,6 +20,24 @@ fn time(layout: Layout, count: Size) {
   each_query = (Clock.monotonic() - built) / query_count
   Console.print("{layout}: {points.size} points, {mesh.cells().size} cells in {built - start}")
   Console.print("  {each_query} a blend, with a mean of {(sum / F64(query_count)).to_fixed(3)}")
+
+  depths = mesh.values.sorted_by(z => z)
+  time_region("by depth", mesh, depths[depths.size / 3], depths[depths.size * 2 / 3] + 0.5)
+
+  // This is about the most work that a region can be, as both limits cut most of the cells.
+  for index in 0..points.size { _ = mesh.replace_value(index, rng.float()) }
+  time_region("in noise", mesh, 0.45, 0.55)
+}
+
+fn time_region(title: Str, mesh: Mesh<F64>, low: F64, high: F64) {
+  start = Clock.monotonic()
+  volume = mesh.measure(low, high, n => n).volume
+  measured = Clock.monotonic()
+  triangles = mesh.outline(low, high, n => n).triangles.size
+  outlining = Clock.monotonic() - measured
+  Console.print(
+    "  {title}: volume {volume} in {measured - start}, {triangles} triangles in {outlining}"
+  )
 }
 
 fn main() -> u8 {

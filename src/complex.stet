@@ -91,6 +91,39 @@ pub fn Complex.is_cell(self, slot: Slot) -> Bool {
   slot < @slots.size and not @is_removed[slot] and not @slots[slot].is_ghost()
 }
 
+// Following links costs about as much for each tetrahedron as passing over this many vacant slots.
+const slots_per_link = 64
+
+// Lists every cell and ghost, in time that's in proportion to their count. That can be far less
+// than the count of slots, as it is once a point has come between two skew lines.
+pub fn Complex.live_slots(self, start: Vertex) -> List<Slot> {
+  proved require @is_sound(), @connects(start)
+
+  claim has_no_repeats(result)
+  claim every slot: Slot { result.has(slot) == @is_live(slot) }
+
+  if @slots.size > slots_per_link * (@slots.size - @vacant.size) {
+    return @reached_from(@homes[start])
+  }
+
+  var live = List<Slot>()
+  for slot in 0..@slots.size {
+    if not @is_removed[slot] { live.push(Slot(slot)) }
+  }
+
+  live
+}
+
+fn Complex.reached_from(self, first: Slot) -> List<Slot> {
+  var reached = Set.of([first]), searched = 0
+  while searched < reached.size {
+    reached.extend(@slots[reached.key_at(searched)].neighbors)
+    searched += 1
+  }
+
+  reached.into_list()
+}
+
 // Connects a vertex, searching for its place from `start`.
 pub fn Complex.insert(edit self, points: [Point], vertex: Vertex, start: Vertex) {
   proved require @is_sound(), @is_over(points), @connects(start)

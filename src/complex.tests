@@ -31,3 +31,20 @@ test "a point in line with an edge, or in a face's plane, makes no flat cell" {
   expect counts_with(Point(9, 0, 0)) == (2, 6)
   expect counts_with(Point(6, 6, 0)) == (2, 6)
 }
+
+test "the live slots are listed once each, whether few slots are vacant or nearly all" {
+  // Each pair of steps along two skew lines makes a cell, until a point comes between the lines.
+  count = each(10, 1200)
+  points = List.filled_by(count, i => if i % 2 == 0 {
+    Point(i, 601, 0)
+  } else {
+    Point(601, i, 4000)
+  }) + [Point(600, 600, 2000)]
+
+  var complex = Complex(points, [0, 2, 3, 1])
+  for vertex in 4..points.size { complex.insert(points, Vertex(vertex), Vertex(vertex - 1)) }
+
+  live = List.filled_by(complex.slots.size, i => Slot(i)).filter(at => not complex.is_removed[at])
+  expect complex.live_slots(0).sorted() == live
+  expect (complex.slots.size > slots_per_link * live.size) == (count == 1200)
+}

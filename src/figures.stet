@@ -1,6 +1,6 @@
 // Measures the region between two limits, a cell at a time.
 
-import ./complex { Complex, Slot }
+import ./complex { Complex }
 import ./field { Field, Ramp }
 import ./geometry { Point, volume }
 import ./tally { Tally }
@@ -12,14 +12,13 @@ pub data Figures {
 }
 
 pub fn measure(complex: Complex, points: [Point], field: Field) -> Figures {
-  proved require complex.is_sound(), complex.is_over(points)
+  proved require complex.is_sound(), complex.is_over(points), complex.connects(0)
 
   var region = Tally(), unknown_sixths: i128 = 0
-  for slot in 0..complex.slots.size {
-    if not complex.is_cell(Slot(slot)) { continue }
+  for slot in complex.live_slots(0) {
     cell = complex.slots[slot]
     exclusion = field.exclusion(cell.corners)
-    if exclusion == :lower or exclusion == :higher { continue }
+    if exclusion is some(:lower | :higher | :outside) { continue }
 
     [a, b, c, d] = cell.positions(points)
     sixths = volume(a, b, c, d)

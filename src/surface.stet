@@ -1,6 +1,6 @@
 // Outlines the region between two limits with triangles, a cell at a time.
 
-import ./complex { Complex, Slot }
+import ./complex { Complex }
 import ./field { Beyond, Field, Ramp }
 import ./geometry { Point }
 import ./polygons { Polygon, Source, clip, cut, face_of }
@@ -13,11 +13,10 @@ pub data SurfaceVertex { source: Source, x: F64, y: F64, z: F64 }
 pub data Triangle { vertices: [Int; 3], beyond: Beyond }
 
 pub fn outline(complex: Complex, points: [Point], field: Field) -> Surface {
-  proved require complex.is_sound(), complex.is_over(points)
+  proved require complex.is_sound(), complex.is_over(points), complex.connects(0)
 
   var draft = Draft {}
-  for slot in 0..complex.slots.size {
-    if not complex.is_cell(Slot(slot)) { continue }
+  for slot in complex.live_slots(0) {
     cell = complex.slots[slot]
     if field.exclusion(cell.corners) is not none { continue }
 

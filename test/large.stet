@@ -2,7 +2,9 @@
 // cells fill a convex hull, and no sphere encloses the far corner of a neighbor, then no sphere
 // encloses any point.
 
-import tetrahedra { Cell, Mesh, Point, Query, max_coordinate, max_denominator }
+import tetrahedra {
+  Cell, Mesh, Point, Query, Surface, SurfaceVertex, max_coordinate, max_denominator,
+}
 import ../bench/layouts { Layout }
 import ../src/sphere { encloses }
 import ../tests/big_geometry { Plane, Sphere, balances, sixths }
@@ -121,6 +123,54 @@ fn check_mesh(mesh: Mesh<Int>) {
   for face in hull { check_queries_at(mesh, face) }
 }
 
+// Checks that a region's surface is closed, and returns the volume that it encloses.
+fn enclosed_volume(surface: Surface) -> F64 {
+  var runs = Map<(Int, Int), Int>(), sum = 0.0
+  origin = surface.vertices[0]
+  for triangle in surface.triangles {
+    [a, b, c] = triangle.vertices
+    for edge in [(a, b), (b, c), (c, a)] { runs.increment(edge) }
+    (p, q, r) = (
+      step(origin, surface.vertices[a]),
+      step(origin, surface.vertices[b]),
+      step(origin, surface.vertices[c]),
+    )
+    sum += p.0 * (q.1 * r.2 - q.2 * r.1)
+      + p.1 * (q.2 * r.0 - q.0 * r.2)
+      + p.2 * (q.0 * r.1 - q.1 * r.0)
+  }
+
+  demand(runs.all((edge, count) => runs.get((edge.1, edge.0)) == count), "a surface is closed")
+  sum / 6.0
+}
+
+fn step(from: SurfaceVertex, to: SurfaceVertex) -> (F64, F64, F64) {
+  (to.x - from.x, to.y - from.y, to.z - from.z)
+}
+
+// Scrambles a value into one of a few numbers, so that many equal a limit, and some are missing.
+fn noise(value: Int) -> F64 {
+  hash = (u64.wrap(value) *% 0x9e37_79b9_7f4a_7c15) >> 40
+  if hash % 101 == 0 { F64.nan() } else { F64(hash % 7) }
+}
+
+fn check_regions(mesh: Mesh<Int>) {
+  hull = F64(mesh.cells().sum(cell => sixths(positions(mesh, cell.corners)))) / 6.0
+  var measured = mesh.measure(0.0, 0.0, noise).unknown_volume
+
+  // No measurement equals an inner limit of these, so no cell is counted whole on both its sides.
+  for (low, high) in [(0.0, 1.5), (1.5, 4.5), (4.5, 6.0)] {
+    measured += mesh.measure(low, high, noise).volume
+  }
+
+  demand(measured.is_near(hull, 1e-12 * hull), "regions and unknown cells fill the hull")
+  for (low, high) in [(2.0, 4.0), (2.5, 3.5)] {
+    volume = mesh.measure(low, high, noise).volume
+    enclosed = enclosed_volume(mesh.outline(low, high, noise))
+    demand(enclosed.is_near(volume, 1e-9 * hull), "a surface encloses the measured volume")
+  }
+}
+
 fn field(point: Point) -> Int { 2 * (point.x - 3 * point.y + 7 * point.z) }
 
 fn check(layout: Layout, count: Size) {
@@ -130,6 +180,7 @@ fn check(layout: Layout, count: Size) {
   mesh.insert_all(points[..batch].map(point => (point, field(point))))
   for point in points[batch..] { _ = mesh.insert(point, field(point)) }
   check_mesh(mesh)
+  check_regions(mesh)
 
   for i in 0..points.size by 10 {
     (a, b) = (points[i], points[i * 7919 % points.size])

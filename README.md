@@ -1,7 +1,8 @@
 # tetrahedra
 A Stet package that connects measurements in space into a Delaunay tetrahedralization, finds the
-cell that contains a query, and blends the values at its corners. The geometry is all in exact
-integers, so regular grids need no jitter and there's no tolerance to choose.
+cell that contains a query, and blends the values at its corners. It also measures and outlines the
+region where the blend is between two limits. Cells and weights are found in exact integers, so
+regular grids need no jitter and there's no tolerance to choose.
 
 Add it to your project with `stet add DIR geo/tetrahedra`, where DIR is this folder.
 
@@ -23,11 +24,17 @@ fn main() {
 
   far = mesh.blend(Query(9, 9, 9), value => value).to_fixed(1) catch :outside_hull { "unknown" }
   Console.print(far)  // unknown
+
+  // How much is at 20 or above, and what shape is it?
+  rich = mesh.measure(20.0, F64.infinity(), value => value)
+  Console.print("{rich.volume.to_fixed(2)}, {rich.total.to_fixed(2)}")  // 2.78, 62.50
+  surface = mesh.outline(20.0, F64.infinity(), value => value)
+  Console.print("{surface.triangles.map(one => one.beyond)}")  // [lower, outside, outside, outside]
 }
 ```
 
-demo/main.stet is a longer program, which maps the water of a lake. Build and run it with
-`stet build demo/main.stet -o tmp/demo && tmp/demo`.
+demo/main.stet is a longer program, which maps the water of a lake and reports how much of it is
+short of oxygen. Build and run it with `stet build demo/main.stet -o tmp/demo && tmp/demo`.
 
 ## Calls
 | Call | What it does |
@@ -51,11 +58,41 @@ several numbers with one search, call `location.blend(mesh.values, number_of)` o
 The same points give the same cells in whatever order they arrive. Each box of a regular grid is cut
 into six, around the diagonal from its lowest corner to its highest.
 
+## Regions
+The region between two limits is the part of the hull where the unrounded blend is from `low` to
+`high`, both included. Either may be infinite. A lone point, edge or face adds nothing, and a cell
+whose four numbers all equal a limit counts whole. A cell with a NaN or an infinity at any corner is
+*unknown*, and is in no region.
+
+| Call | What it returns |
+|-|-|
+| `mesh.measure(low, high, number_of)` | `Figures`: the region's `volume`, its `total`, which is the blend's integral over it, and the `unknown_volume` of the whole mesh. |
+| `mesh.outline(low, high, number_of)` | A closed `Surface`: its `vertices` and its `triangles`. |
+
+Both fail with `:bad_limits` if a limit is NaN or `low` is above `high`, and otherwise with
+`:coplanar` if there are no cells.
+
+- A volume is right to within a billionth of the volume of the cells that it draws on, and the total
+  to within that times the largest magnitude among their numbers. The total is never NaN, and is
+  infinite only if it's too large for a float.
+- A vertex has `x`, `y` and `z`, to within 0.0001, and a `source`. That's `:measurement(index)`, or
+  `:crossing(below, above, limit)` on the edge between two points whose numbers are below and above
+  the `:low` or `:high` limit. Two vertices can round to one position, so tell them apart by index.
+- A triangle has the indexes of three `vertices`, counterclockwise as seen from outside the region.
+  `beyond` says what's on that side. The body really ends at `:lower` or `:higher` numbers, and only
+  the survey ends at an `:unknown` cell or the `:outside` of the hull.
+- The same measurements give the same triangles in whatever order they arrive, though they may be
+  listed in another order.
+
 ## Speed
 On one core, `insert_all` connects a million scattered or gridded points in about 10 seconds and
 under 700 MB, and a blend then takes 2 to 30 microseconds. bench/main.stet measures the times.
 Where one point is a corner of very many cells, as a sensor beside a borehole is, a blend's time
 grows with the square root of the cells, to about a millisecond at a million points.
+
+`measure` and `outline` take time in proportion to the cells. At a million points, each takes about a
+second for a smooth field. In noise, where both limits cut most cells, `measure` takes 2 seconds, and
+`outline` takes 7 and another 900 MB for 17 million triangles.
 
 Use `insert_all` for points that you already have, all in one call. Inserting them one at a time in
 order, along a grid's rows, a borehole or a survey line, can rebuild many cells at each step. A grid

@@ -4,6 +4,9 @@ import tetrahedra { Mesh, Point, Query }
 
 data Reading { celsius: F64, oxygen_ppb: Int }
 
+// Water with no more than this is short of oxygen, since many fish can't live in it for long.
+const scant_oxygen_ppb = 5000.0
+
 fn survey() -> Mesh<Reading> {
   var lake = Mesh<Reading>.new()
   lake.insert_all([
@@ -55,6 +58,21 @@ fn print_section(lake: Mesh<Reading>, y: Int) {
   }
 }
 
+fn oxygen_ppb(reading: Reading) -> F64 { F64(reading.oxygen_ppb) }
+
+fn print_shortage(lake: Mesh<Reading>) {
+  all = lake.measure(-F64.infinity(), F64.infinity(), oxygen_ppb)
+  short = lake.measure(-F64.infinity(), scant_oxygen_ppb, oxygen_ppb)
+  percent = (100.0 * short.volume / all.volume).to_fixed(1)
+  Console.print("Short of oxygen, with {scant_oxygen_ppb} ppb or less:")
+  Console.print("  {short.volume.to_fixed(1)} of {all.volume.to_fixed(1)} m3, or {percent}%")
+  Console.print("  It has a mean of {(short.total / short.volume).to_fixed(0)} ppb.")
+
+  triangles = lake.outline(-F64.infinity(), scant_oxygen_ppb, oxygen_ppb).triangles
+  at_edge = triangles.count(triangle => triangle.beyond == :outside)
+  Console.print("  Of its {triangles.size} triangles, {at_edge} are where the survey ends.")
+}
+
 fn main() {
   lake = survey()
   Console.print("{lake.points.size} probes make {lake.cells().size} cells.")
@@ -65,4 +83,5 @@ fn main() {
   Console.print("At (30, 20, 8): {describe(lake, Query(30, 20, 8))}")
   Console.print("Temperatures down the middle:")
   print_section(lake, 20)
+  print_shortage(lake)
 }

@@ -108,6 +108,9 @@ pub fn Complex.live_slots(self, start: Vertex) -> List<Slot> {
 
   var live = List<Slot>()
   for slot in 0..@slots.size {
+    invariant has_no_repeats(live)
+    invariant every other: Slot { live.has(other) == (other < slot and @is_live(other)) }
+
     if not @is_removed[slot] { live.push(Slot(slot)) }
   }
 
@@ -115,13 +118,40 @@ pub fn Complex.live_slots(self, start: Vertex) -> List<Slot> {
 }
 
 fn Complex.reached_from(self, first: Slot) -> List<Slot> {
-  var reached = Set.of([first]), searched = 0
-  while searched < reached.size {
-    reached.extend(@slots[reached.key_at(searched)].neighbors)
+  proved require @is_hull(), @is_live(first)
+
+  claim has_no_repeats(result)
+  claim every slot: Slot { result.has(slot) == @is_live(slot) }
+
+  var reached: List<Slot> = [first], seen = Set.of([first]), searched = 0
+  while reached.get(searched) is some(here) {
+    invariant searched >= 0 and reached.has(first) and has_no_repeats(reached)
+    invariant every slot: Slot { seen.has(slot) == reached.has(slot) }
+    invariant every slot in reached { @is_live(slot) }
+    invariant every at, slot in reached { at >= searched or @stays_in(slot, reached) }
+
+    spec before = reached
+    for face in 0..4 {
+      invariant before.is_prefix_of(reached) and has_no_repeats(reached)
+      invariant every slot: Slot { seen.has(slot) == reached.has(slot) }
+      invariant every slot in reached { @is_live(slot) }
+      invariant every done in 0..face { reached.has(@link(here, done)) }
+
+      prove @is_linked(here, face)
+      neighbor = @slots[here].neighbors[face]
+      if seen.add(neighbor) { reached.push(neighbor) }
+    }
+
     searched += 1
   }
 
-  reached.into_list()
+  prove every slot: Slot {
+    if @is_live(slot) { reached.has(slot) }
+  } by {
+    links_reach_all(self, first, slot, reached)
+  }
+
+  reached
 }
 
 // Connects a vertex, searching for its place from `start`.

@@ -228,3 +228,24 @@ pub proof fn facet_is_present(complex: Complex, from: Slot, facet: Corners) {
     facets.center_is_in_no_other(complex.sites, complex.corners(from), facet)
   }
 }
+
+// Whether all of a tetrahedron's neighbors are in a region.
+spec fn Complex.stays_in(self, slot: Slot, region: [Slot]) -> Bool {
+  every face: Corner { region.has(@link(slot, face)) }
+}
+
+// A region that no link leaves has every tetrahedron, since a walk to any one's center stays in it.
+proof fn links_reach_all(complex: Complex, from: Slot, goal: Slot, region: [Slot]) {
+  require complex.is_hull(), complex.is_live(from), complex.is_live(goal), region.has(from)
+  require every slot in region { complex.stays_in(slot, region) }
+  decreases complex.steps_left(from, upward(), complex.sites.center(complex.corners(goal)))
+  claim region.has(goal)
+
+  center = complex.sites.center(complex.corners(goal))
+  if complex.exit_toward(from, center) is some(face) {
+    step_gains(complex, from, face, upward(), center)
+    links_reach_all(complex, complex.link(from, face), goal, region)
+  } else {
+    facets.center_is_in_no_other(complex.sites, complex.corners(from), complex.corners(goal))
+  }
+}

@@ -3,7 +3,7 @@
 import ./complex { map_corners }
 import ./geometry { Vertex, infinity }
 
-pub data Field { numbers: List<F64>, low: F64, high: F64 }
+pub data Field { numbers: List<F64>, low: F64, high: F64 } where low <= high
 
 pub type Limit = low | high
 
@@ -24,6 +24,10 @@ pub fn Field.numbers_at(self, corners: [Vertex; 4]) -> [F64; 4] {
 // Returns none if the region has some thickness in a tetrahedron. This only compares numbers, so
 // the figures and the surface agree exactly on which cells count.
 pub fn Field.exclusion(self, corners: [Vertex; 4]) -> Beyond? {
+  claim if result is none {
+    every vertex in corners { vertex != infinity and @knows(vertex) }
+  }
+
   if corners.has(infinity) { return :outside }
   [a, b, c, d] = @numbers_at(corners)
   if not (a.is_finite() and b.is_finite() and c.is_finite() and d.is_finite()) { return :unknown }
@@ -45,4 +49,9 @@ pub fn Ramp.rise(self, start: F64, end: F64) -> F64 {
 
   // Halving would round the smallest numbers, so it's kept for a ramp that's too long for a float.
   (end / 2.0 - start / 2.0) / (@to / 2.0 - @from / 2.0)
+}
+
+// Whether a vertex has a finite number.
+pub spec fn Field.knows(self, vertex: Int) -> Bool {
+  0 <= vertex < @numbers.size and @numbers[vertex].is_finite()
 }

@@ -1,8 +1,10 @@
 // The flat sides of the region's part of one cell. Their corners are found by comparing numbers, so
 // two cells always agree about the face between them.
 
+part proofs/sides
+
 import ./field { Field, Limit }
-import ./geometry { Corner, Vertex }
+import ./geometry { Corner, Vertex, infinity }
 
 // What a vertex of a surface is, by the indexes of points. Of a crossing's two, the first has a
 // number below the limit, and the second has one above it.
@@ -33,39 +35,75 @@ pub fn face_of(corners: [Vertex; 4], face: Corner) -> [Vertex; 3] {
 
 // Returns the part of a face that's between the limits, running the same way as the face.
 pub fn clip(field: Field, face: [Vertex; 3]) -> Polygon {
+  proved require field.knows(face[0]), field.knows(face[1]), field.knows(face[2])
+
+  claim never panics
+  claim every edge: Edge { result.flow(edge) == face_flow(field, face, edge) }
+
   [a, b, c] = face
   var polygon = Polygon()
-  for (from, to) in [(a, b), (b, c), (c, a)] {
-    if field.low <= field.numbers[from] <= field.high { polygon.add(:measurement(from)) }
-    is_rising = field.numbers[from] < field.numbers[to]
-    polygon.add(crossing(field, from, to, if is_rising { :low } else { :high }))
-    polygon.add(crossing(field, from, to, if is_rising { :high } else { :low }))
-  }
-
+  polygon.clip_edge(field, a, b)
+  polygon.clip_edge(field, b, c)
+  polygon.clip_edge(field, c, a)
   polygon
+}
+
+fn Polygon.clip_edge(edit self, field: Field, from: Vertex, to: Vertex) {
+  if field.low <= field.numbers[from] <= field.high { @add(:measurement(from)) }
+  is_rising = field.numbers[from] < field.numbers[to]
+  @add(crossing(field, from, to, if is_rising { :low } else { :high }))
+  @add(crossing(field, from, to, if is_rising { :high } else { :low }))
 }
 
 // Returns where a limit cuts through a cell, counterclockwise as seen from outside the region.
 pub fn cut(field: Field, corners: [Vertex; 4], limit: Limit) -> Polygon {
-  var polygon = Polygon()
-  (numbers, level) = (field.numbers_at(corners), field.limit(limit))
-  if not numbers.any(number => number > level) { return polygon }
-  bottom = numbers.find_where(number => number < level) else return polygon
+  proved require is_thick(field, corners)
 
-  // Seen from a corner below the limit, the cut covers all of the opposite face that isn't below
-  // it.
-  [a, b, c] = face_of(corners, bottom)
-  for (from, to) in if limit == :high {
-    [(a, b), (b, c), (c, a)]
-  } else {
-    [(a, c), (c, b), (b, a)]
-  } {
-    if field.numbers[from] == level { polygon.add(:measurement(from)) }
-    polygon.add(crossing(field, corners[bottom], from, limit))
-    polygon.add(crossing(field, from, to, limit))
+  claim never panics
+  claim every edge: Edge { result.flow(edge) == -chords(field, corners, limit, edge) }
+
+  (numbers, level) = (field.numbers_at(corners), field.limit(limit))
+  if not numbers.any(number => number > level) { return Polygon() }
+  bottom = numbers.find_where(number => number < level) else return Polygon()
+  proof any_corner_gives_chords(field, corners, bottom, limit)
+  cut_over(field, corners[bottom], face_of(corners, bottom), limit)
+}
+
+// Seen from a corner below the limit, the cut hides the part of the far face that isn't below it.
+fn cut_over(field: Field, bottom: Vertex, face: [Vertex; 3], limit: Limit) -> Polygon {
+  proved require field.knows(bottom),
+    field.knows(face[0]),
+    field.knows(face[1]),
+    field.knows(face[2])
+  proved require field.numbers[bottom] < field.limit(limit)
+  proved require any vertex in face { field.numbers[vertex] > field.limit(limit) }
+
+  claim never panics
+  claim every edge: Edge {
+    result.flow(edge) == -chords_from(field, bottom, face, limit, edge)
+  } by {
+    cases limit
   }
 
+  [a, b, c] = if limit == :high { face } else { [face[0], face[2], face[1]] }
+  var polygon = Polygon()
+  polygon.cut_edge(field, limit, bottom, a, b)
+  polygon.cut_edge(field, limit, bottom, b, c)
+  polygon.cut_edge(field, limit, bottom, c, a)
   polygon
+}
+
+fn Polygon.cut_edge(
+  edit self,
+  field: Field,
+  limit: Limit,
+  bottom: Vertex,
+  from: Vertex,
+  to: Vertex,
+) {
+  if field.numbers[from] == field.limit(limit) { @add(:measurement(from)) }
+  @add(crossing(field, bottom, from, limit))
+  @add(crossing(field, from, to, limit))
 }
 
 fn crossing(field: Field, one: Vertex, other: Vertex, limit: Limit) -> Source? {

@@ -1,7 +1,7 @@
 // This file is only here for its proofs, and the package's users can't import it.
 
 import ./src/weights { weighted_sum }
-import ./tetrahedra { Fraction, Location, Mesh, Query }
+import ./tetrahedra { Fraction, Location, Mesh, Query, Surface }
 
 // Whether a fraction gives each corner's value that corner's weight.
 spec fn is_blend(fraction: Fraction, location: Location, values: [Int]) -> Bool {
@@ -34,4 +34,12 @@ pub fn blend_ints(mesh: Mesh<Int>, query: Query) -> Fraction {
   }
 
   mesh.blend_exact(query, value => value)
+}
+
+// A survey of floats has a closed surface for any limits in order, and for no others.
+pub fn outline_floats(mesh: Mesh<F64>, low: F64, high: F64) -> Surface {
+  claim succeeds == (low <= high and not mesh.is_coplanar())
+  claim if succeeds { result.is_closed() }
+
+  mesh.outline(low, high, value => value)
 }

@@ -400,6 +400,10 @@ pub fn Mesh.outline(self, low: F64, high: F64, number_of: fn(Value) -> F64) -> S
     fails NoRegion {
   claim (fails :bad_limits) == are_bad_limits(low, high)
   claim (fails :coplanar) == (@is_coplanar() and not are_bad_limits(low, high))
+  claim if succeeds { result.is_closed() and result.is_tidy() }
+  claim if succeeds {
+    surface.keeps_to(result, Field { numbers: @values.map(number_of), low, high })
+  }
 
   numbers = @field(low, high, number_of)
   connected = @hierarchy else fail :coplanar

@@ -24,10 +24,6 @@ pub fn Field.numbers_at(self, corners: [Vertex; 4]) -> [F64; 4] {
 // Returns none if the region has some thickness in a tetrahedron. This only compares numbers, so
 // the figures and the surface agree exactly on which cells count.
 pub fn Field.exclusion(self, corners: [Vertex; 4]) -> Beyond? {
-  claim if result is none {
-    every vertex in corners { vertex != infinity and @knows(vertex) }
-  }
-
   if corners.has(infinity) { return :outside }
   [a, b, c, d] = @numbers_at(corners)
   if not (a.is_finite() and b.is_finite() and c.is_finite() and d.is_finite()) { return :unknown }

@@ -10,9 +10,24 @@ import ./geometry { Corner, Vertex, infinity }
 // number below the limit, and the second has one above it.
 pub type Source = measurement(Int) | crossing(Int, Int, Limit)
 
+// Whether a source is a measurement between the limits, or a strict crossing of one. Either way,
+// its numbers are finite.
+pub spec fn lies_in(source: Source, field: Field) -> Bool {
+  match source {
+    :measurement(index) => field.knows(index) and field.low <= field.numbers[index] <= field.high
+    :crossing(below, above, limit) => field.knows(below)
+      and field.knows(above)
+      and field.numbers[below] < field.limit(limit) < field.numbers[above]
+  }
+}
+
 // The first `size` sources are the corners of a convex polygon, and no three are in line. With
 // fewer than three it has no area.
 pub type Polygon { pub readonly sources: [Source; 5], pub readonly size: Int } where 0 <= size <= 5
+
+pub spec fn Polygon.is_in(self, field: Field) -> Bool {
+  every at in 0..@size { lies_in(@sources[at], field) }
+}
 
 fn Polygon.new() -> Polygon { Polygon { sources: [:measurement(0); 5], size: 0 } }
 
@@ -20,6 +35,18 @@ fn Polygon.add(edit self, source: Source?) {
   corner = source else return
   @sources[@size] = corner
   @size += 1
+}
+
+// Returns the same polygon, with its corners listed from another.
+pub fn Polygon.starting_at(self, start: Int) -> Polygon {
+  proved require 0 <= start < @size
+
+  claim result.size == @size and every edge: Edge { result.flow(edge) == @flow(edge) }
+  claim every at in 0..@size { result.sources[at] == @sources[(start + at) % @size] }
+
+  var turned = self
+  for at in 0..@size { turned.sources[at] = @sources[(start + at) % @size] }
+  turned
 }
 
 // Returns a face's corners, counterclockwise as seen from outside the cell.
@@ -38,6 +65,7 @@ pub fn clip(field: Field, face: [Vertex; 3]) -> Polygon {
   proved require field.knows(face[0]), field.knows(face[1]), field.knows(face[2])
 
   claim never panics
+  claim result.is_in(field)
   claim every edge: Edge { result.flow(edge) == face_flow(field, face, edge) }
 
   [a, b, c] = face
@@ -60,6 +88,7 @@ pub fn cut(field: Field, corners: [Vertex; 4], limit: Limit) -> Polygon {
   proved require is_thick(field, corners)
 
   claim never panics
+  claim result.is_in(field)
   claim every edge: Edge { result.flow(edge) == -chords(field, corners, limit, edge) }
 
   (numbers, level) = (field.numbers_at(corners), field.limit(limit))
@@ -79,6 +108,7 @@ fn cut_over(field: Field, bottom: Vertex, face: [Vertex; 3], limit: Limit) -> Po
   proved require any vertex in face { field.numbers[vertex] > field.limit(limit) }
 
   claim never panics
+  claim result.is_in(field)
   claim every edge: Edge {
     result.flow(edge) == -chords_from(field, bottom, face, limit, edge)
   } by {

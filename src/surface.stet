@@ -1,9 +1,16 @@
 // Outlines the region between two limits with triangles, a cell at a time.
 
-import ./complex { Complex }
+part proofs/closure
+
+import ./complex { Complex, Slot, has_no_repeats, links_are_mutual }
 import ./field { Beyond, Field, Ramp }
-import ./geometry { Point }
-import ./polygons { Polygon, Source, clip, cut, face_of }
+import ./geometry { Corner, Point, Vertex }
+import ./polygons {
+  Edge, Polygon, Source, are_opposite, chords, clip, cut, face_flow, face_of, faces_leave_chords,
+  is_thick, lies_in, opposite_faces_cancel,
+}
+import ./proofs/facets { Corners, Sites, far_corner, is_across }
+import ./proofs/vectors { Vector, volume_of }
 
 pub data Surface { vertices: List<SurfaceVertex>, triangles: List<Triangle> }
 
@@ -12,51 +19,161 @@ pub data SurfaceVertex { source: Source, x: F64, y: F64, z: F64 }
 // The vertices are indexes in the surface's list, counterclockwise as seen from outside the region.
 pub data Triangle { vertices: [Int; 3], beyond: Beyond }
 
-pub fn outline(complex: Complex, points: [Point], field: Field) -> Surface {
-  proved require complex.is_sound(), complex.is_over(points), complex.connects(0)
-
-  var draft = Draft {}
-  for slot in complex.live_slots(0) {
-    cell = complex.slots[slot]
-    if field.exclusion(cell.corners) is not none { continue }
-
-    draft.add(points, cut(field, cell.corners, :low), :lower)
-    draft.add(points, cut(field, cell.corners, :high), :higher)
-    for face in 0..4 {
-      beyond = field.exclusion(complex.slots[cell.neighbors[face]].corners) else continue
-      draft.add(points, clip(field, face_of(cell.corners, face)), beyond)
+// Whether the triangles run as often in one direction as in the other, between any two vertices.
+pub spec fn Surface.is_closed(self) -> Bool {
+  every from in 0..@vertices.size {
+    every to in 0..@vertices.size {
+      @triangles.sum(triangle => triangle.runs(from, to))
+        == @triangles.sum(triangle => triangle.runs(to, from))
     }
   }
-
-  Surface {
-    vertices: draft.indexes.map((source, _) => place(source, points, field)),
-    triangles: take draft.triangles,
-  }
 }
 
-// A surface so far. Its sources are numbered in the order in which they were added.
-type Draft { indexes: Map<Source, Int> = Map(), triangles: List<Triangle> = [] }
+spec fn Triangle.runs(self, from: Int, to: Int) -> Int {
+  [a, b, c] = @vertices
+  Int(a == from and b == to) + Int(b == from and c == to) + Int(c == from and a == to)
+}
+
+// Whether the vertices are just those that the triangles use, and each is listed once.
+pub spec fn Surface.is_tidy(self) -> Bool {
+  (every triangle in @triangles { triangle.is_within(@vertices.size) })
+    and (every at in 0..@vertices.size {
+      any triangle in @triangles { triangle.vertices.has(at) }
+    })
+    and every at, vertex in @vertices {
+      every before in 0..at { @vertices[before].source != vertex.source }
+    }
+}
+
+spec fn Surface.uses(self, index: Int) -> Bool {
+  any triangle in @triangles { triangle.vertices.has(index) }
+}
+
+spec fn Triangle.is_within(self, count: Int) -> Bool {
+  [a, b, c] = @vertices
+  0 <= a < count and 0 <= b < count and 0 <= c < count
+}
+
+// Whether each vertex is a measurement between the limits, or a strict crossing of one.
+pub spec fn keeps_to(surface: Surface, field: Field) -> Bool {
+  every vertex in surface.vertices { lies_in(vertex.source, field) }
+}
+
+pub fn outline(complex: Complex, points: [Point], field: Field) -> Surface {
+  proved require complex.is_sound(), complex.connects(0)
+
+  claim result.is_closed() and result.is_tidy() and keeps_to(result, field)
+
+  var draft = Draft {}
+  slots = complex.live_slots(0)
+  for at, slot in slots {
+    invariant draft.is_sound(field) and draft.surface.is_tidy()
+    invariant every edge: Edge {
+      draft.surface.flow(edge) == -slots[..at].sum(done => inner_flow(complex, field, done, edge))
+    }
+
+    draft.add_cell(complex, slot, points, field)
+  }
+
+  prove every edge: Edge { draft.surface.flow(edge) == 0 } by {
+    inner_faces_cancel(complex, field, slots, edge)
+  }
+
+  proof no_flow_is_closed(draft.surface)
+  take draft.surface
+}
+
+type Draft {
+  surface: Surface = Surface { vertices: [], triangles: [] },
+  indexes: Map<Source, Int> = Map(),
+}
+
+// Adds the sides of the region's part of a cell, but for those that it shares with another part.
+fn Draft.add_cell(edit self, complex: Complex, slot: Slot, points: [Point], field: Field) {
+  proved require @is_sound(field), @surface.is_tidy(), complex.is_live(slot)
+
+  claim @is_sound(field) and @surface.is_tidy()
+  claim every edge: Edge {
+    @surface.flow(edge) == (old @surface).flow(edge) - inner_flow(complex, field, slot, edge)
+  } by {
+    faces_leave_chords(field, complex.corners(slot), edge)
+  }
+
+  cell = complex.slots[slot]
+  if field.exclusion(cell.corners) is not none { return }
+
+  @add(cut(field, cell.corners, :low), :lower, points, field)
+  @add(cut(field, cell.corners, :high), :higher, points, field)
+  spec after_cuts = @surface
+  for face in 0..4 {
+    invariant @is_sound(field) and @surface.is_tidy()
+    invariant every edge: Edge {
+      @surface.flow(edge) == after_cuts.flow(edge) + outer_flow(complex, field, slot, face, edge)
+    }
+
+    beyond = field.exclusion(complex.slots[cell.neighbors[face]].corners) else continue
+    @add(clip(field, face_of(cell.corners, face)), beyond, points, field)
+  }
+}
 
 // Adds a polygon as a fan of triangles.
-fn Draft.add(edit self, points: [Point], polygon: Polygon, beyond: Beyond) {
+fn Draft.add(edit self, polygon: Polygon, beyond: Beyond, points: [Point], field: Field) {
+  proved require @is_sound(field), @surface.is_tidy(), polygon.is_in(field)
+
+  claim @is_sound(field) and @surface.is_tidy()
+  claim every edge: Edge {
+    @surface.flow(edge) == (old @surface).flow(edge) + polygon.flow(edge)
+  }
+
   if polygon.size < 3 { return }
-  start = hub(polygon, points)
-  first = @index_of(polygon.sources[start])
-  var previous = @index_of(polygon.sources[(start + 1) % polygon.size])
-  for step in 2..polygon.size {
-    next = @index_of(polygon.sources[(start + step) % polygon.size])
-    @triangles.push(Triangle { vertices: [first, previous, next], beyond })
-    previous = next
+  fan = polygon.starting_at(hub(polygon, points))
+  ring = @indexes_of(fan, points, field)
+  proof listing_keeps_flow(old self, self, fan, ring)
+  spec listed = @surface
+  for at in 2..fan.size {
+    invariant @is_sound(field) and identical(@surface.vertices, listed.vertices)
+    invariant listed.triangles.is_prefix_of(@surface.triangles)
+    invariant every triangle in @surface.triangles { triangle.is_within(listed.vertices.size) }
+    invariant every done in 0..at { at == 2 or @surface.uses(ring[done]) }
+    invariant every edge: Edge {
+      @surface.flow(edge) == listed.flow(edge) + fan.first_flow(at, edge)
+    }
+
+    triangle = Triangle { vertices: [ring[0], ring[at - 1], ring[at]], beyond }
+    prove every edge: Edge {
+      triangle.flow(listed.vertices, edge)
+        == fan.first_flow(at + 1, edge) - fan.first_flow(at, edge)
+    } by {
+      cases at
+    }
+
+    @surface.triangles.push(triangle)
   }
 }
 
-fn Draft.index_of(edit self, source: Source) -> Int {
-  @indexes.get_or_insert(source, @indexes.size)
+// Returns the indexes of a polygon's corners, after listing those that are new.
+fn Draft.indexes_of(edit self, polygon: Polygon, points: [Point], field: Field) -> [Int; 5] {
+  proved require @is_sound(field), polygon.is_in(field)
+
+  claim @is_sound(field) and @has_listed(old self, polygon, result, polygon.size)
+
+  var ring = [0; 5]
+  for at in 0..polygon.size {
+    invariant @is_sound(field) and @has_listed(old self, polygon, ring, at)
+
+    (source, next) = (polygon.sources[at], @surface.vertices.size)
+    ring[at] = @indexes.get_or_insert(source, next)
+    if ring[at] == next { @surface.vertices.push(place(source, points, field)) }
+  }
+
+  ring
 }
 
 // Chooses the corner that a fan spreads from. Indexes and the order of a cell's corners depend on
 // how the points arrived, so this only goes by where they are.
 fn hub(polygon: Polygon, points: [Point]) -> Int {
+  claim result == 0 or 0 < result < polygon.size
+
   var best = 0
   for at in 1..polygon.size {
     if rank(polygon.sources[at], points) < rank(polygon.sources[best], points) { best = at }
@@ -74,6 +191,8 @@ fn rank(source: Source, points: [Point]) -> (Point, Point, Bool) {
 
 // A crossing is always worked out from its lower end, so it rounds alike for any order of points.
 fn place(source: Source, points: [Point], field: Field) -> SurfaceVertex {
+  claim result.source == source
+
   (from, to, share) = match source {
     :measurement(index) => (points[index], points[index], 0.0)
     :crossing(below, above, limit) => {

@@ -12,9 +12,12 @@ pub spec fn Edge.run(self, from: Source, to: Source) -> Int {
   Int(from == @from and to == @to) - Int(from == @to and to == @from)
 }
 
-pub spec fn Polygon.flow(self, edge: Edge) -> Int {
+pub spec fn Polygon.flow(self, edge: Edge) -> Int { @first_flow(@size, edge) }
+
+// The flow of the polygon that the first few corners make.
+pub spec fn Polygon.first_flow(self, count: Int, edge: Edge) -> Int {
   [a, b, c, d, e] = @sources
-  match @size {
+  match count {
     3 => edge.run(a, b) + edge.run(b, c) + edge.run(c, a)
     4 => edge.run(a, b) + edge.run(b, c) + edge.run(c, d) + edge.run(d, a)
     5 => edge.run(a, b) + edge.run(b, c) + edge.run(c, d) + edge.run(d, e) + edge.run(e, a)
@@ -73,6 +76,7 @@ spec fn chord(field: Field, face: [Vertex; 3], limit: Limit, edge: Edge) -> Int 
 }
 
 pub spec fn face_flow(field: Field, face: [Vertex; 3], edge: Edge) -> Int {
+  opaque
   [a, b, c] = face
   along(field, a, b, edge)
     + along(field, b, c, edge)
@@ -82,6 +86,7 @@ pub spec fn face_flow(field: Field, face: [Vertex; 3], edge: Edge) -> Int {
 }
 
 pub spec fn chords(field: Field, corners: [Vertex; 4], limit: Limit, edge: Edge) -> Int {
+  opaque
   chord(field, face_of(corners, 0), limit, edge)
     + chord(field, face_of(corners, 1), limit, edge)
     + chord(field, face_of(corners, 2), limit, edge)

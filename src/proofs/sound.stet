@@ -102,11 +102,11 @@ pub proof fn face_has_two_owners(complex: Complex, slot: Slot, face: Corner, oth
 }
 
 // The face by which a neighbor links back.
-spec fn Complex.back_face(self, slot: Slot, face: Corner) -> Corner {
+pub spec fn Complex.back_face(self, slot: Slot, face: Corner) -> Corner {
   far_corner(@corners(slot), @corners(@link(slot, face)))
 }
 
-proof fn links_are_mutual(complex: Complex, slot: Slot, face: Corner) {
+pub proof fn links_are_mutual(complex: Complex, slot: Slot, face: Corner) {
   require complex.is_hull(), complex.is_live(slot)
 
   spec other = complex.link(slot, face)

@@ -108,7 +108,6 @@ pub fn Complex.live_slots(self, start: Vertex) -> List<Slot> {
 
   var live = List<Slot>()
   for slot in 0..@slots.size {
-    invariant has_no_repeats(live)
     invariant every other: Slot { live.has(other) == (other < slot and @is_live(other)) }
 
     if not @is_removed[slot] { live.push(Slot(slot)) }

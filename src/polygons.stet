@@ -94,7 +94,6 @@ pub fn cut(field: Field, corners: [Vertex; 4], limit: Limit) -> Polygon {
   (numbers, level) = (field.numbers_at(corners), field.limit(limit))
   if not numbers.any(number => number > level) { return Polygon() }
   bottom = numbers.find_where(number => number < level) else return Polygon()
-  proof any_corner_gives_chords(field, corners, bottom, limit)
   cut_over(field, corners[bottom], face_of(corners, bottom), limit)
 }
 
@@ -111,8 +110,6 @@ fn cut_over(field: Field, bottom: Vertex, face: [Vertex; 3], limit: Limit) -> Po
   claim result.is_in(field)
   claim every edge: Edge {
     result.flow(edge) == -chords_from(field, bottom, face, limit, edge)
-  } by {
-    cases limit
   }
 
   [a, b, c] = if limit == :high { face } else { [face[0], face[2], face[1]] }

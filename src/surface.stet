@@ -67,7 +67,6 @@ pub fn outline(complex: Complex, points: [Point], field: Field) -> Surface {
   var draft = Draft {}
   slots = complex.live_slots(0)
   for at, slot in slots {
-    invariant draft.is_sound(field) and draft.surface.is_tidy()
     invariant every edge: Edge {
       draft.surface.flow(edge) == -slots[..at].sum(done => inner_flow(complex, field, done, edge))
     }
@@ -106,7 +105,6 @@ fn Draft.add_cell(edit self, complex: Complex, slot: Slot, points: [Point], fiel
   @add(cut(field, cell.corners, :high), :higher, points, field)
   spec after_cuts = @surface
   for face in 0..4 {
-    invariant @is_sound(field) and @surface.is_tidy()
     invariant every edge: Edge {
       @surface.flow(edge) == after_cuts.flow(edge) + outer_flow(complex, field, slot, face, edge)
     }
@@ -131,8 +129,6 @@ fn Draft.add(edit self, polygon: Polygon, beyond: Beyond, points: [Point], field
   proof listing_keeps_flow(old self, self, fan, ring)
   spec listed = @surface
   for at in 2..fan.size {
-    invariant @is_sound(field) and identical(@surface.vertices, listed.vertices)
-    invariant listed.triangles.is_prefix_of(@surface.triangles)
     invariant every triangle in @surface.triangles { triangle.is_within(listed.vertices.size) }
     invariant every done in 0..at { at == 2 or @surface.uses(ring[done]) }
     invariant every edge: Edge {
@@ -143,8 +139,6 @@ fn Draft.add(edit self, polygon: Polygon, beyond: Beyond, points: [Point], field
     prove every edge: Edge {
       triangle.flow(listed.vertices, edge)
         == fan.first_flow(at + 1, edge) - fan.first_flow(at, edge)
-    } by {
-      cases at
     }
 
     @surface.triangles.push(triangle)
@@ -159,8 +153,6 @@ fn Draft.indexes_of(edit self, polygon: Polygon, points: [Point], field: Field) 
 
   var ring = [0; 5]
   for at in 0..polygon.size {
-    invariant @is_sound(field) and @has_listed(old self, polygon, ring, at)
-
     (source, next) = (polygon.sources[at], @surface.vertices.size)
     ring[at] = @indexes.get_or_insert(source, next)
     if ring[at] == next { @surface.vertices.push(place(source, points, field)) }

@@ -51,11 +51,7 @@ proof fn no_flow_is_closed(surface: Surface) {
     }
   } by {
     edge = Edge { from: surface.vertices[from].source, to: surface.vertices[to].source }
-    prove every triangle in surface.triangles {
-      triangle.flow(surface.vertices, edge) == triangle.runs(from, to) - triangle.runs(to, from)
-    }
 
-    prove surface.flow(edge) == 0
     flow_counts_runs(surface.triangles, surface.vertices, edge, from, to)
   }
 }
@@ -92,11 +88,7 @@ spec fn Draft.has_listed(
 proof fn listing_keeps_flow(before: Draft, after: Draft, polygon: Polygon, ring: [Int; 5]) {
   require before.surface.is_tidy(), after.has_listed(before, polygon, ring, polygon.size)
 
-  claim every edge: Edge { after.surface.flow(edge) == before.surface.flow(edge) } by {
-    prove every triangle in before.surface.triangles {
-      triangle.flow(after.surface.vertices, edge) == triangle.flow(before.surface.vertices, edge)
-    }
-  }
+  claim every edge: Edge { after.surface.flow(edge) == before.surface.flow(edge) }
 }
 
 // The flow of a face that has the region on both sides, or else 0.
@@ -154,7 +146,7 @@ proof fn turning_keeps_sides(sites: Sites, a: Vertex, b: Vertex, c: Vertex, plac
 proof fn own_corner_has_weight(sites: Sites, t: Corners, face: Corner) {
   require sites.is_facet(t)
 
-  claim sites.weight(t, face, sites.lifted(t[face])) > 0 by { cases face }
+  claim sites.weight(t, face, sites.lifted(t[face])) > 0
 }
 
 // A neighbor's far corner is beyond the face as one sees it, and behind it as the other does.
@@ -171,12 +163,11 @@ proof fn neighbors_run_opposite_ways(sites: Sites, t: Corners, face: Corner, u: 
   side_is_weight(sites, t, face, far)
   side_is_weight(sites, u, back, far)
   turning_keeps_sides(sites, a, b, c, far)
+
+  // So they don't run the same way, and three corners can only run one other way.
   prove other != [a, b, c] and other != [b, c, a] and other != [c, a, b]
   facets.across_is_mutual(sites, t, face, u)
-  prove sites.are_corners(t) and sites.are_corners(u)
-  prove a != b and b != c and c != a and other.has(a) and other.has(b) and other.has(c) by {
-    cases face
-  }
+  prove a != b and b != c and c != a and other.has(a) and other.has(b) and other.has(c)
 }
 
 proof fn shared_face_cancels(complex: Complex, field: Field, slot: Slot, face: Corner, edge: Edge) {
@@ -195,14 +186,10 @@ proof fn shared_face_cancels(complex: Complex, field: Field, slot: Slot, face: C
     == -shared_flow(complex, field, other, back, edge)
   prove every side: Corner {
     if complex.link(slot, side) == other { side == face }
-  } by {
-    prove complex.is_linked(slot, side)
   }
 
   prove every side: Corner {
     if complex.link(other, side) == slot { side == back }
-  } by {
-    prove complex.is_linked(other, side)
   }
 }
 
@@ -236,7 +223,6 @@ proof fn pairs_cancel(complex: Complex, field: Field, slots: [Slot], edge: Edge)
   if slots.last() is some(last) {
     rest = slots[..slots.size - 1]
     pairs_cancel(complex, field, rest, edge)
-    pair_cancels(complex, field, last, last, edge)
     last_takes_back(complex, field, rest, slots, edge)
   }
 }
@@ -301,8 +287,6 @@ proof fn each_neighbor_counts_once(
   if slots.last() is some(last) {
     rest = slots[..slots.size - 1]
     each_neighbor_counts_once(complex, field, slot, rest, edge)
-    prove not rest.has(last)
-    prove every other: Slot { slots.has(other) == (rest.has(other) or other == last) }
   }
 }
 
@@ -317,8 +301,5 @@ proof fn inner_faces_cancel(complex: Complex, field: Field, slots: [Slot], edge:
     inner_flow(complex, field, slot, edge) == flow_into(complex, field, slot, slots, edge)
   } by {
     each_neighbor_counts_once(complex, field, slot, slots, edge)
-    prove every face: Corner { slots.has(complex.link(slot, face)) } by {
-      prove complex.is_linked(slot, face)
-    }
   }
 }

@@ -122,10 +122,6 @@ proof fn turning_back_negates(field: Field, face: [Vertex; 3], edge: Edge) {
   claim along(field, a, c, edge) == -along(field, c, a, edge)
   claim every limit: Limit {
     chord(field, [a, c, b], limit, edge) == -chord(field, face, limit, edge)
-  } by {
-    prove chord_by(field, a, c, b, limit, edge) == -chord_by(field, a, b, c, limit, edge)
-    prove chord_by(field, b, a, c, limit, edge) == -chord_by(field, b, c, a, limit, edge)
-    prove chord_by(field, c, b, a, limit, edge) == -chord_by(field, c, a, b, limit, edge)
   }
 }
 
@@ -138,7 +134,6 @@ pub proof fn faces_leave_chords(field: Field, corners: [Vertex; 4], edge: Edge) 
 
   turning_back_negates(field, face_of(corners, 0), edge)
   turning_back_negates(field, face_of(corners, 1), edge)
-  turning_back_negates(field, face_of(corners, 2), edge)
 }
 
 // Whether two faces have the same corners, and run opposite ways.
@@ -167,13 +162,4 @@ spec fn chords_from(field: Field, tip: Vertex, face: [Vertex; 3], limit: Limit, 
     + chord(field, [tip, b, a], limit, edge)
     + chord(field, [tip, c, b], limit, edge)
     + chord(field, [tip, a, c], limit, edge)
-}
-
-proof fn any_corner_gives_chords(field: Field, corners: [Vertex; 4], tip: Corner, limit: Limit) {
-  claim every edge: Edge {
-    chords(field, corners, limit, edge)
-      == chords_from(field, corners[tip], face_of(corners, tip), limit, edge)
-  } by {
-    cases tip
-  }
 }

@@ -125,6 +125,13 @@ checked for simple types of value, such as Int.
   cell's sphere, the test agrees with that sphere's real center and radius.
 - Two cells that share a face agree on whether each one's sphere encloses the other's far corner,
   even in a tie.
+- `measure` and `outline` fail with `:bad_limits` exactly when a limit is NaN or they're out of
+  order, and otherwise with `:coplanar` exactly when the points are.
+- A region's surface is closed, even where measurements equal a limit: between any two vertices, its
+  triangles run as often in one direction as in the other. What it encloses is only tested.
+- Each vertex of a surface is listed once, and is used by a triangle. It's a measurement between the
+  limits, or a crossing whose two numbers are strictly on opposite sides of its limit. No vertex
+  comes from a NaN or an infinity.
 
 The claims about a mesh are in tetrahedra.stet, apart from the one about order, in unique.stet.
 Their proofs lift the points into four dimensions, where the cells are facets of a convex hull.
@@ -135,7 +142,8 @@ Their proofs lift the points into four dimensions, where the cells are facets of
 | facets, faces, ghosts, directions | How facets meet, and that a cavity's wall makes a new one. |
 | sound, paths | What holds between insertions, and where a walk leads. |
 | digging, building, linking, refilling | An insertion makes that hold again. |
-| cells, neighbors, outside, unique | The rules above follow from it. |
+| cells, neighbors, outside, unique | The rules about cells follow from it. |
+| sides, closure | Each cell's part of a region is closed, and the faces between parts cancel. |
 
 ## What's checked at run time
 Reducing a fraction checks that it leaves no remainder, and rounding one checks that it fits an Int.
@@ -149,7 +157,16 @@ A failed check would be a bug, and panics.
 - That a Cell stays usable until an insertion removes it, and that it never comes back.
 - Which six cells a grid's box is cut into.
 - Floating-point blends, and a fraction's lowest terms and text.
+- A region's figures, and that its surface encloses just what they measure, with nothing outside the
+  hull or in an unknown cell.
+- That a crossing is on an edge, where each vertex is, which way each triangle faces and what's
+  beyond it, and that none is flat or overlaps another.
+- That the same measurements give the same triangles in any order, and that neither request panics.
 
 tests/ compares small meshes with a brute-force model in big integers, on grids, spheres, lines,
 slivers and the ends of the range. test/large.stet checks meshes of 10,000 points face by face, with
 the model's arithmetic, and asks queries on and just outside every face of their hulls.
+
+Regions are compared with a model in exact fractions, for every way that a cell's numbers can stand
+to the limits, for small surveys full of ties, and for extreme floats. test/large.stet checks that
+its meshes' surfaces enclose the measured volumes. The times are only measured, by the benchmark.

@@ -17,7 +17,9 @@ pub spec fn lies_in(source: Source, field: Field) -> Bool {
     :measurement(index) => field.knows(index) and field.low <= field.numbers[index] <= field.high
     :crossing(below, above, limit) => field.knows(below)
       and field.knows(above)
-      and field.numbers[below] < field.limit(limit) < field.numbers[above]
+      and field.numbers[below]
+        < (if limit == :low { field.low } else { field.high })
+        < field.numbers[above]
   }
 }
 

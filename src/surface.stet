@@ -6,8 +6,8 @@ import ./complex { Complex, Slot, has_no_repeats, links_are_mutual }
 import ./field { Beyond, Field, Ramp }
 import ./geometry { Corner, Point, Vertex }
 import ./polygons {
-  Edge, Polygon, Source, are_opposite, chords, clip, cut, face_flow, face_of, faces_leave_chords,
-  is_thick, lies_in, opposite_faces_cancel,
+  Edge, Polygon, Source, are_opposite, clip, cut, face_flow, face_of, faces_leave_chords, is_thick,
+  lies_in, opposite_faces_cancel,
 }
 import ./proofs/facets { Corners, Sites, far_corner, is_across }
 import ./proofs/vectors { Vector, volume_of }
@@ -37,9 +37,7 @@ spec fn Triangle.runs(self, from: Int, to: Int) -> Int {
 // Whether the vertices are just those that the triangles use, and each is listed once.
 pub spec fn Surface.is_tidy(self) -> Bool {
   (every triangle in @triangles { triangle.is_within(@vertices.size) })
-    and (every at in 0..@vertices.size {
-      any triangle in @triangles { triangle.vertices.has(at) }
-    })
+    and (every at in 0..@vertices.size { @uses(at) })
     and every at, vertex in @vertices {
       every before in 0..at { @vertices[before].source != vertex.source }
     }

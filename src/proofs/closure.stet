@@ -1,8 +1,7 @@
 // Shows that a region's surface is closed.
 //
 // The sides of each cell's part have no flow in all, as sides.stet shows. The surface leaves out
-// the faces between two parts, and those cancel in pairs, as each runs the other way from its far
-// side.
+// the faces between two parts. Those cancel in pairs, since a face's two cells run opposite ways.
 
 part of surface
 
@@ -51,7 +50,6 @@ proof fn no_flow_is_closed(surface: Surface) {
     }
   } by {
     edge = Edge { from: surface.vertices[from].source, to: surface.vertices[to].source }
-
     flow_counts_runs(surface.triangles, surface.vertices, edge, from, to)
   }
 }

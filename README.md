@@ -90,9 +90,9 @@ under 700 MB, and a blend then takes 2 to 30 microseconds. bench/main.stet measu
 Where one point is a corner of very many cells, as a sensor beside a borehole is, a blend's time
 grows with the square root of the cells, to about a millisecond at a million points.
 
-`measure` and `outline` take time in proportion to the cells. At a million points, each takes about a
-second for a smooth field. In noise, where both limits cut most cells, `measure` takes 2 seconds, and
-`outline` takes 7 and another 900 MB for 17 million triangles.
+`measure` and `outline` take time in proportion to the cells. At a million points, each takes about
+a second for a smooth field. In noise, where both limits cut most cells, `measure` takes 2 seconds,
+and `outline` takes 7 to 9, and another 900 MB, for up to 17 million triangles.
 
 Use `insert_all` for points that you already have, all in one call. Inserting them one at a time in
 order, along a grid's rows, a borehole or a survey line, can rebuild many cells at each step. A grid

@@ -391,7 +391,7 @@ pub fn Mesh.measure(self, low: F64, high: F64, number_of: fn(Value) -> F64) -> F
 
   numbers = @field(low, high, number_of)
   connected = @hierarchy else fail :coplanar
-  figures.measure(connected.full, @points, numbers)
+  figures.measure(connected.full, numbers)
 }
 
 // Returns the closed surface of the region that `measure` measures. The same measurements give the
@@ -402,17 +402,17 @@ pub fn Mesh.outline(self, low: F64, high: F64, number_of: fn(Value) -> F64) -> S
   claim (fails :coplanar) == (@is_coplanar() and not are_bad_limits(low, high))
   claim if succeeds { result.is_closed() and result.is_tidy() }
   claim if succeeds {
-    surface.keeps_to(result, Field { numbers: @values.map(number_of), low, high })
+    surface.keeps_to(result, Field { points: @points, numbers: @values.map(number_of), low, high })
   }
 
   numbers = @field(low, high, number_of)
   connected = @hierarchy else fail :coplanar
-  surface.outline(connected.full, @points, numbers)
+  surface.outline(connected.full, numbers)
 }
 
 fn Mesh.field(self, low: F64, high: F64, number_of: fn(Value) -> F64) -> Field fails NoRegion {
   if not (low <= high) { fail :bad_limits }
-  Field { numbers: @values.map(number_of), low, high }
+  Field { points: @points, numbers: @values.map(number_of), low, high }
 }
 
 spec fn are_bad_limits(low: F64, high: F64) -> Bool { low.is_nan() or high.is_nan() or low > high }

@@ -1,9 +1,9 @@
 // A number at each point, and how a tetrahedron stands to the region between two limits.
 
 import ./complex { map_corners }
-import ./geometry { Vertex, infinity }
+import ./geometry { Point, Vertex, infinity }
 
-pub data Field { numbers: List<F64>, low: F64, high: F64 } where low <= high
+pub data Field { points: [Point], numbers: List<F64>, low: F64, high: F64 } where low <= high
 
 pub type Limit = low | high
 

@@ -2,7 +2,7 @@
 
 import ./complex { Complex }
 import ./field { Field, Ramp }
-import ./geometry { Point, volume }
+import ./geometry { volume }
 import ./tally { Tally }
 
 pub data Figures {
@@ -11,8 +11,8 @@ pub data Figures {
   unknown_volume: F64,  // That of all the cells with a NaN or an infinity, whatever the limits.
 }
 
-pub fn measure(complex: Complex, points: [Point], field: Field) -> Figures {
-  proved require complex.is_sound(), complex.is_over(points), complex.connects(0)
+pub fn measure(complex: Complex, field: Field) -> Figures {
+  proved require complex.is_sound(), complex.is_over(field.points), complex.connects(0)
 
   var region = Tally(), unknown_sixths: i128 = 0
   for slot in complex.live_slots(0) {
@@ -20,7 +20,7 @@ pub fn measure(complex: Complex, points: [Point], field: Field) -> Figures {
     exclusion = field.exclusion(cell.corners)
     if exclusion is some(:lower | :higher | :outside) { continue }
 
-    [a, b, c, d] = cell.positions(points)
+    [a, b, c, d] = cell.positions(field.points)
     sixths = volume(a, b, c, d)
     if exclusion == :unknown {
       unknown_sixths += sixths

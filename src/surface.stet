@@ -57,7 +57,7 @@ pub spec fn keeps_to(surface: Surface, field: Field) -> Bool {
   every vertex in surface.vertices { lies_in(vertex.source, field) }
 }
 
-pub fn outline(complex: Complex, points: [Point], field: Field) -> Surface {
+pub fn outline(complex: Complex, field: Field) -> Surface {
   proved require complex.is_sound(), complex.connects(0)
 
   claim result.is_closed() and result.is_tidy() and keeps_to(result, field)
@@ -69,7 +69,7 @@ pub fn outline(complex: Complex, points: [Point], field: Field) -> Surface {
       draft.surface.flow(edge) == -slots[..at].sum(done => inner_flow(complex, field, done, edge))
     }
 
-    draft.add_cell(complex, slot, points, field)
+    draft.add_cell(complex, slot, field)
   }
 
   prove every edge: Edge { draft.surface.flow(edge) == 0 } by {
@@ -86,7 +86,7 @@ type Draft {
 }
 
 // Adds the sides of the region's part of a cell, but for those that it shares with another part.
-fn Draft.add_cell(edit self, complex: Complex, slot: Slot, points: [Point], field: Field) {
+fn Draft.add_cell(edit self, complex: Complex, slot: Slot, field: Field) {
   proved require @is_sound(field), @surface.is_tidy(), complex.is_live(slot)
 
   claim @is_sound(field) and @surface.is_tidy()
@@ -99,8 +99,8 @@ fn Draft.add_cell(edit self, complex: Complex, slot: Slot, points: [Point], fiel
   cell = complex.slots[slot]
   if field.exclusion(cell.corners) is not none { return }
 
-  @add(cut(field, cell.corners, :low), :lower, points, field)
-  @add(cut(field, cell.corners, :high), :higher, points, field)
+  @add(cut(field, cell.corners, :low), :lower, field)
+  @add(cut(field, cell.corners, :high), :higher, field)
   spec after_cuts = @surface
   for face in 0..4 {
     invariant every edge: Edge {
@@ -108,12 +108,12 @@ fn Draft.add_cell(edit self, complex: Complex, slot: Slot, points: [Point], fiel
     }
 
     beyond = field.exclusion(complex.slots[cell.neighbors[face]].corners) else continue
-    @add(clip(field, face_of(cell.corners, face)), beyond, points, field)
+    @add(clip(field, face_of(cell.corners, face)), beyond, field)
   }
 }
 
 // Adds a polygon as a fan of triangles.
-fn Draft.add(edit self, polygon: Polygon, beyond: Beyond, points: [Point], field: Field) {
+fn Draft.add(edit self, polygon: Polygon, beyond: Beyond, field: Field) {
   proved require @is_sound(field), @surface.is_tidy(), polygon.is_in(field)
 
   claim @is_sound(field) and @surface.is_tidy()
@@ -122,8 +122,8 @@ fn Draft.add(edit self, polygon: Polygon, beyond: Beyond, points: [Point], field
   }
 
   if polygon.size < 3 { return }
-  fan = polygon.starting_at(hub(polygon, points))
-  ring = @indexes_of(fan, points, field)
+  fan = polygon.starting_at(hub(polygon, field.points))
+  ring = @indexes_of(fan, field)
   proof listing_keeps_flow(old self, self, fan, ring)
   spec listed = @surface
   for at in 2..fan.size {
@@ -144,7 +144,7 @@ fn Draft.add(edit self, polygon: Polygon, beyond: Beyond, points: [Point], field
 }
 
 // Returns the indexes of a polygon's corners, after listing those that are new.
-fn Draft.indexes_of(edit self, polygon: Polygon, points: [Point], field: Field) -> [Int; 5] {
+fn Draft.indexes_of(edit self, polygon: Polygon, field: Field) -> [Int; 5] {
   proved require @is_sound(field), polygon.is_in(field)
 
   claim @is_sound(field) and @has_listed(old self, polygon, result, polygon.size)
@@ -153,7 +153,7 @@ fn Draft.indexes_of(edit self, polygon: Polygon, points: [Point], field: Field) 
   for at in 0..polygon.size {
     (source, next) = (polygon.sources[at], @surface.vertices.size)
     ring[at] = @indexes.get_or_insert(source, next)
-    if ring[at] == next { @surface.vertices.push(place(source, points, field)) }
+    if ring[at] == next { @surface.vertices.push(place(source, field)) }
   }
 
   ring
@@ -180,14 +180,14 @@ fn rank(source: Source, points: [Point]) -> (Point, Point, Bool) {
 }
 
 // A crossing is always worked out from its lower end, so it rounds alike for any order of points.
-fn place(source: Source, points: [Point], field: Field) -> SurfaceVertex {
+fn place(source: Source, field: Field) -> SurfaceVertex {
   claim result.source == source
 
   (from, to, share) = match source {
-    :measurement(index) => (points[index], points[index], 0.0)
+    :measurement(index) => (field.points[index], field.points[index], 0.0)
     :crossing(below, above, limit) => {
       edge = Ramp { from: field.numbers[below], to: field.numbers[above] }
-      (points[below], points[above], edge.at(field.limit(limit)))
+      (field.points[below], field.points[above], edge.at(field.limit(limit)))
     }
   }
 

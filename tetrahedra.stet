@@ -97,7 +97,8 @@ pub type NoRegion = bad_limits | coplanar
 pub NoRegion is Shown {
   fn text(self) -> LogLine {
     match self {
-      :bad_limits => "a limit is NaN, or the low one is above the high one"
+      :bad_limits =>
+        "a limit is NaN, or the low one is above the high one, or the longest edge is negative"
       :coplanar => "the points are all coplanar, so there are no cells yet"
     }
   }
@@ -384,12 +385,18 @@ fn Cell.numbers<Value, Number: Plain>(
 
 // Measures the region: the part of the hull where the unrounded blend is from `low` to `high`.
 // Either may be infinite. A cell with a NaN or an infinity at a corner is unknown, and is left out.
-pub fn Mesh.measure(self, low: F64, high: F64, number_of: fn(Value) -> F64) -> Figures
-    fails NoRegion {
-  claim (fails :bad_limits) == are_bad_limits(low, high)
-  claim (fails :coplanar) == (@is_coplanar() and not are_bad_limits(low, high))
+// So is a cell with an edge that's longer than `longest_edge`. Both add to the unknown volume.
+pub fn Mesh.measure(
+  self,
+  low: F64,
+  high: F64,
+  number_of: fn(Value) -> F64,
+  longest_edge: Int? = none,
+) -> Figures fails NoRegion {
+  claim (fails :bad_limits) == are_bad_limits(low, high, longest_edge)
+  claim (fails :coplanar) == (@is_coplanar() and not are_bad_limits(low, high, longest_edge))
 
-  numbers = @field(low, high, number_of)
+  numbers = @field(low, high, number_of, longest_edge)
   connected = @hierarchy else fail :coplanar
   figures.measure(connected.full, numbers)
 }
@@ -398,24 +405,34 @@ pub fn Mesh.measure(self, low: F64, high: F64, number_of: fn(Value) -> F64) -> F
 // same triangles in whatever order they arrived, though not always listed in the same order.
 pub fn Mesh.outline(self, low: F64, high: F64, number_of: fn(Value) -> F64) -> Surface
     fails NoRegion {
-  claim (fails :bad_limits) == are_bad_limits(low, high)
-  claim (fails :coplanar) == (@is_coplanar() and not are_bad_limits(low, high))
+  claim (fails :bad_limits) == are_bad_limits(low, high, none)
+  claim (fails :coplanar) == (@is_coplanar() and not are_bad_limits(low, high, none))
   claim if succeeds { result.is_closed() and result.is_tidy() }
   claim if succeeds {
-    surface.keeps_to(result, Field { points: @points, numbers: @values.map(number_of), low, high })
+    surface.keeps_to(result, Field {
+      points: @points,
+      numbers: @values.map(number_of),
+      low,
+      high,
+      longest_edge: none,
+    })
   }
 
-  numbers = @field(low, high, number_of)
+  numbers = @field(low, high, number_of, none)
   connected = @hierarchy else fail :coplanar
   surface.outline(connected.full, numbers)
 }
 
-fn Mesh.field(self, low: F64, high: F64, number_of: fn(Value) -> F64) -> Field fails NoRegion {
+fn Mesh.field(self, low: F64, high: F64, number_of: fn(Value) -> F64, longest_edge: Int?) -> Field
+    fails NoRegion {
   if not (low <= high) { fail :bad_limits }
-  Field { points: @points, numbers: @values.map(number_of), low, high }
+  if longest_edge is some(length) and length < 0 { fail :bad_limits }
+  Field { points: @points, numbers: @values.map(number_of), low, high, longest_edge }
 }
 
-spec fn are_bad_limits(low: F64, high: F64) -> Bool { low.is_nan() or high.is_nan() or low > high }
+spec fn are_bad_limits(low: F64, high: F64, longest_edge: Int?) -> Bool {
+  low.is_nan() or high.is_nan() or low > high or (longest_edge is some(length) and length < 0)
+}
 
 // Whether `cells` lists a cell.
 spec fn Mesh.has_cell(self, cell: Cell) -> Bool {

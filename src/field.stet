@@ -1,9 +1,10 @@
 // A number at each point, and how a tetrahedron stands to the region between two limits.
 
 import ./complex { map_corners }
-import ./geometry { Point, Vertex, infinity }
+import ./geometry { Point, Vertex, has_edge_over, infinity }
 
-pub data Field { points: [Point], numbers: List<F64>, low: F64, high: F64 } where low <= high
+pub data Field { points: [Point], numbers: List<F64>, low: F64, high: F64, longest_edge: Int? }
+  where low <= high
 
 pub type Limit = low | high
 
@@ -32,6 +33,12 @@ pub fn Field.exclusion(self, corners: [Vertex; 4]) -> Beyond? {
   if @low <= least and most <= @high { return none }
   if @low < @high and least < @high and @low < most { return none }
   if least < @low { :lower } else { :higher }
+}
+
+// Whether a cell spans a gap in the measurements, so that it's left out whatever its numbers are.
+pub fn Field.is_too_wide(self, corners: [Vertex; 4]) -> Bool {
+  longest = @longest_edge else return false
+  has_edge_over(map_corners(corners, vertex => @points[vertex]), longest)
 }
 
 // A straight line that's 0 at one finite number and 1 at another.

@@ -8,7 +8,7 @@ import ./tally { Tally }
 pub data Figures {
   volume: F64,
   total: F64,           // The blend's integral over the region.
-  unknown_volume: F64,  // That of all the cells with a NaN or an infinity, whatever the limits.
+  unknown_volume: F64,  // That of all the cells that are unknown or too wide, whatever the limits.
 }
 
 pub fn measure(complex: Complex, field: Field) -> Figures {
@@ -18,11 +18,13 @@ pub fn measure(complex: Complex, field: Field) -> Figures {
   for slot in complex.live_slots(0) {
     cell = complex.slots[slot]
     exclusion = field.exclusion(cell.corners)
-    if exclusion is some(:lower | :higher | :outside) { continue }
+    if exclusion == :outside { continue }
+    is_unknown = exclusion == :unknown or field.is_too_wide(cell.corners)
+    if exclusion is not none and not is_unknown { continue }
 
     [a, b, c, d] = cell.positions(field.points)
     sixths = volume(a, b, c, d)
-    if exclusion == :unknown {
+    if is_unknown {
       unknown_sixths += sixths
     } else {
       add_cell(edit region, F64(sixths), field.numbers_at(cell.corners), field)

@@ -78,6 +78,13 @@ pub fn volume(a: Point, b: Point, c: Point, d: Point) -> i128 {
   Offset(a, b).cross(Offset(a, c)).dot(Offset(a, d))
 }
 
+// Whether any of a tetrahedron's six edges is longer than a length.
+pub fn has_edge_over(corners: [Point; 4], length: Int) -> Bool {
+  [a, b, c, d] = corners
+  edges = [Offset(a, b), Offset(a, c), Offset(a, d), Offset(b, c), Offset(b, d), Offset(c, d)]
+  edges.any(edge => i128(edge.square()) > i128(length) * length)
+}
+
 // One of a tetrahedron's corners, or the face that's opposite that corner.
 pub type Corner = Int where 0 <= it < 4
 

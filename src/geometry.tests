@@ -19,3 +19,13 @@ test "the thinnest tetrahedron across the range isn't taken for a flat one" {
   m = max_coordinate
   expect volume(Point(0, 0, 0), Point(m - 1, m - 2, 0), Point(m, m - 1, 0), Point(m, -m, 1)) == 1
 }
+
+test "each of the six edges can be the one that's too long, by less than a float could tell" {
+  m = max_coordinate
+  var corners: List<Point> = [Point(0, 1, 0), Point(0, 0, 1)]
+  corners.insert(each(0..3), Point(-m, 0, 0))
+  corners.insert(each(0..4), Point(m, 1, 0))
+  [a, b, c, d] = corners else panic("there are four corners")
+  expect has_edge_over([a, b, c, d], 2 * m)
+  expect not has_edge_over([a, b, c, d], 2 * m + 1)
+}

@@ -39,6 +39,13 @@ pub fn sixths(corners: [Point]) -> i128 {
   dot(normal(a, b, c), step(a, d)).to_i128() else panic("a volume takes under 100 bits")
 }
 
+// Whether any two of a cell's corners are further apart than a longest edge.
+pub fn is_too_wide(corners: [Point], longest_edge: Int?) -> Bool {
+  longest = longest_edge else return false
+  length = Integer.from_int(longest)
+  corners.any(a => corners.any(b => dot(step(a, b), step(a, b)).compare(length.mul(length)) > 0))
+}
+
 pub type Plane { origin: Point, pub readonly normal: Vector }
 
 // The plane through the first three points.

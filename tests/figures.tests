@@ -1,12 +1,15 @@
-import tetrahedra { Figures, Mesh, Point }
+import tetrahedra { Figures, Mesh, Point, Query }
 import ./clouds { Layout, Spot, grid }
 import ./region_model { expect_measured }
 import ./surveys {
-  Cutoff, Extreme, Grade, extremes, graded, limits, lone_cell, endless, peak, survey, tower, valley,
-  wedge, wedge_and_far_point, wedge_points, widest_cube,
+  Cutoff, Extreme, Grade, Reach, past_any_edge, cube_and_gap, three_four_five, two_tips, extremes,
+  graded, limits, lone_cell, endless, peak, survey, tower, valley, wedge, wedge_and_far_point,
+  wedge_points, widest_cube,
 }
 
-fn measured(mesh: Mesh<F64>, low: F64, high: F64) -> Figures { mesh.measure(low, high, n => n) }
+fn measured(mesh: Mesh<F64>, low: F64, high: F64, longest_edge: Int? = none) -> Figures {
+  mesh.measure(low, high, n => n, longest_edge)
+}
 
 fn are(figures: Figures, volume: F64, total: F64, unknown: F64 = 0.0) -> Bool {
   figures.volume.is_near(volume, 1e-14 * volume)
@@ -105,4 +108,68 @@ test "the figures of a cell with any floats match the model's" (
   } else {
     expect measured(mesh, low, high) fails :bad_limits
   }
+}
+
+test "a cell that's too wide is unknown volume, and an edge of just the length is allowed" {
+  expect are(measured(wedge(), 6.0, endless, longest_edge: 9), 4.5, 33.75)
+  expect are(measured(wedge(), 6.0, endless, longest_edge: each(8, 0)), 0.0, 0.0, unknown: 36.0)
+  expect are(measured(three_four_five(), -endless, endless, longest_edge: 5), 6.0, 12.0)
+  expect are(
+    measured(three_four_five(), -endless, endless, longest_edge: 4),
+    0.0,
+    0.0,
+    unknown: 6.0,
+  )
+}
+
+test "the mesh doesn't keep a longest edge" {
+  mesh = two_tips()
+  expect are(measured(mesh, 6.0, endless, longest_edge: 12), 18.0, 135.0)
+  expect are(measured(mesh, 6.0, endless, longest_edge: 11), 4.5, 33.75, unknown: 108.0)
+  expect are(measured(mesh, 6.0, endless), 18.0, 135.0)
+  expect mesh.blend(Query(5, 5, 5), n => n) == 6.0
+}
+
+test "a cell that's too wide is unknown volume once, whatever the limits and its numbers" {
+  expect are(measured(two_tips(), 100.0, endless, longest_edge: 11), 0.0, 0.0, unknown: 108.0)
+  expect are(measured(two_tips(), -endless, -1.0, longest_edge: 11), 0.0, 0.0, unknown: 108.0)
+  mesh = two_tips(F64.nan())
+  expect are(measured(mesh, 6.0, endless, longest_edge: each(12, 11)), 4.5, 33.75, unknown: 108.0)
+  expect are(measured(mesh, 6.0, endless, longest_edge: 8), 0.0, 0.0, unknown: 144.0)
+}
+
+test "a gap in a grid is left out" {
+  expect are(measured(cube_and_gap(), 2.0, endless), 5.0, 15.0)
+  expect are(measured(cube_and_gap(), 2.0, endless, longest_edge: 2), 0.5, 1.5, unknown: 9.0)
+  expect are(measured(cube_and_gap(), 2.0, endless, longest_edge: 1), 0.0, 0.0, unknown: 10.0)
+}
+
+test "the longest edges are compared exactly" {
+  mesh = widest_cube(p => F64(p.x))
+  enough = each(past_any_edge, 1 << 32, Int.max_value())
+  expect are(measured(mesh, 0.0, endless, enough), 4e27, 2e36)
+
+  // No float is exactly this volume, so unlike the small ones it's rounded.
+  Figures { volume, total, unknown_volume } = measured(mesh, 0.0, endless, 3_464_101_615)
+  expect volume == 0.0 and total == 0.0 and unknown_volume.is_near(8e27, 1e-15 * 8e27)
+}
+
+test "a negative longest edge is refused before coplanar points are" {
+  (flat, negative) = (survey(wedge_points()[..3], _ => 0.0), each(-1, Int.min_value()))
+  expect measured(wedge(), 0.0, 1.0, negative) fails :bad_limits
+  expect measured(flat, 0.0, 1.0, negative) fails :bad_limits
+  expect measured(flat, 0.0, 1.0, longest_edge: 5) fails :coplanar
+}
+
+test "the figures of any survey with a longest edge match the model's" (
+  layout: Layout,
+  readings: [(Spot, Grade); 10],
+  pair: [Cutoff; 2],
+  reach: Reach,
+) {
+  mesh = graded(layout, readings)
+  if mesh.is_coplanar() { return }
+  (low, high) = limits(pair)
+  _ = expect_measured(mesh, low, high, reach.in_mesh(mesh))
+  expect measured(mesh, low, high, past_any_edge) == measured(mesh, low, high)
 }

@@ -2,7 +2,7 @@
 // doesn't.
 
 import tetrahedra { Mesh }
-import ./big_geometry { sixths }
+import ./big_geometry { is_too_wide, sixths }
 import ./ratio { Ratio, exactly }
 
 data Amount { volume: Ratio = Ratio(0), total: Ratio = Ratio(0) }
@@ -39,12 +39,13 @@ fn portion(numbers: [F64], low: F64, high: F64) -> Amount {
 }
 
 // Checks the figures to the promised precision, and returns the region's exact volume.
-pub fn expect_measured(mesh: Mesh<F64>, low: F64, high: F64) -> Ratio {
+pub fn expect_measured(mesh: Mesh<F64>, low: F64, high: F64, longest_edge: Int? = none) -> Ratio {
   var region = Amount {}, drawn_on = Ratio(0), unknown = Ratio(0), largest = 0.0
   for cell in mesh.cells() {
-    volume = Ratio(sixths(cell.corners.map(index => mesh.points[index]))).div(Ratio(6))
+    corners = cell.corners.map(index => mesh.points[index])
+    volume = Ratio(sixths(corners)).div(Ratio(6))
     numbers = cell.corners.map(index => mesh.values[index])
-    if not numbers.all(n => n.is_finite()) {
+    if not numbers.all(n => n.is_finite()) or is_too_wide(corners, longest_edge) {
       unknown = unknown.add(volume)
       continue
     }
@@ -56,7 +57,7 @@ pub fn expect_measured(mesh: Mesh<F64>, low: F64, high: F64) -> Ratio {
     for number in numbers { largest = max(largest, number.abs()) }
   }
 
-  figures = mesh.measure(low, high, n => n)
+  figures = mesh.measure(low, high, n => n, longest_edge)
   billion = Ratio(1_000_000_000)
   expect figures.volume >= 0.0 and region.volume.is_near(figures.volume, drawn_on.div(billion))
   expect unknown.is_near(figures.unknown_volume, unknown.div(billion))

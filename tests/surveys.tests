@@ -32,6 +32,24 @@ pub fn tower() -> Mesh<F64> {
   survey(grid(4).filter(p => p.x < 2 and p.y < 2), p => [0.0, 5.0, 5.0, 9.0][p.z])
 }
 
+// The wedge and its far cell, with 12 at the two corners that they don't share.
+pub fn two_tips(far: F64 = 12.0) -> Mesh<F64> {
+  var mesh = survey(wedge_points(), p => if p == Point(0, 0, 0) { 12.0 } else { 0.0 })
+  _ = mesh.insert(Point(8, 8, 8), far)
+  mesh
+}
+
+// One cell, whose longest edges are exactly 5.
+pub fn three_four_five() -> Mesh<F64> {
+  survey([Point(0, 0, 0), Point(3, 0, 0), Point(0, 4, 0), Point(0, 0, 3)], _ => 2.0)
+}
+
+// A unit cube, and then a box that's 9 long.
+pub fn cube_and_gap(near: F64 = 4.0, between: F64 = 0.0, far: F64 = 4.0) -> Mesh<F64> {
+  points = grid(3).filter(p => p.y < 2 and p.z < 2).map(p => Point([0, 1, 10][p.x], p.y, p.z))
+  survey(points, p => [near, between, far][min(p.x, 2)])
+}
+
 pub fn peak() -> Mesh<F64> {
   survey(grid(3), p => if p == Point(1, 1, 1) { 8.0 } else { 0.0 })
 }
@@ -59,6 +77,25 @@ pub fn graded(layout: Layout, readings: [(Spot, Grade)]) -> Mesh<F64> {
 
 pub fn limits(pair: [Cutoff; 2]) -> (F64, F64) {
   (cutoffs[min(pair[0], pair[1])], cutoffs[max(pair[0], pair[1])])
+}
+
+// The diagonal of the whole range, rounded up.
+pub const past_any_edge = 3_464_101_616
+
+// A longest edge that one of a mesh's cells only just meets, or only just doesn't.
+pub data Reach { cell: u8, is_rounded_up: Bool }
+
+pub fn Reach.in_mesh(self, mesh: Mesh<F64>) -> Int {
+  cells = mesh.cells()
+  corners = cells[Int(@cell) % cells.size].corners.map(index => mesh.points[index])
+  var longest = 0.0
+  for a in corners {
+    for b in corners {
+      longest = max(longest, F64(a.x - b.x).hypot(F64(a.y - b.y)).hypot(F64(a.z - b.z)))
+    }
+  }
+
+  (longest.floor().to_int() else panic("an edge's length fits an Int")) + Int(@is_rounded_up)
 }
 
 // Numbers that overflow, underflow or round away in the plain formulas.

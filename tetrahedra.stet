@@ -403,10 +403,15 @@ pub fn Mesh.measure(
 
 // Returns the closed surface of the region that `measure` measures. The same measurements give the
 // same triangles in whatever order they arrived, though not always listed in the same order.
-pub fn Mesh.outline(self, low: F64, high: F64, number_of: fn(Value) -> F64) -> Surface
-    fails NoRegion {
-  claim (fails :bad_limits) == are_bad_limits(low, high, none)
-  claim (fails :coplanar) == (@is_coplanar() and not are_bad_limits(low, high, none))
+pub fn Mesh.outline(
+  self,
+  low: F64,
+  high: F64,
+  number_of: fn(Value) -> F64,
+  longest_edge: Int? = none,
+) -> Surface fails NoRegion {
+  claim (fails :bad_limits) == are_bad_limits(low, high, longest_edge)
+  claim (fails :coplanar) == (@is_coplanar() and not are_bad_limits(low, high, longest_edge))
   claim if succeeds { result.is_closed() and result.is_tidy() }
   claim if succeeds {
     surface.keeps_to(result, Field {
@@ -414,11 +419,11 @@ pub fn Mesh.outline(self, low: F64, high: F64, number_of: fn(Value) -> F64) -> S
       numbers: @values.map(number_of),
       low,
       high,
-      longest_edge: none,
+      longest_edge,
     })
   }
 
-  numbers = @field(low, high, number_of, none)
+  numbers = @field(low, high, number_of, longest_edge)
   connected = @hierarchy else fail :coplanar
   surface.outline(connected.full, numbers)
 }

@@ -22,8 +22,8 @@ pub fn Field.numbers_at(self, corners: [Vertex; 4]) -> [F64; 4] {
   map_corners(corners, vertex => @numbers[vertex])
 }
 
-// Returns none if the region has some thickness in a tetrahedron. This only compares numbers, so
-// the figures and the surface agree exactly on which cells count.
+// Returns none if some thickness of a tetrahedron is between the limits. This only compares
+// numbers, so the figures and the surface agree exactly on which cells count.
 pub fn Field.exclusion(self, corners: [Vertex; 4]) -> Beyond? {
   if corners.has(infinity) { return :outside }
   [a, b, c, d] = @numbers_at(corners)
@@ -39,6 +39,13 @@ pub fn Field.exclusion(self, corners: [Vertex; 4]) -> Beyond? {
 pub fn Field.is_too_wide(self, corners: [Vertex; 4]) -> Bool {
   longest = @longest_edge else return false
   has_edge_over(map_corners(corners, vertex => @points[vertex]), longest)
+}
+
+// Returns why the region stops at a tetrahedron, or none if it goes in. A cell that's too wide is
+// unknown, unless its numbers would have stopped the region anyway.
+pub fn Field.barrier(self, corners: [Vertex; 4]) -> Beyond? {
+  if @exclusion(corners) is some(beyond) { return beyond }
+  if @is_too_wide(corners) { :unknown } else { none }
 }
 
 // A straight line that's 0 at one finite number and 1 at another.

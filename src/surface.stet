@@ -97,7 +97,7 @@ fn Draft.add_cell(edit self, complex: Complex, slot: Slot, field: Field) {
   }
 
   cell = complex.slots[slot]
-  if field.exclusion(cell.corners) is not none { return }
+  if field.barrier(cell.corners) is not none { return }
 
   @add(cut(field, cell.corners, :low), :lower, field)
   @add(cut(field, cell.corners, :high), :higher, field)
@@ -107,7 +107,7 @@ fn Draft.add_cell(edit self, complex: Complex, slot: Slot, field: Field) {
       @surface.flow(edge) == after_cuts.flow(edge) + outer_flow(complex, field, slot, face, edge)
     }
 
-    beyond = field.exclusion(complex.slots[cell.neighbors[face]].corners) else continue
+    beyond = field.barrier(complex.slots[cell.neighbors[face]].corners) else continue
     @add(clip(field, face_of(cell.corners, face)), beyond, field)
   }
 }

@@ -3,13 +3,16 @@ import tetrahedra { Beyond, Mesh, Point, Surface, SurfaceVertex }
 import ./clouds { Layout, Spot, grid }
 import ./surface_model { expect_outlined }
 import ./surveys {
-  Cutoff, Extreme, Grade, extremes, graded, limits, lone_cell, endless, peak, survey, tower, valley,
-  wedge, wedge_and_far_point, wedge_points,
+  Cutoff, Extreme, Grade, Reach, cube_and_gap, past_any_edge, three_four_five, two_tips,
+  widest_cube, extremes, graded, limits, lone_cell, endless, peak, survey, tower, valley, wedge,
+  wedge_and_far_point, wedge_points,
 }
 
 type Position = (F64, F64, F64)
 
-fn outlined(mesh: Mesh<F64>, low: F64, high: F64) -> Surface { mesh.outline(low, high, n => n) }
+fn outlined(mesh: Mesh<F64>, low: F64, high: F64, longest_edge: Int? = none) -> Surface {
+  mesh.outline(low, high, n => n, longest_edge)
+}
 
 data Census {
   measurements: Int = 0,
@@ -155,6 +158,7 @@ test "the same measurements give the same triangles in any order" (
   layout: Layout,
   readings: [(Spot, Grade); 24],
   pair: [Cutoff; 2],
+  reach: Reach,
   seed: u32,
 ) {
   mesh = graded(layout, readings)
@@ -166,4 +170,72 @@ test "the same measurements give the same triangles in any order" (
 
   (low, high) = limits(pair)
   expect shapes(outlined(other, low, high)) == shapes(outlined(mesh, low, high))
+  edge = reach.in_mesh(mesh)
+  expect shapes(outlined(other, low, high, edge)) == shapes(outlined(mesh, low, high, edge))
+}
+
+test "a cell that's too wide has no triangles, and an edge of just the length is allowed" {
+  expect census(outlined(wedge(), 6.0, endless, longest_edge: 9))
+    == Census { measurements: 1, crossings: 3, lower: 1, outside: 3 }
+  expect census(outlined(wedge(), 6.0, endless, longest_edge: each(8, 0))) == Census {}
+  expect census(outlined(three_four_five(), -endless, endless, longest_edge: 5))
+    == Census { measurements: 4, outside: 4 }
+  expect census(outlined(three_four_five(), -endless, endless, longest_edge: 4)) == Census {}
+}
+
+test "a longest edge takes a body from one outline, and not from the next" {
+  mesh = two_tips()
+  both = outlined(mesh, 6.0, endless, longest_edge: 12)
+  expect census(both) == Census { measurements: 2, crossings: 6, lower: 2, outside: 6 }
+  near = outlined(mesh, 6.0, endless, longest_edge: 11)
+  expect census(near) == Census { measurements: 1, crossings: 3, lower: 1, outside: 3 }
+  expect has_positions(near, [[0, 0, 0], [3, 0, 0], [0, 3, 0], [0, 0, 3]])
+  expect census(outlined(mesh, 100.0, endless, longest_edge: 11)) == Census {}
+  expect outlined(mesh, 6.0, endless) == both
+}
+
+test "a gap in a grid isn't outlined" {
+  expect census(outlined(cube_and_gap(), 2.0, endless, longest_edge: 2))
+    == Census { measurements: 4, crossings: 9, lower: 8, outside: 14 }
+  expect census(outlined(cube_and_gap(), 2.0, endless, longest_edge: 1)) == Census {}
+}
+
+test "the surface is closed where the region would run on into a cell that's too wide" {
+  tip = outlined(wedge_and_far_point(0.0), 6.0, endless, longest_edge: 11)
+  expect census(tip) == Census { measurements: 1, crossings: 3, lower: 1, unknown: 1, outside: 2 }
+  expect tip == outlined(wedge_and_far_point(F64.nan()), 6.0, endless)
+  expect census(outlined(cube_and_gap(between: 4.0), 2.0, endless, longest_edge: 2))
+    == Census { measurements: 8, unknown: 2, outside: 10 }
+}
+
+test "a face where the region already ended says what it did, though a wide cell is beyond it" {
+  mesh = cube_and_gap(near: 2.0, between: 2.0, far: each(0.0, 4.0))
+  expect outlined(mesh, 2.0, 2.0, longest_edge: 2) == outlined(mesh, 2.0, 2.0)
+}
+
+test "the longest edges are outlined only if they're allowed" {
+  mesh = widest_cube(p => F64(p.x))
+  enough = each(past_any_edge, Int.max_value())
+  expect outlined(mesh, 0.0, endless, enough) == outlined(mesh, 0.0, endless)
+  expect census(outlined(mesh, 0.0, endless, 3_464_101_615)) == Census {}
+}
+
+test "nothing is outlined with a negative longest edge, or else with coplanar points" {
+  flat = survey(wedge_points()[..3], _ => 0.0)
+  expect outlined(wedge(), 0.0, 1.0, longest_edge: -1) fails :bad_limits
+  expect outlined(flat, 0.0, 1.0, longest_edge: -1) fails :bad_limits
+  expect outlined(flat, 0.0, 1.0, longest_edge: 5) fails :coplanar
+}
+
+test "the surface of any survey with a longest edge meets the model" (
+  layout: Layout,
+  readings: [(Spot, Grade); 8],
+  pair: [Cutoff; 2],
+  reach: Reach,
+) {
+  mesh = graded(layout, readings)
+  if mesh.is_coplanar() { return }
+  (low, high) = limits(pair)
+  expect_outlined(mesh, low, high, reach.in_mesh(mesh))
+  expect outlined(mesh, low, high, past_any_edge) == outlined(mesh, low, high)
 }

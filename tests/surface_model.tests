@@ -1,6 +1,7 @@
 // The rules for a region's surface, in slow, exact form.
 
 import tetrahedra { Beyond, Cell, Mesh, Point, Source, Surface }
+import ./big_geometry { is_too_wide }
 import ./ratio { Ratio, exactly }
 import ./region_model { expect_measured }
 
@@ -88,13 +89,21 @@ fn compare_blend(weights: [Nudged], numbers: [F64], limit: F64) -> Int {
 }
 
 // Returns what's just past a place, or none for the region.
-fn just_past(mesh: Mesh<F64>, place: Vector, way: Vector, low: F64, high: F64) -> Beyond? {
+fn just_past(
+  mesh: Mesh<F64>,
+  place: Vector,
+  way: Vector,
+  low: F64,
+  high: F64,
+  longest_edge: Int?,
+) -> Beyond? {
   for cell in mesh.cells() {
     weights = weights_past(mesh, cell, place, way) else continue
     numbers = cell.corners.map(index => mesh.values[index])
     if not numbers.all(n => n.is_finite()) { return :unknown }
     if compare_blend(weights, numbers, low) < 0 { return :lower }
     if compare_blend(weights, numbers, high) > 0 { return :higher }
+    if is_too_wide(cell.corners.map(index => mesh.points[index]), longest_edge) { return :unknown }
     return none
   }
 
@@ -104,8 +113,8 @@ fn just_past(mesh: Mesh<F64>, place: Vector, way: Vector, low: F64, high: F64) -
 // Checks every rule about a surface but the one about order. A closed surface that lies on the
 // region's boundary, and faces out, wraps each part of it a whole number of times. So if it
 // encloses just the region's volume, and repeats no triangle, it has no overlap or gap.
-pub fn expect_outlined(mesh: Mesh<F64>, low: F64, high: F64) {
-  surface = mesh.outline(low, high, n => n)
+pub fn expect_outlined(mesh: Mesh<F64>, low: F64, high: F64, longest_edge: Int? = none) {
+  surface = mesh.outline(low, high, n => n, longest_edge)
   expect_closed(surface)
 
   places = surface.vertices.map(vertex => expect_source(mesh, vertex.source, low, high))
@@ -121,12 +130,12 @@ pub fn expect_outlined(mesh: Mesh<F64>, low: F64, high: F64) {
     [a, b, c] = triangle.vertices.map(at => places[at]) else panic("a triangle has three vertices")
     (center, outward) = (a.add(b).add(c).times(Ratio(1).div(Ratio(3))), normal(a, b, c))
     expect outward.dot(outward).sign() > 0
-    expect just_past(mesh, center, outward, low, high) == triangle.beyond
-    expect just_past(mesh, center, outward.times(Ratio(-1)), low, high) is none
+    expect just_past(mesh, center, outward, low, high, longest_edge) == triangle.beyond
+    expect just_past(mesh, center, outward.times(Ratio(-1)), low, high, longest_edge) is none
     sixths = sixths.add(outward.dot(a))
   }
 
-  expect sixths.compare(expect_measured(mesh, low, high).mul(Ratio(6))) == 0
+  expect sixths.compare(expect_measured(mesh, low, high, longest_edge).mul(Ratio(6))) == 0
 }
 
 // Checks too that nothing is listed twice, and that every vertex is used.

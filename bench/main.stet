@@ -2,7 +2,7 @@
 
 import random
 import tetrahedra { Mesh, Query }
-import ./layouts { Layout }
+import ./layouts { Layout, usual_longest_edge }
 
 const query_count = 20_000
 
@@ -27,13 +27,15 @@ fn time(layout: Layout, count: Size) {
   // This is about the most work that a region can be, as both limits cut most of the cells.
   for index in 0..points.size { _ = mesh.replace_value(index, rng.float()) }
   time_region("in noise", mesh, 0.45, 0.55)
+  time_region("in noise, with a longest edge", mesh, 0.45, 0.55, usual_longest_edge(mesh))
+  time_region("in noise, with one that no edge exceeds", mesh, 0.45, 0.55, Int.max_value())
 }
 
-fn time_region(title: Str, mesh: Mesh<F64>, low: F64, high: F64) {
+fn time_region(title: Str, mesh: Mesh<F64>, low: F64, high: F64, longest_edge: Int? = none) {
   start = Clock.monotonic()
-  volume = mesh.measure(low, high, n => n).volume
+  volume = mesh.measure(low, high, n => n, longest_edge).volume
   measured = Clock.monotonic()
-  triangles = mesh.outline(low, high, n => n).triangles.size
+  triangles = mesh.outline(low, high, n => n, longest_edge).triangles.size
   outlining = Clock.monotonic() - measured
   Console.print(
     "  {title}: volume {volume} in {measured - start}, {triangles} triangles in {outlining}"

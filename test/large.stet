@@ -5,9 +5,9 @@
 import tetrahedra {
   Cell, Mesh, Point, Query, Surface, SurfaceVertex, max_coordinate, max_denominator,
 }
-import ../bench/layouts { Layout }
+import ../bench/layouts { Layout, usual_longest_edge }
 import ../src/sphere { encloses }
-import ../tests/big_geometry { Plane, Sphere, balances, sixths }
+import ../tests/big_geometry { Plane, Sphere, balances, is_too_wide, sixths }
 
 // This many fill three levels of the hierarchy.
 const point_count = 10_000
@@ -154,21 +154,31 @@ fn noise(value: Int) -> F64 {
   if hash % 101 == 0 { F64.nan() } else { F64(hash % 7) }
 }
 
-fn check_regions(mesh: Mesh<Int>) {
+fn check_regions(mesh: Mesh<Int>, longest_edge: Int?) {
   hull = F64(mesh.cells().sum(cell => sixths(positions(mesh, cell.corners)))) / 6.0
-  var measured = mesh.measure(0.0, 0.0, noise).unknown_volume
+  var measured = mesh.measure(0.0, 0.0, noise, longest_edge).unknown_volume
 
   // No measurement equals an inner limit of these, so no cell is counted whole on both its sides.
   for (low, high) in [(0.0, 1.5), (1.5, 4.5), (4.5, 6.0)] {
-    measured += mesh.measure(low, high, noise).volume
+    measured += mesh.measure(low, high, noise, longest_edge).volume
   }
 
   demand(measured.is_near(hull, 1e-12 * hull), "regions and unknown cells fill the hull")
   for (low, high) in [(2.0, 4.0), (2.5, 3.5)] {
-    volume = mesh.measure(low, high, noise).volume
-    enclosed = enclosed_volume(mesh.outline(low, high, noise))
+    volume = mesh.measure(low, high, noise, longest_edge).volume
+    enclosed = enclosed_volume(mesh.outline(low, high, noise, longest_edge))
     demand(enclosed.is_near(volume, 1e-9 * hull), "a surface encloses the measured volume")
   }
+}
+
+fn check_gaps(mesh: Mesh<Int>) {
+  longest_edge = usual_longest_edge(mesh)
+  check_regions(mesh, longest_edge)
+
+  cells = mesh.cells().map(cell => positions(mesh, cell.corners))
+  kept = F64(cells.filter(corners => not is_too_wide(corners, longest_edge)).sum(sixths)) / 6.0
+  volume = mesh.measure(1.0, 1.0, _ => 1.0, longest_edge).volume
+  demand(volume.is_near(kept, 1e-12 * kept), "just the cells that aren't too wide are counted")
 }
 
 fn field(point: Point) -> Int { 2 * (point.x - 3 * point.y + 7 * point.z) }
@@ -180,7 +190,8 @@ fn check(layout: Layout, count: Size) {
   mesh.insert_all(points[..batch].map(point => (point, field(point))))
   for point in points[batch..] { _ = mesh.insert(point, field(point)) }
   check_mesh(mesh)
-  check_regions(mesh)
+  check_regions(mesh, none)
+  check_gaps(mesh)
 
   for i in 0..points.size by 10 {
     (a, b) = (points[i], points[i * 7919 % points.size])

@@ -1,7 +1,7 @@
 // A number at each point, and how a tetrahedron stands to the region between two limits.
 
 import ./complex { map_corners }
-import ./geometry { Point, Vertex, has_edge_over, infinity }
+import ./geometry { Point, Vertex, has_edge_over, infinity, square_distance }
 
 pub data Field { points: [Point], numbers: List<F64>, low: F64, high: F64, longest_edge: Int? }
   where low <= high
@@ -37,6 +37,8 @@ pub fn Field.exclusion(self, corners: [Vertex; 4]) -> Beyond? {
 
 // Whether a cell spans a gap in the measurements, so that it's left out whatever its numbers are.
 pub fn Field.is_too_wide(self, corners: [Vertex; 4]) -> Bool {
+  claim result == @spans_gap(corners)
+
   longest = @longest_edge else return false
   has_edge_over(map_corners(corners, vertex => @points[vertex]), longest)
 }
@@ -64,4 +66,17 @@ pub fn Ramp.rise(self, start: F64, end: F64) -> F64 {
 // Whether a vertex has a finite number.
 pub spec fn Field.knows(self, vertex: Int) -> Bool {
   0 <= vertex < @numbers.size and @numbers[vertex].is_finite()
+}
+
+// Whether two of a cell's corners are further apart than the longest edge, if there is one.
+pub spec fn Field.spans_gap(self, corners: [Vertex; 4]) -> Bool {
+  opaque
+  longest = @longest_edge else return false
+  any from in corners {
+    any to in corners {
+      from < @points.size
+        and to < @points.size
+        and square_distance(@points[from], @points[to]) > longest * longest
+    }
+  }
 }

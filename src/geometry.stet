@@ -80,6 +80,10 @@ pub fn volume(a: Point, b: Point, c: Point, d: Point) -> i128 {
 
 // Whether any of a tetrahedron's six edges is longer than a length.
 pub fn has_edge_over(corners: [Point; 4], length: Int) -> Bool {
+  claim result == any from in corners {
+    any to in corners { square_distance(from, to) > length * length }
+  }
+
   [a, b, c, d] = corners
   edges = [Offset(a, b), Offset(a, c), Offset(a, d), Offset(b, c), Offset(b, d), Offset(c, d)]
   edges.any(edge => i128(edge.square()) > i128(length) * length)
@@ -103,6 +107,10 @@ pub fn volume_with(corners: [Point; 4], corner: Corner, point: Point) -> i128 {
 // Whether no point is beyond a face of a tetrahedron of positive volume.
 pub spec fn is_on_hull(corners: [Point; 4], face: Corner, points: [Point]) -> Bool {
   every point in points { volume_with(corners, face, point) >= 0 }
+}
+
+pub spec fn square_distance(a: Point, b: Point) -> Int {
+  (a.x - b.x) * (a.x - b.x) + (a.y - b.y) * (a.y - b.y) + (a.z - b.z) * (a.z - b.z)
 }
 
 // What claims mean by a volume: the determinant whose rows are (1, x, y, z) for each point.

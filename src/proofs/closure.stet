@@ -89,11 +89,16 @@ proof fn listing_keeps_flow(before: Draft, after: Draft, polygon: Polygon, ring:
   claim every edge: Edge { after.surface.flow(edge) == before.surface.flow(edge) }
 }
 
+// Whether some of the region is in a cell.
+spec fn has_part(field: Field, corners: Corners) -> Bool {
+  is_thick(field, corners) and not field.spans_gap(corners)
+}
+
 // The flow of a face that has the region on both sides, or else 0.
 spec fn shared_flow(complex: Complex, field: Field, slot: Slot, face: Corner, edge: Edge) -> Int {
   opaque
   corners = complex.corners(slot)
-  if is_thick(field, corners) and is_thick(field, complex.corners(complex.link(slot, face))) {
+  if has_part(field, corners) and has_part(field, complex.corners(complex.link(slot, face))) {
     face_flow(field, face_of(corners, face), edge)
   } else {
     0

@@ -430,6 +430,10 @@ pub fn Mesh.outline(
 
 fn Mesh.field(self, low: F64, high: F64, number_of: fn(Value) -> F64, longest_edge: Int?) -> Field
     fails NoRegion {
+  claim if succeeds {
+    result.longest_edge == longest_edge and result.points == @points
+  }
+
   if not (low <= high) { fail :bad_limits }
   if longest_edge is some(length) and length < 0 { fail :bad_limits }
   Field { points: @points, numbers: @values.map(number_of), low, high, longest_edge }

@@ -2,7 +2,7 @@
 
 import ./complex { Complex }
 import ./field { Field, Ramp }
-import ./geometry { volume }
+import ./geometry { Vertex, determinant, infinity, volume }
 import ./tally { Tally }
 
 pub data Figures {
@@ -14,8 +14,15 @@ pub data Figures {
 pub fn measure(complex: Complex, field: Field) -> Figures {
   proved require complex.is_sound(), complex.is_over(field.points), complex.connects(0)
 
+  spec unknown = complex.live_slots(0).sum(slot => unknown_part(field, complex.corners(slot)))
+
+  claim identical(result.unknown_volume, F64(unknown) / 6.0)
+
   var region = Tally(), unknown_sixths: i128 = 0
-  for slot in complex.live_slots(0) {
+  slots = complex.live_slots(0)
+  for at, slot in slots {
+    invariant unknown_sixths == slots[..at].sum(done => unknown_part(field, complex.corners(done)))
+
     cell = complex.slots[slot]
     exclusion = field.exclusion(cell.corners)
     if exclusion == :outside { continue }
@@ -27,7 +34,7 @@ pub fn measure(complex: Complex, field: Field) -> Figures {
     if is_unknown {
       unknown_sixths += sixths
     } else {
-      add_cell(edit region, F64(sixths), field.numbers_at(cell.corners), field)
+      add_cell(edit region, F64(sixths), cell.corners, field)
     }
   }
 
@@ -38,11 +45,23 @@ pub fn measure(complex: Complex, field: Field) -> Figures {
   }
 }
 
+// What a tetrahedron adds to the unknown volume, in sixths. The limits have no say in it.
+spec fn unknown_part(field: Field, corners: [Vertex; 4]) -> Int {
+  [a, b, c, d] = corners
+  if corners.has(infinity) or max(max(a, b), max(c, d)) >= field.points.size { return 0 }
+  is_known = field.knows(a) and field.knows(b) and field.knows(c) and field.knows(d)
+  if is_known and not field.spans_gap(corners) { return 0 }
+  determinant(field.points[a], field.points[b], field.points[c], field.points[d])
+}
+
 // How a cell's volume is spread over the blend's values depends only on its four numbers. It's the
 // quadratic B-spline that has them as knots, which is a sum of four products of ramps. No term is
 // negative, so a thin seam is measured as precisely as a whole cell.
-fn add_cell(edit region: Tally, sixths: F64, numbers: [F64; 4], field: Field) {
-  var sorted = numbers
+fn add_cell(edit region: Tally, sixths: F64, corners: [Vertex; 4], field: Field) {
+  // This is the only way into a region's volume and total.
+  proved require not field.spans_gap(corners)
+
+  var sorted = field.numbers_at(corners)
   sorted.sort_with((one, other) => one < other)
   [a, b, c, d] = sorted
   if field.low <= a and d <= field.high {

@@ -30,6 +30,11 @@ fn main() {
   Console.print("{rich.volume.to_fixed(2)}, {rich.total.to_fixed(2)}")  // 2.78, 62.50
   surface = mesh.outline(20.0, F64.infinity(), value => value)
   Console.print("{surface.triangles.map(one => one.beyond)}")  // [lower, outside, outside, outside]
+
+  // A far point adds a cell that spans a gap, which a longest edge leaves out.
+  _ = mesh.insert(Point(40, 40, 40), 30.0)
+  near = mesh.measure(20.0, F64.infinity(), value => value, longest_edge: 6)
+  Console.print("{near.volume.to_fixed(2)}, {near.unknown_volume.to_fixed(2)}")  // 2.78, 309.33
 }
 ```
 
@@ -66,11 +71,11 @@ whose four numbers all equal a limit counts whole. A cell with a NaN or an infin
 
 | Call | What it returns |
 |-|-|
-| `mesh.measure(low, high, number_of)` | `Figures`: the region's `volume`, its `total`, which is the blend's integral over it, and the `unknown_volume` of the whole mesh. |
-| `mesh.outline(low, high, number_of)` | A closed `Surface`: its `vertices` and its `triangles`. |
+| `mesh.measure(low, high, number_of, longest_edge: none)` | `Figures`: the region's `volume`, its `total`, which is the blend's integral over it, and the `unknown_volume` of the whole mesh. |
+| `mesh.outline(low, high, number_of, longest_edge: none)` | A closed `Surface`: its `vertices` and its `triangles`. |
 
-Both fail with `:bad_limits` if a limit is NaN or `low` is above `high`, and otherwise with
-`:coplanar` if there are no cells.
+Both fail with `:bad_limits` if a limit is NaN, `low` is above `high` or `longest_edge` is negative,
+and otherwise with `:coplanar` if there are no cells.
 
 - A volume is right to within a billionth of the volume of the cells that it draws on, and the total
   to within that times the largest magnitude among their numbers. The total is never NaN, and is
@@ -84,6 +89,18 @@ Both fail with `:bad_limits` if a limit is NaN or `low` is above `high`, and oth
 - The same measurements give the same triangles in whatever order they arrive, though they may be
   listed in another order.
 
+### Gaps
+Cells fill the whole hull, so they also bridge ground that nobody measured, such as the land between
+the arms of a lake. To leave those out of one request, give it a `longest_edge`, which is any Int
+from 0 up, in the units of the coordinates. A cell is *too wide* if any of its six edges is longer
+than that. It's then in no region, and its volume is added to `unknown_volume`, whatever the limits.
+
+Choose a length that's above the diagonals between neighboring measurements and below the narrowest
+gap: about twice their widest spacing is a good start, such as 100 for casts that are 50 apart.
+
+The surface is still closed. Where the region would have run on into a cell that's too wide, it ends
+in triangles with `:unknown` beyond them. The other cells' triangles are as they were.
+
 ## Speed
 On one core, `insert_all` connects a million scattered or gridded points in about 10 seconds and
 under 700 MB, and a blend then takes 2 to 30 microseconds. bench/main.stet measures the times.
@@ -93,6 +110,7 @@ grows with the square root of the cells, to about a millisecond at a million poi
 `measure` and `outline` take time in proportion to the cells. At a million points, each takes about
 a second for a smooth field. In noise, where both limits cut most cells, `measure` takes 2 seconds,
 and `outline` takes 7 to 9, and another 900 MB, for up to 17 million triangles.
+A longest edge adds up to a few tenths of a second to `measure`, and about a second to `outline`.
 
 Use `insert_all` for points that you already have, all in one call. Inserting them one at a time in
 order, along a grid's rows, a borehole or a survey line, can rebuild many cells at each step. A grid
@@ -125,10 +143,15 @@ checked for simple types of value, such as Int.
   cell's sphere, the test agrees with that sphere's real center and radius.
 - Two cells that share a face agree on whether each one's sphere encloses the other's far corner,
   even in a tie.
-- `measure` and `outline` fail with `:bad_limits` exactly when a limit is NaN or they're out of
-  order, and otherwise with `:coplanar` exactly when the points are.
-- A region's surface is closed, even where measurements equal a limit: between any two vertices, its
-  triangles run as often in one direction as in the other. What it encloses is only tested.
+- `measure` and `outline` fail with `:bad_limits` exactly when a limit is NaN, they're out of order
+  or the longest edge is negative, and otherwise with `:coplanar` exactly when the points are.
+- A cell counts as too wide exactly when two of its corners are further apart than the longest edge,
+  with no rounding. No such cell is added to a region's volume or total.
+- The unknown volume is that of the cells that are unknown or too wide, each counted once, whatever
+  the limits. It's added up exactly, and only then rounded.
+- A region's surface is closed, even where measurements equal a limit or a cell is too wide: between
+  any two vertices, its triangles run as often in one direction as in the other. What it encloses is
+  only tested.
 - Each vertex of a surface is listed once, and is used by a triangle. It's a measurement between the
   limits, or a crossing whose two numbers are strictly on opposite sides of its limit. No vertex
   comes from a NaN or an infinity.
@@ -157,8 +180,9 @@ A failed check would be a bug, and panics.
 - That a Cell stays usable until an insertion removes it, and that it never comes back.
 - Which six cells a grid's box is cut into.
 - Floating-point blends, and a fraction's lowest terms and text.
-- A region's figures, and that its surface encloses just what they measure, with nothing outside the
-  hull or in an unknown cell.
+- A region's volume and total, and that its surface encloses just what they measure, with nothing
+  outside the hull or in a cell that's unknown or too wide.
+- That a longest edge that no edge exceeds changes no answer.
 - That a crossing is on an edge, where each vertex is, which way each triangle faces and what's
   beyond it, and that none is flat or overlaps another.
 - That the same measurements give the same triangles in any order, and that neither request panics.
@@ -168,5 +192,6 @@ slivers and the ends of the range. test/large.stet checks meshes of 10,000 point
 the model's arithmetic, and asks queries on and just outside every face of their hulls.
 
 Regions are compared with a model in exact fractions, for every way that a cell's numbers can stand
-to the limits, for small surveys full of ties, and for extreme floats. test/large.stet checks that
-its meshes' surfaces enclose the measured volumes. The times are only measured, by the benchmark.
+to the limits, for small surveys full of ties, for longest edges that a cell only just meets or
+misses, and for extreme floats. test/large.stet checks that its meshes' surfaces enclose the
+measured volumes, with and without a longest edge. The times are only measured, by the benchmark.

@@ -120,29 +120,33 @@ Some layouts, such as two skew lines with nothing between them, need a number of
 quadratic in their points: 8,000 points make 16 million.
 
 ## What's proved
-These hold for every input, in calls that return, after any insertions. Those about a mesh are
-checked for simple types of value, such as Int.
+These hold after any insertions, for every call that returns. The proofs use a few sample types of
+value, such as Int and F64, and don't run again for your own type or `number_of`.
+
+About cells:
 - No point lies strictly inside any cell's sphere, and every cell has a positive volume.
-- A face with any point beyond it belongs to exactly two cells, and `neighbors` gives the other one.
-  Any other face is on the hull: it belongs to one cell, and has no neighbor. No two cells overlap.
+- No two cells overlap. An inner face belongs to exactly two, and `neighbors` gives the other one.
+  A face on the hull, which is one with no point beyond it, has one cell and no neighbor.
 - The package says that the points are coplanar exactly when one plane passes through them all. Then
   there are no cells. Otherwise every point is a corner of a cell.
 - The same points give the same cells, in whatever order they arrive.
+- A cell's volume, a query's weights and the test of whether a point is in a sphere never round or
+  overflow. Ties on a sphere are broken consistently between neighboring cells.
+- `neighbors` refuses a cell exactly when `cells` doesn't list it.
+- An insertion is refused exactly when it repeats a point, and then changes nothing. Otherwise it
+  adds its points and values, and keeps all the others.
+- `cells`, `neighbors` and `locate` never panic. Nor does the step of an insertion that replaces
+  cells, unless the mesh has run out of room for tetrahedra.
+
+About queries:
 - `locate` always ends. It only fails with `:outside_hull` if a plane comes between the query and
   all the points. So once there are cells, every query in the hull gets one that `cells` lists.
 - A location's weights are never negative, add up to its total, and give back exactly the query from
   the cell's corners. Neither blend answers without a location, so nothing is extrapolated.
-- An exact blend is the weighted mean of its location's corners' values, and a fraction is rounded
-  in the way that's asked for.
-- `neighbors` refuses a cell exactly when `cells` doesn't list it.
-- An insertion is refused exactly when it repeats a point, and then changes nothing. Otherwise it
-  adds its points and values, and keeps all the others.
-- `cells`, `neighbors` and `locate` never panic. Nor does digging or refilling a cavity, unless the
-  mesh has run out of room for tetrahedra.
-- Volumes, weights and the sphere test never round or overflow. For a point that isn't exactly on a
-  cell's sphere, the test agrees with that sphere's real center and radius.
-- Two cells that share a face agree on whether each one's sphere encloses the other's far corner,
-  even in a tie.
+- An exact blend is the weighted mean of the corners' values, and a fraction is rounded in the way
+  that's asked for.
+
+About regions:
 - `measure` and `outline` fail with `:bad_limits` exactly when a limit is NaN, they're out of order
   or the longest edge is negative, and otherwise with `:coplanar` exactly when the points are.
 - A cell counts as too wide exactly when two of its corners are further apart than the longest edge,
@@ -150,14 +154,19 @@ checked for simple types of value, such as Int.
 - The unknown volume is that of the cells that are unknown or too wide, each counted once, whatever
   the limits. It's added up exactly, and only then rounded.
 - A region's surface is closed, even where measurements equal a limit or a cell is too wide: between
-  any two vertices, its triangles run as often in one direction as in the other. What it encloses is
-  only tested.
-- Each vertex of a surface is listed once, and is used by a triangle. It's a measurement between the
-  limits, or a crossing whose two numbers are strictly on opposite sides of its limit. No vertex
-  comes from a NaN or an infinity.
+  any two vertices, its triangles run as often in one direction as in the other.
+- Each vertex of a surface is listed once, and is used by a triangle. Its `source` is a measurement
+  between the limits, or a crossing whose two numbers are strictly on opposite sides of its limit.
+  No vertex comes from a NaN or an infinity.
 
-The claims about a mesh are in tetrahedra.stet, apart from the one about order, in unique.stet.
-Their proofs lift the points into four dimensions, where the cells are facets of a convex hull.
+That a region's volume, total and surface are the right ones is only tested: zeros and an empty
+surface would meet these rules. The two rules about cells that are too wide or unknown are proved
+for the code that adds up the figures. That `mesh.measure` gives it your request and returns its
+answer unchanged is only tested.
+
+Most of the claims are in tetrahedra.stet. The one about order is in src/proofs/unique.stet, those
+about blends are in proved.stet, and those about the figures are in src/figures.stet. The proofs
+about cells lift the points into four dimensions, where the cells are facets of a convex hull.
 
 | In src/proofs | What they show |
 |-|-|

@@ -1,11 +1,11 @@
 import random
-import tetrahedra { Beyond, Mesh, Point, Surface, SurfaceVertex }
+import tetrahedra { Beyond, Figures, Mesh, Point, Surface, SurfaceVertex }
 import ./clouds { Layout, Spot, grid }
 import ./surface_model { expect_outlined }
 import ./surveys {
   Cutoff, Extreme, Grade, Reach, cube_and_gap, past_any_edge, three_four_five, two_tips,
-  widest_cube, extremes, graded, limits, lone_cell, endless, peak, survey, tower, valley, wedge,
-  wedge_and_far_point, wedge_points,
+  widest_cube, extremes, graded, level_face, limits, lone_cell, endless, peak, survey, tower,
+  valley, wedge, wedge_and_far_point, wedge_points,
 }
 
 type Position = (F64, F64, F64)
@@ -208,9 +208,38 @@ test "the surface is closed where the region would run on into a cell that's too
     == Census { measurements: 8, unknown: 2, outside: 10 }
 }
 
-test "a face where the region already ended says what it did, though a wide cell is beyond it" {
-  mesh = cube_and_gap(near: 2.0, between: 2.0, far: each(0.0, 4.0))
-  expect outlined(mesh, 2.0, 2.0, longest_edge: 2) == outlined(mesh, 2.0, 2.0)
+test "a face at the low limit says unknown if the cell beyond it is too wide" {
+  mesh = level_face(12.0, 0.0)
+  gap = outlined(mesh, 6.0, endless, longest_edge: 11)
+  expect census(gap) == Census { measurements: 4, unknown: 1, outside: 3 }
+  expect gap == outlined(level_face(12.0, F64.nan()), 6.0, endless, longest_edge: 11)
+  expect mesh.measure(6.0, endless, n => n, 11)
+    == Figures { volume: 36.0, total: 270.0, unknown_volume: 108.0 }
+
+  enough: Int? = each(12, none)
+  expect census(outlined(mesh, 6.0, endless, enough))
+    == Census { measurements: 4, lower: 1, outside: 3 }
+  expect mesh.measure(6.0, endless, n => n, enough)
+    == Figures { volume: 36.0, total: 270.0, unknown_volume: 0.0 }
+}
+
+test "a face at the high limit says unknown if the cell beyond it is too wide" {
+  mesh = level_face(0.0, 12.0)
+  expect census(outlined(mesh, -endless, 6.0, longest_edge: 11))
+    == Census { measurements: 4, unknown: 1, outside: 3 }
+  expect census(outlined(mesh, -endless, 6.0, longest_edge: 12))
+    == Census { measurements: 4, higher: 1, outside: 3 }
+  expect mesh.measure(-endless, 6.0, n => n, 11)
+    == Figures { volume: 36.0, total: 162.0, unknown_volume: 108.0 }
+}
+
+test "a grid's side at a limit says unknown if a gap is beyond it" {
+  mesh = cube_and_gap(near: 4.0, between: 2.0, far: 0.0)
+  expect census(outlined(mesh, 2.0, endless, longest_edge: 2))
+    == Census { measurements: 8, unknown: 2, outside: 10 }
+  expect census(outlined(mesh, 2.0, endless)) == Census { measurements: 8, lower: 2, outside: 10 }
+  expect mesh.measure(2.0, endless, n => n, 2)
+    == Figures { volume: 1.0, total: 3.0, unknown_volume: 9.0 }
 }
 
 test "the longest edges are outlined only if they're allowed" {

@@ -39,6 +39,13 @@ pub fn two_tips(far: F64 = 12.0) -> Mesh<F64> {
   mesh
 }
 
+// The wedge and its far cell, with 6 all over the face that they share.
+pub fn level_face(near: F64, far: F64) -> Mesh<F64> {
+  var mesh = survey(wedge_points(), p => if p == Point(0, 0, 0) { near } else { 6.0 })
+  _ = mesh.insert(Point(8, 8, 8), far)
+  mesh
+}
+
 // One cell, whose longest edges are exactly 5.
 pub fn three_four_five() -> Mesh<F64> {
   survey([Point(0, 0, 0), Point(3, 0, 0), Point(0, 4, 0), Point(0, 0, 3)], _ => 2.0)

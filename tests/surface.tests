@@ -1,5 +1,6 @@
 import random
 import tetrahedra { Beyond, Figures, Mesh, Point, Surface, SurfaceVertex }
+import ./big_geometry { is_too_wide }
 import ./clouds { Layout, Spot, grid }
 import ./surface_model { expect_outlined }
 import ./surveys {
@@ -267,4 +268,29 @@ test "the surface of any survey with a longest edge meets the model" (
   (low, high) = limits(pair)
   expect_outlined(mesh, low, high, reach.in_mesh(mesh))
   expect outlined(mesh, low, high, past_any_edge) == outlined(mesh, low, high)
+}
+
+// Most numbers equal a limit, so that the region often ends just at a face.
+test "a number that only cells that are too wide have never changes the surface" (
+  layout: Layout,
+  readings: [(Spot, Grade); 8],
+  reach: Reach,
+) {
+  var mesh = graded(layout, readings)
+  if mesh.is_coplanar() { return }
+  for index in 0..mesh.points.size {
+    if index % 3 != 0 { _ = mesh.replace_value(index, 2.0) }
+  }
+
+  (low, high) = each((2.0, endless), (-endless, 2.0), (2.0, 2.0))
+  edge = reach.in_mesh(mesh)
+  before = outlined(mesh, low, high, edge)
+  kept = mesh.cells().filter(cell => not is_too_wide(cell.corners.map(at => mesh.points[at]), edge))
+  for number in [0.0, 2.0, 4.0, F64.nan()] {
+    for index in 0..mesh.points.size {
+      if not kept.any(cell => cell.corners.has(index)) { _ = mesh.replace_value(index, number) }
+    }
+
+    expect outlined(mesh, low, high, edge) == before
+  }
 }

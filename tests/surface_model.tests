@@ -99,11 +99,11 @@ fn just_past(
 ) -> Beyond? {
   for cell in mesh.cells() {
     weights = weights_past(mesh, cell, place, way) else continue
+    if is_too_wide(cell.corners.map(index => mesh.points[index]), longest_edge) { return :unknown }
     numbers = cell.corners.map(index => mesh.values[index])
     if not numbers.all(n => n.is_finite()) { return :unknown }
     if compare_blend(weights, numbers, low) < 0 { return :lower }
     if compare_blend(weights, numbers, high) > 0 { return :higher }
-    if is_too_wide(cell.corners.map(index => mesh.points[index]), longest_edge) { return :unknown }
     return none
   }
 

@@ -1,12 +1,7 @@
 # Notes
 
 ## Open questions about the spec
-1. Where a region runs on into a cell that's too wide, should its surface be left open? The ticket
-   says that the other cells "give what they did before", and they gave no triangle on that face.
-   But that would break rules 8 and 9. So the face is closed, with triangles that say unknown.
-2. Where a region already ended at the face of a cell that's too wide, because the face's numbers
-   all equal a limit, should its triangle now say unknown? No rule below clashes with the ticket
-   there, so it says lower or higher, as it did before.
+None.
 
 ## Rules that must always hold
 1. No point lies strictly inside any cell's surrounding sphere.
@@ -25,6 +20,7 @@
     arrived. Only their listing may differ.
 11. Nothing in a cell that's too wide is counted in a region's volume or total.
 12. A longest edge that no edge exceeds gives the same answers as none.
+13. The numbers of a cell that's too wide never decide what a triangle says is beyond it.
 
 ## Other rules
 - A coordinate goes to a billion either way, and a query may have a denominator of up to a billion.
@@ -52,8 +48,9 @@
   that of all the cells that are unknown or too wide, each counted once, whatever the limits.
 - Either request may give a longest edge, which is any whole number from 0 up. The mesh doesn't keep
   it. A cell is too wide if any of its six edges is longer, by exact straight distance.
-- A cell that's too wide is in no region, and gives no triangles. The other cells give what they
-  would with no longest edge, and also close the surface where the region would have run on into it.
+- A cell that's too wide is in no region, and gives no triangles. The other cells give the triangles
+  that they would with no longest edge, and also close the surface where the region would have run
+  on into it.
 - A volume is never negative, and is right to within a billionth of the volume of the cells that it
   draws on. The total is right to within that times the largest magnitude among their numbers, or to
   the nearest float if it's too near 0 for that.
@@ -64,8 +61,8 @@
 - A triangle runs counterclockwise as seen from outside the region. Before positions are rounded,
   none has zero area, overlaps another or has the region on both sides.
 - A triangle says what's just beyond it: lower numbers, higher ones, an unknown cell or the outside
-  of the hull. On the hull that's the outside, even where the numbers equal a limit. Where the
-  region would have run on into a cell that's too wide, it's unknown.
+  of the hull. On the hull that's the outside, even where the numbers equal a limit. On a face of
+  a cell that's too wide, it's unknown.
 - An empty region has volume 0, total 0 and an empty surface.
 - Both requests fail as bad limits if one is NaN, low is above high or the longest edge is negative,
   and otherwise as coplanar if the points are. They read the values as they are now, and change

@@ -98,8 +98,8 @@ than that. It's then in no region, and its volume is added to `unknown_volume`, 
 Choose a length that's above the diagonals between neighboring measurements and below the narrowest
 gap: about twice their widest spacing is a good start, such as 100 for casts that are 50 apart.
 
-The surface is still closed. Where the region would have run on into a cell that's too wide, it ends
-in triangles with `:unknown` beyond them. The other cells' triangles are as they were.
+The surface is still closed. Every triangle that lies on a face of a cell that's too wide has
+`:unknown` beyond it, whatever that cell's numbers are. The other triangles are as they were.
 
 ## Speed
 On one core, `insert_all` connects a million scattered or gridded points in about 10 seconds and

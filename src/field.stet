@@ -44,10 +44,10 @@ pub fn Field.is_too_wide(self, corners: [Vertex; 4]) -> Bool {
 }
 
 // Returns why the region stops at a tetrahedron, or none if it goes in. A cell that's too wide is
-// unknown, unless its numbers would have stopped the region anyway.
+// unknown, whatever its numbers are.
 pub fn Field.barrier(self, corners: [Vertex; 4]) -> Beyond? {
-  if @exclusion(corners) is some(beyond) { return beyond }
-  if @is_too_wide(corners) { :unknown } else { none }
+  if not corners.has(infinity) and @is_too_wide(corners) { return :unknown }
+  @exclusion(corners)
 }
 
 // A straight line that's 0 at one finite number and 1 at another.

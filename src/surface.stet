@@ -96,8 +96,9 @@ fn Draft.add_cell(edit self, complex: Complex, slot: Slot, field: Field) {
     faces_leave_chords(field, complex.corners(slot), edge)
   }
 
+  // The numbers rule out most cells, and are quicker to test than the width.
   cell = complex.slots[slot]
-  if field.barrier(cell.corners) is not none { return }
+  if field.exclusion(cell.corners) is not none or field.is_too_wide(cell.corners) { return }
 
   @add(cut(field, cell.corners, :low), :lower, field)
   @add(cut(field, cell.corners, :high), :higher, field)

@@ -93,6 +93,12 @@ test "any two boreholes and a few sensors take room in proportion to their cells
   expect_few_spare_slots(Set.of(holes + sensors.map(at => Point(at[0], at[1], at[2]))).keys())
 }
 
+test "two crossing lines take little room when a few readings have a second just above them" {
+  z = each(0, -1, 1, 7, 12_345)
+  lines = along_two_lines(1200, i => Point(10 * i, 6000, z), i => Point(6000, 10 * i, z + 300_000))
+  expect_few_spare_slots(lines + List.filled_by(12, i => Point(1000 * i + 500, 6000, z + 1)))
+}
+
 // The lone point comes first, so that only a sample can be without it.
 test "no sample takes much room, even if it misses the point that keeps the mesh small" {
   half = each(1000, 2000)

@@ -99,6 +99,62 @@ test "two crossing lines take little room when a few readings have a second just
   expect_few_spare_slots(lines + List.filled_by(12, i => Point(1000 * i + 500, 6000, z + 1)))
 }
 
+type Shift = Int where -900_000_000 <= it <= 900_000_000
+type Spacing = Int where 40 <= it <= 300
+
+// Where the few points are that keep two crowds apart.
+type Screen = by_lower | by_upper | by_both | midway
+
+// Two lines that would need a cell for each pair of their readings, but for a screen.
+data Crossing { screen: Screen, spacing: Spacing, is_tilted: Bool, shift: [Shift; 3] }
+
+const crossing_height = 3_000_000
+
+fn Crossing.place(self, x: Int, y: Int, z: Int) -> Point {
+  [a, b, c] = @shift
+  if not @is_tilted { return Point(a + x, b + y, c + z) }
+  Point(a + x + 2 * y + 2 * z, b + 2 * x + y - 2 * z, c + 2 * x - 2 * y + z)
+}
+
+fn Crossing.lines(self, count: Size) -> List<Point> {
+  along_two_lines(
+    count,
+    i => @place(10 * i, 5 * count, 0),
+    i => @place(5 * count, 10 * i, crossing_height),
+  )
+}
+
+fn Crossing.screen_points(self, count: Size) -> List<Point> {
+  places = List.filled_by(count.ceil_div(@spacing), i => (10 * i + 5) * @spacing)
+  lower = places.map(at => @place(at, 5 * count, 1))
+  upper = places.map(at => @place(5 * count, at, crossing_height - 1))
+  match @screen {
+    :by_lower => lower
+    :by_upper => upper
+    :by_both => lower + upper
+    :midway => [@place(5 * count, 5 * count, crossing_height / 2)]
+  }
+}
+
+// The first four points of the lines, which later batches add to.
+fn begun(points: [Point]) -> Hierarchy { connected_at_once(points[..4]) }
+
+fn Hierarchy.insert_between(edit self, points: [Point], first: Size, end: Size) {
+  @insert_all(points, List.filled_by(end - first, i => Vertex(first + i)))
+}
+
+test "a batch takes room in proportion to its cells, wherever its screen is and however it lies" (
+  crossing: Crossing,
+  has_earlier_batch: Bool,
+) {
+  points = crossing.lines(400) + crossing.screen_points(400)
+  var hierarchy = begun(points)
+  first = if has_earlier_batch { 40 } else { 4 }
+  hierarchy.insert_between(points, 4, first)
+  hierarchy.insert_between(points, first, points.size)
+  expect hierarchy.full.slots.size <= 4 * (cells_of(hierarchy.full).size + points.size)
+}
+
 // The lone point comes first, so that only a sample can be without it.
 test "no sample takes much room, even if it misses the point that keeps the mesh small" {
   half = each(1000, 2000)

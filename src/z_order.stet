@@ -26,6 +26,13 @@ fn spread(number: u16) -> u64 {
   (bits | (bits << 2)) & 0x2492_4924_9249
 }
 
+// Puts the numbers of some points in their order along the curve.
+pub fn sort(edit numbers: [u32], points: [Point]) {
+  claim is_permutation(numbers, old numbers)
+
+  numbers.sort_by(number => code_of(points[number]))
+}
+
 // The curve fills one cube after another, for each side of 1, 8, 64 and so on. Returns the power of
 // 8 of the largest cube that it leaves on the way from one place to another.
 fn scale_of_step(from: Code, to: Code) -> Int {
@@ -46,7 +53,7 @@ const nowhere: Code = (1 << 63, 0)
 pub fn arrange(edit numbers: [u32], points: [Point]) {
   claim is_permutation(numbers, old numbers)
 
-  numbers.sort_by(number => code_of(points[number]))
+  sort(edit numbers, points)
 
   // The sort is stable, and makes these keys once each, in order.
   var rng = random.new(points.size), previous = nowhere

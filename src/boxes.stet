@@ -48,6 +48,8 @@ fn Boxes.root(self) -> Node { Node { number: 1, start: 0, end: @order.size } }
 
 // Stores the boxes of a node and all that's under it, and returns its own.
 fn Boxes.fit(edit self, node: Node) -> Bounds {
+  claim terminates
+
   var bounds = Bounds(@points[@order[node.start]])
   if node.halves() is some((first, second)) {
     bounds = @fit(first).including(@fit(second))
@@ -70,6 +72,8 @@ pub fn Boxes.search(self, ball: Ball) -> Search {
 }
 
 fn Boxes.open(self, node: Node, ball: Ball, edit search: Search) {
+  claim terminates
+
   search.boxes_opened += 1
   if node.halves() is some((first, second)) {
     (a, b) = (@greatest_depth(first, ball), @greatest_depth(second, ball))

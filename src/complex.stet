@@ -91,6 +91,18 @@ pub fn Complex.is_cell(self, slot: Slot) -> Bool {
   slot < @slots.size and not @is_removed[slot] and not @slots[slot].is_ghost()
 }
 
+// Counts the cells and ghosts.
+pub fn Complex.size(self) -> Int { @slots.size - @vacant.size }
+
+pub fn Complex.has(self, vertex: Vertex) -> Bool {
+  proved require @is_sound(), vertex != infinity
+
+  claim result == @connects(vertex)
+
+  home = @homes.get(vertex) else return false
+  home < @slots.size and not @is_removed[home] and @slots[home].corners.has(vertex)
+}
+
 // Following links costs about as much for each tetrahedron as passing over this many vacant slots.
 const slots_per_link = 64
 
@@ -102,9 +114,7 @@ pub fn Complex.live_slots(self, start: Vertex) -> List<Slot> {
   claim has_no_repeats(result)
   claim every slot: Slot { result.has(slot) == @is_live(slot) }
 
-  if @slots.size > slots_per_link * (@slots.size - @vacant.size) {
-    return @reached_from(@homes[start])
-  }
+  if @slots.size > slots_per_link * @size() { return @reached_from(@homes[start]) }
 
   var live = List<Slot>()
   for slot in 0..@slots.size {
@@ -153,13 +163,15 @@ fn Complex.reached_from(self, first: Slot) -> List<Slot> {
   reached
 }
 
-// Connects a vertex, searching for its place from `start`.
-pub fn Complex.insert(edit self, points: [Point], vertex: Vertex, start: Vertex) {
+// Connects a vertex, searching for its place from `start`. Returns one of its tetrahedra, chosen
+// as if at random, unless that's a ghost.
+pub fn Complex.insert(edit self, points: [Point], vertex: Vertex, start: Vertex) -> Slot? {
   proved require @is_sound(), @is_over(points), @connects(start)
   proved require vertex < points.size, vertex != infinity, @sites.is_free(points[vertex])
 
   claim never panics except [out_of_slots]
   claim @is_sound() and @is_over(points)
+  claim if result is some(slot) { @holds_cell(slot) }
   claim every other: Vertex {
     @connects(other) == (other == vertex or (old self).connects(other))
   }
@@ -172,6 +184,18 @@ pub fn Complex.insert(edit self, points: [Point], vertex: Vertex, start: Vertex)
   @sites = proof_only(@sites.including(vertex, point))
   proof refill_can_start(old self, self, cavity, vertex, point)
   @refill(points, cavity, vertex, proof_only(old self))
+
+  wall = try cavity.walls.get(spread(vertex, cavity.walls.size))
+  built = @slots[wall.removed].neighbors[wall.face]
+  if @is_cell(built) { built } else { none }
+}
+
+// Returns a number below `count`. Steps of the golden ratio spread evenly, and don't fall in with
+// any pattern in what they choose from.
+fn spread(step: u32, count: Size) -> Size {
+  claim result < count or count == 0
+
+  Size((i128(step *% 0x9e37_79b9) * count) >> 32)
 }
 
 // The vertex gets its home when its first tetrahedron is added.
@@ -273,8 +297,7 @@ fn Complex.shortcut(
   here = @slots[from].positions(points)
   var best = from, most = progress(here, here[0], weight)
   for i in 0..@slots.size.isqrt() {
-    // Steps of the golden ratio spread evenly, and don't fall in with any pattern in the slots.
-    slot = Slot((u64(u32.wrap(i) *% 0x9e37_79b9) * u64(@slots.size)) >> 32)
+    slot = Slot(spread(u32.wrap(i), @slots.size))
     if not @is_cell(slot) { continue }
     made = progress(@slots[slot].positions(points), here[0], weight)
     if made > most { (best, most) = (slot, made) }
@@ -388,7 +411,7 @@ fn Complex.refill(
   proved require @awaits_refill(whole, cavity, vertex), @is_over(points)
 
   claim never panics except [out_of_slots]
-  claim @is_sound() and identical(@sites, old @sites)
+  claim @is_sound() and identical(@sites, old @sites) and @slots.size >= old @slots.size
 
   for at, wall in cavity.walls {
     invariant @is_refilling(whole, vertex) and @has_built(whole, cavity.walls, at)

@@ -2,7 +2,7 @@
 fn counts_with(fifth: Point) -> (Int, Int) {
   points = [Point(0, 0, 0), Point(6, 0, 0), Point(0, 6, 0), Point(0, 0, 6), fifth]
   var complex = Complex(points, [0, 1, 2, 3]), cells = 0, ghosts = 0
-  complex.insert(points, 4, Vertex(each(0..4)))
+  _ = complex.insert(points, 4, Vertex(each(0..4)))
   for slot, here in complex.slots {
     if complex.is_removed[slot] { continue }
     if here.is_ghost() { ghosts += 1 } else { cells += 1 }
@@ -42,7 +42,9 @@ test "the live slots are listed once each, whether few slots are vacant or nearl
   }) + [Point(600, 600, 2000)]
 
   var complex = Complex(points, [0, 2, 3, 1])
-  for vertex in 4..points.size { complex.insert(points, Vertex(vertex), Vertex(vertex - 1)) }
+  for vertex in 4..points.size {
+    _ = complex.insert(points, Vertex(vertex), Vertex(vertex - 1))
+  }
 
   live = List.filled_by(complex.slots.size, i => Slot(i)).filter(at => not complex.is_removed[at])
   expect complex.live_slots(0).sorted() == live

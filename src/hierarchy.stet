@@ -5,7 +5,9 @@
 // it reached. Unlike a grid or a tree of boxes, this suits points of any spread, such as boreholes.
 
 import random { Rng }
-import ./complex { Complex, has_no_repeats, has_volume }
+import ./ball { Ball }
+import ./boxes { Boxes }
+import ./complex { Complex, Slot, has_no_repeats, has_volume }
 import ./geometry { Point, Vertex, infinity }
 import ./z_order
 
@@ -40,7 +42,19 @@ pub fn Hierarchy.new(points: [Point], corners: [Vertex; 4]) -> Hierarchy {
   Hierarchy { full: Complex(points, corners), seed: corners }
 }
 
+// Scattered points, grids and upright boreholes add fewer tetrahedra than this for each vertex.
+const usual_growth = 8
+
+// Vertices are slower to insert out of turn, so they may cause only one part in this many of a
+// batch's growth.
+const detour_share = 16
+
 // Connects some vertices.
+//
+// Part of a batch can need far more cells than all of it, as two skew lines do until the points
+// between them arrive, and no order that's fixed beforehand can tell which points those are. So
+// while the complex is unusually large, each vertex is followed by the one that's deepest in one of
+// its new cells. That tends to shrink the complex, unless the cells are really needed.
 pub fn Hierarchy.insert_all(edit self, points: [Point], take vertices: List<Vertex>) {
   proved require @is_over(points), are_sites(points), has_no_repeats(vertices)
   proved require every vertex in vertices { vertex < points.size and not @full.connects(vertex) }
@@ -53,22 +67,43 @@ pub fn Hierarchy.insert_all(edit self, points: [Point], take vertices: List<Vert
   z_order.arrange(edit vertices, points)
   prove has_no_repeats(vertices)
     and every vertex: Vertex { vertices.has(vertex) == (old vertices).has(vertex) }
+  var allowance = @full.size() + vertices.size, boxes: Boxes? = none
   for at, vertex in vertices {
     invariant every other: Vertex {
-      @full.connects(other) == ((old @full).connects(other) or vertices[..at].has(other))
+      if (old @full).connects(other) or vertices[..at].has(other) { @full.connects(other) }
     }
 
-    @insert(points, vertex)
+    invariant every other: Vertex {
+      if @full.connects(other) { (old @full).connects(other) or vertices.has(other) }
+    }
+
+    allowance += usual_growth
+    if @full.has(vertex) { continue }
+    made = @insert(points, vertex) else continue
+    size = @full.size()
+    if size <= allowance { continue }
+
+    tree = boxes.take() else Boxes(vertices.map(each => points[each]))
+    search = tree.search(Ball(@full.slots[made].positions(points)))
+    boxes = tree
+    if search.deepest is some(index) and not @full.has(vertices[index]) {
+      _ = @insert(points, vertices[index])
+    }
+
+    // Whatever a detour cost has to be earned by more growth before the next.
+    allowance += search.boxes_opened + detour_share * max(@full.size() - size, 0)
   }
 }
 
-fn Hierarchy.insert(edit self, points: [Point], vertex: Vertex) {
+// Returns one of the vertex's cells in the full complex, as Complex.insert does.
+fn Hierarchy.insert(edit self, points: [Point], vertex: Vertex) -> Slot? {
   proved require @is_over(points),
     are_sites(points),
     vertex < points.size,
     not @full.connects(vertex)
 
   claim @is_over(points)
+  claim if result is some(slot) { @full.holds_cell(slot) }
   claim every other: Vertex {
     @full.connects(other) == ((old @full).connects(other) or other == vertex)
   }
@@ -79,14 +114,16 @@ fn Hierarchy.insert(edit self, points: [Point], vertex: Vertex) {
 
   // Going up, each search only uses the levels that don't have the vertex yet.
   point = points[vertex]
-  @full.insert(points, vertex, @vertex_near(points, point))
+  made = @full.insert(points, vertex, @vertex_near(points, point))
   for level in 0..height {
     invariant @is_over(points)
       and every at, sample in @samples { sample.connects(vertex) == (at < level) }
 
     start = @descend(points, point, level + 1)
-    @samples[level].insert(points, vertex, start)
+    _ = @samples[level].insert(points, vertex, start)
   }
+
+  made
 }
 
 // A sample can need more cells than all the points do, as when it has two skew lines and misses the

@@ -31,6 +31,45 @@ fn check_crossing_lines(z: Int) {
   demand("{blend}" == "269999", "a linear field is read back exactly")
 }
 
+// A reading is a point on each of two skew lines.
+fn readings(first: Int, end: Int) -> List<Point> {
+  List
+    .filled_by(end - first, i => 10 * (first + i))
+    .flat_map(along => [Point(along, -5, 0), Point(-5, along, 20_000_000)])
+}
+
+data Times { last_batch: Duration, blends: Duration }
+
+// Only the sensor keeps the cells few, and it comes just before or just after the first readings.
+fn time_stages(first_count: Int, is_sensor_first: Bool) -> Times {
+  var stages: List<List<Point>> = [readings(0, first_count), [Point(0, 0, 10_000_000)]]
+  if is_sensor_first { stages.reverse() }
+  stages.push(readings(first_count, 50_000))
+
+  var mesh = Mesh<Int>.new()
+  for stage in stages { _ = time_batch(edit mesh, stage) }
+  last_batch = time_batch(edit mesh, readings(50_000, 250_000))
+  demand(mesh.cells().size == 999_996, "stages have the same cells in any order")
+  blend = mesh.blend_exact(Query(1000, 1000, 10_000_000), n => n)
+  demand("{blend}" == "10002000", "a linear field is read back exactly")
+
+  start = Clock.monotonic()
+  for i in 0..100_000 {
+    point = mesh.points[i * 7919 % mesh.points.size]
+    _ = mesh.blend(Query(point.x, point.y, point.z), n => F64(n))
+  }
+
+  Times { last_batch, blends: Clock.monotonic() - start }
+}
+
+fn check_stages(first_count: Int) {
+  (late, early) = (time_stages(first_count, false), time_stages(first_count, true))
+  Console.print("a sensor after {first_count} readings: {late}, and before them: {early}")
+  demand(late.last_batch < early.last_batch * 5, "a batch is as fast after any earlier order")
+  demand(late.blends < early.blends * 5, "blends are as fast after any earlier order")
+}
+
 fn main() {
   for z in [0, -1, 1, 7, 12_345] { check_crossing_lines(z) }
+  for first_count in [3000, 1000] { check_stages(first_count) }
 }

@@ -124,10 +124,12 @@ fn Crossing.lines(self, count: Size) -> List<Point> {
   )
 }
 
+// The spacing is for lines of 400 readings. Longer ones get as many points, further from the line.
 fn Crossing.screen_points(self, count: Size) -> List<Point> {
-  places = List.filled_by(count.ceil_div(@spacing), i => (10 * i + 5) * @spacing)
-  lower = places.map(at => @place(at, 5 * count, 1))
-  upper = places.map(at => @place(5 * count, at, crossing_height - 1))
+  scale = count / 400
+  places = List.filled_by(400.ceil_div(@spacing), i => (10 * i + 5) * @spacing * scale)
+  lower = places.map(at => @place(at, 5 * count, scale * scale))
+  upper = places.map(at => @place(5 * count, at, crossing_height - scale * scale))
   match @screen {
     :by_lower => lower
     :by_upper => upper
@@ -166,6 +168,16 @@ test "no sample takes much room, even if it misses the point that keeps the mesh
   expect hierarchy.samples.sum(sample => sample.slots.size) <= hierarchy.full.slots.size / 4
 }
 
+fn faces_to(level: Complex, points: [Point], start: Vertex, target: Point) -> Int {
+  var tried = 0
+  _ = level.walk(points, start, proof_only(lift(target)), (at, face) => {
+    tried += 1
+    volume_with(at, face, target)
+  })
+
+  tried
+}
+
 // Returns how many faces a walk tries on average, on its way to somewhere in one of the cells.
 fn faces_tried(hierarchy: Hierarchy, points: [Point]) -> Int {
   full = hierarchy.full
@@ -180,12 +192,7 @@ fn faces_tried(hierarchy: Hierarchy, points: [Point]) -> Int {
       [0, 1, 2, 3].sum(at => masses[at] * corners[at].y) / masses.sum(),
       [0, 1, 2, 3].sum(at => masses[at] * corners[at].z) / masses.sum(),
     )
-    start = hierarchy.vertex_near(points, target)
-    _ = full.walk(points, start, proof_only(lift(target)), (at, face) => {
-      tried += 1
-      volume_with(at, face, target)
-    })
-
+    tried += faces_to(full, points, hierarchy.vertex_near(points, target), target)
     walks += 1
   }
 
@@ -228,4 +235,30 @@ test "among any crowd and a few lone points, a walk costs about the square root 
   points = lone + List.filled_by(40_000, i => crowd.place(i))
   hierarchy = connected_at_once(points)
   expect faces_tried(hierarchy, points) < 15 * hierarchy.full.slots.size.isqrt()
+}
+
+type Stage = Int where 4 <= it <= 400
+
+test "whenever a screen arrives, the samples stay small and a search for a reading is short" (
+  crossing: Crossing,
+  before_screen: Stage,
+  after_screen: Stage,
+) {
+  set_time_limit(120s)
+  lines = crossing.lines(6000)
+  points = lines + crossing.screen_points(6000)
+  var hierarchy = begun(points)
+  hierarchy.insert_between(points, 4, before_screen)
+  hierarchy.insert_between(points, lines.size, points.size)
+  hierarchy.insert_between(points, before_screen, before_screen + after_screen)
+  hierarchy.insert_between(points, before_screen + after_screen, lines.size)
+
+  (full, sample) = (hierarchy.full, hierarchy.samples[0])
+  expect sample.size() < full.size() / 4
+  for start in 0..lines.size by 3000 {
+    expect List.filled_by(3000, i => Vertex(start + i)).count(at => sample.has(at)) > 3000 / 64
+  }
+
+  tried = lines.sum(point => faces_to(full, points, hierarchy.vertex_near(points, point), point))
+  expect tried / lines.size < 100
 }

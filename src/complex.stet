@@ -218,7 +218,7 @@ pub fn Complex.vertex_near(self, points: [Point], point: Point, start: Vertex) -
   nearest
 }
 
-fn Complex.walk_to(self, points: [Point], point: Point, start: Vertex) -> Slot {
+pub fn Complex.walk_to(self, points: [Point], point: Point, start: Vertex) -> Slot {
   proved require @is_sound(), @is_over(points), @connects(start)
 
   claim never panics

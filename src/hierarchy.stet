@@ -14,6 +14,9 @@ import ./z_order
 // Each sample has about one in this many of the vertices below it.
 const thinning = 32
 
+// If one vertex adds more tetrahedra than this to a sample, the sample may lack one that it needs.
+const surge = 32
+
 pub type Hierarchy {
   pub readonly full: Complex,
   samples: List<Complex> = [],  // The densest is first.
@@ -109,29 +112,57 @@ fn Hierarchy.insert(edit self, points: [Point], vertex: Vertex) -> Slot? {
   }
 
   var height = 0
-  while @rng.below(thinning) == 0 and not @is_crowded(height) { height += 1 }
+  while @rng.below(thinning) == 0 { height += 1 }
   while @samples.size < height { @samples.push(Complex(points, @seed)) }
 
-  // Going up, each search only uses the levels that don't have the vertex yet.
-  point = points[vertex]
-  made = @full.insert(points, vertex, @vertex_near(points, point))
+  made = @full.insert(points, vertex, @vertex_near(points, points[vertex]))
   for level in 0..height {
-    invariant @is_over(points)
-      and every at, sample in @samples { sample.connects(vertex) == (at < level) }
+    invariant @is_over(points) and @reaches(vertex, level)
 
-    start = @descend(points, point, level + 1)
-    _ = @samples[level].insert(points, vertex, start)
+    size = @samples[level].size()
+    cell = @promote(points, vertex, level) else continue
+    if @samples[level].size() - size > surge { @relieve(points, level, cell) }
   }
 
   made
 }
 
+// Adds a vertex to a sample, unless it's there already. Returns a new cell, as Complex.insert does.
+fn Hierarchy.promote(edit self, points: [Point], vertex: Vertex, level: Size) -> Slot? {
+  proved require @is_over(points), are_sites(points), level < @samples.size, @reaches(vertex, level)
+
+  claim @is_over(points) and @reaches(vertex, level + 1) and @has_sampled_more(old self)
+  claim if result is some(slot) { @samples[level].holds_cell(slot) }
+
+  if @samples[level].has(vertex) { return none }
+  start = @descend(points, points[vertex], level + 1)
+  @samples[level].insert(points, vertex, start)
+}
+
 // A sample can need more cells than all the points do, as when it has two skew lines and misses the
-// few points between them. So one that's grown past an eighth of the level below takes no vertices.
-fn Hierarchy.is_crowded(self, level: Size) -> Bool {
-  sample = @samples.get(level) else return false
-  below = if level == 0 { @full.slots.size } else { @samples[level - 1].slots.size }
-  sample.slots.size > below / 8
+// few points between them. Those are corners of the full complex's cells in the same place. So this
+// takes the one that's deepest in a cell of the sample, whenever it arrived, and samples it too.
+fn Hierarchy.relieve(edit self, points: [Point], level: Size, cell: Slot) {
+  proved require @is_over(points), are_sites(points)
+  proved require level < @samples.size, @samples[level].holds_cell(cell)
+
+  claim @is_over(points) and @has_sampled_more(old self)
+
+  corners = @samples[level].slots[cell].positions(points)
+  (ball, middle) = (Ball(corners), middle_of(corners))
+  there = @full.slots[@full.walk_to(points, middle, @vertex_near(points, middle))]
+  candidates = there.corners.filter(vertex => vertex != infinity)
+  deepest = candidates.max_by(vertex => ball.depth(points[vertex]))
+    else panic("only one corner can be at infinity")
+  for lower in 0..level + 1 {
+    invariant @is_over(points) and @reaches(deepest, lower) and @has_sampled_more(old self)
+
+    _ = @promote(points, deepest, lower)
+  }
+}
+
+fn middle_of(corners: [Point; 4]) -> Point {
+  Point { x: corners.sum(p => p.x) / 4, y: corners.sum(p => p.y) / 4, z: corners.sum(p => p.z) / 4 }
 }
 
 // Returns a vertex near a point, from which to walk to it in the full complex.
@@ -165,6 +196,17 @@ fn Hierarchy.descend(self, points: [Point], point: Point, last_level: Size) -> V
 spec fn Hierarchy.reaches(self, vertex: Vertex, height: Int) -> Bool {
   @full.connects(vertex)
     and every level, sample in @samples { level >= height or sample.connects(vertex) }
+}
+
+// Whether the only change is that samples have gained vertices.
+spec fn Hierarchy.has_sampled_more(self, before: Hierarchy) -> Bool {
+  identical(@full, before.full)
+    and @samples.size == before.samples.size
+    and every level, sample in before.samples {
+      every vertex: Vertex {
+        if sample.connects(vertex) { @samples[level].connects(vertex) }
+      }
+    }
 }
 
 pub spec fn Hierarchy.is_over(self, points: [Point]) -> Bool {

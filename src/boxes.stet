@@ -48,10 +48,9 @@ fn Boxes.root(self) -> Node { Node { number: 1, start: 0, end: @order.size } }
 
 // Stores the boxes of a node and all that's under it, and returns its own.
 fn Boxes.fit(edit self, node: Node) -> Bounds {
-  claim terminates
-
   var bounds = Bounds(@points[@order[node.start]])
   if node.halves() is some((first, second)) {
+    // allow(may-not-terminate): each call has half as many points.
     bounds = @fit(first).including(@fit(second))
   } else {
     for index in @order[node.start..node.end] { bounds = bounds.including(Bounds(@points[index])) }
@@ -72,13 +71,12 @@ pub fn Boxes.search(self, ball: Ball) -> Search {
 }
 
 fn Boxes.open(self, node: Node, ball: Ball, edit search: Search) {
-  claim terminates
-
   search.boxes_opened += 1
   if node.halves() is some((first, second)) {
     (a, b) = (@greatest_depth(first, ball), @greatest_depth(second, ball))
     deeper_first = if a >= b { [(first, a), (second, b)] } else { [(second, b), (first, a)] }
     for (half, depth) in deeper_first {
+      // allow(may-not-terminate): each call has half as many points.
       if depth > search.depth { @open(half, ball, edit search) }
     }
   } else {

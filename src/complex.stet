@@ -92,7 +92,13 @@ pub fn Complex.is_cell(self, slot: Slot) -> Bool {
 }
 
 // Counts the cells and ghosts.
-pub fn Complex.size(self) -> Int { @slots.size - @vacant.size }
+pub fn Complex.size(self) -> Int {
+  proved require @has_room()
+
+  claim 0 <= result <= @slots.size by { distinct_slots_are_few(@vacant, @slots.size) }
+
+  @slots.size - @vacant.size
+}
 
 pub fn Complex.has(self, vertex: Vertex) -> Bool {
   proved require @is_sound(), vertex != infinity
@@ -259,7 +265,7 @@ pub fn Complex.walk(
   claim @slots[result].is_ghost()
     or every face in 0..4 { weight(@slots[result].positions(points), face) >= 0 }
 
-  var slot = @cell_at(start), patience = 4 * @slots.size.isqrt()
+  var slot = @cell_at(start), patience = 4 * @size().isqrt()
   loop {
     invariant @is_live(slot) and (@holds_cell(slot) or @ends_walk(slot, target))
     decreases (patience, @steps_left(slot, upward(), target))
@@ -296,8 +302,10 @@ fn Complex.shortcut(
 
   here = @slots[from].positions(points)
   var best = from, most = progress(here, here[0], weight)
-  for i in 0..@slots.size.isqrt() {
-    slot = Slot(spread(u32.wrap(i), @slots.size))
+  for i in 0..@size().isqrt() {
+    // Nearly all the slots can be vacant, so a vertex's home stands in for one that is.
+    var slot = Slot(spread(u32.wrap(i), @slots.size))
+    if @is_removed[slot] { slot = @homes[spread(u32.wrap(i), @homes.size)] }
     if not @is_cell(slot) { continue }
     made = progress(@slots[slot].positions(points), here[0], weight)
     if made > most { (best, most) = (slot, made) }
@@ -400,6 +408,10 @@ fn Complex.encloses(
   sphere.encloses(judge.positions(points), point)
 }
 
+// If an insertion leaves more slots spare than this, they're reused in order. Otherwise later cells
+// would be scattered over memory, and every search among them would miss the cache.
+const scattered_slots = 1000
+
 // Joins the vertex to each wall of the cavity.
 fn Complex.refill(
   edit self,
@@ -437,7 +449,11 @@ fn Complex.refill(
   proof refill_is_sound(self, whole, vertex, cavity.removed)
 
   // Linking reads the removed tetrahedra, so their slots can't be reused any sooner.
-  @vacant.extend(cavity.removed)
+  if cavity.removed.size > cavity.walls.size + scattered_slots {
+    @vacant.extend(cavity.removed.sorted())
+  } else {
+    @vacant.extend(cavity.removed)
+  }
 }
 
 // Makes the tetrahedron between a wall and the vertex, and points both sides of the wall at it.

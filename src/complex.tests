@@ -49,4 +49,9 @@ test "the live slots are listed once each, whether few slots are vacant or nearl
   live = List.filled_by(complex.slots.size, i => Slot(i)).filter(at => not complex.is_removed[at])
   expect complex.live_slots(0).sorted() == live
   expect (complex.slots.size > slots_per_link * live.size) == (count == 1200)
+
+  // The last insertion's slots are on top, and will be reused in order.
+  if count == 1200 {
+    expect complex.vacant[complex.vacant.size / 10..].is_sorted()
+  }
 }

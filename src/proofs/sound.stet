@@ -46,6 +46,21 @@ spec fn Complex.has_room(self) -> Bool {
     }
 }
 
+proof fn distinct_slots_are_few(slots: [Slot], count: Size) {
+  require has_no_repeats(slots), every slot in slots { slot < count }
+
+  claim slots.size <= count
+  decreases count
+
+  if count == 0 {
+    prove slots.first() is none
+  } else if slots.find_where(slot => slot == count - 1) is some(at) {
+    distinct_slots_are_few(slots[..at] + slots[at + 1..], count - 1)
+  } else {
+    distinct_slots_are_few(slots, count - 1)
+  }
+}
+
 spec fn Complex.has_room_for_homes(self) -> Bool {
   every vertex: Vertex {
     if @connects(vertex) { vertex < @homes.size }

@@ -112,12 +112,42 @@ a second for a smooth field. In noise, where both limits cut most cells, `measur
 and `outline` takes 7 to 9, and another 900 MB, for up to 17 million triangles.
 A longest edge adds up to a few tenths of a second to `measure`, and about a second to `outline`.
 
-Use `insert_all` for points that you already have, all in one call. Inserting them one at a time in
-order, along a grid's rows, a borehole or a survey line, can rebuild many cells at each step. A grid
-of a million points then takes 3 minutes, and 100,000 readings along a few lines can take over one.
+### Boreholes that aren't parallel can fill the memory
+Closely read boreholes that lean in different directions need a number of cells that grows with the
+square of their readings, because each reading is joined to much of the next hole. So do survey
+lines that cross at different heights with nothing between them. Those cells are the right ones, and
+the package sets no limit on them.
 
-Some layouts, such as two skew lines with nothing between them, need a number of cells that's
-quadratic in their points: 8,000 points make 16 million.
+These figures are for 30 holes that are 100,000 apart and lean by up to 24 degrees, each with 1,000
+readings that are 10 apart in depth. The memory includes the list from `cells()`, which is half of it.
+
+| Readings kept | Points | Cells | Time | Memory |
+|-|-:|-:|-:|-:|
+| All | 30,000 | 21 million | 4.5 s | 1.5 GB |
+| Every third | 10,000 | 2.4 million | 0.5 s | 180 MB |
+| Every tenth | 3,000 | 220,000 | 0.03 s | 20 MB |
+
+- Thin the readings along each hole before you insert them, or average each run into one. Keep each
+  hole's first and last, so that the hull reaches as far. You lose detail along the holes, but a
+  tenth of the readings makes a hundredth of the cells.
+- To foresee the cost, connect every tenth reading first, and allow for 100 times its `cells().size`,
+  at about 75 bytes each.
+- Smaller batches don't help, since they end with the same cells. Nor does a `longest_edge`, which
+  only leaves cells out of an answer.
+
+### What can cost more than its cells call for
+Use `insert_all` for points that you already have, all in one call. It chooses an order that keeps
+the mesh small along the way. No layout is known to defeat that, though it isn't proved. But each
+call has to finish the cells of the points so far, so these histories can cost far more:
+
+- **Single points or small batches, in order** along a grid's rows, a borehole or a survey line, can
+  rebuild many cells at each step. A grid of a million points takes 3 minutes one at a time, and over
+  one with a batch for each row. So can 100,000 readings along a few lines.
+- **Crossing lines or slanted holes that arrive before the points between them** need all their cells
+  until those come. Two lines of 3,000 readings make 9 million, and one sensor then leaves 12,000.
+  That takes 5 seconds and 450 MB, against a hundredth of a second with the sensor first or in the
+  same batch. The mesh keeps most of that memory for later cells. Later batches, and blends after
+  them, take about as long either way.
 
 ## What's proved
 These hold after any insertions, for every call that returns. The proofs use a few sample types of
@@ -184,8 +214,8 @@ A failed check would be a bug, and panics.
 ## What's only tested
 - That an insertion ends, and that the rest of it doesn't panic: storing and ordering the points,
   making a first tetrahedron, and choosing the samples that searches start from.
-- That a search starts near its target and is short, and that a batch takes room in proportion to
-  its cells. No answer depends on those.
+- That a search starts near its target and is short, whichever points came first, and that a batch
+  takes room in proportion to its cells. No answer depends on those.
 - That a Cell stays usable until an insertion removes it, and that it never comes back.
 - Which six cells a grid's box is cut into.
 - Floating-point blends, and a fraction's lowest terms and text.
@@ -199,8 +229,9 @@ A failed check would be a bug, and panics.
 tests/ compares small meshes with a brute-force model in big integers, on grids, spheres, lines,
 slivers and the ends of the range. test/large.stet checks meshes of 10,000 points face by face, with
 the model's arithmetic, and asks queries on and just outside every face of their hulls.
+test/survey_lines.stet checks the times of surveys along lines, in one batch and in stages.
 
 Regions are compared with a model in exact fractions, for every way that a cell's numbers can stand
 to the limits, for small surveys full of ties, for longest edges that a cell only just meets or
 misses, and for extreme floats. test/large.stet checks that its meshes' surfaces enclose the
-measured volumes, with and without a longest edge. The times are only measured, by the benchmark.
+measured volumes, with and without a longest edge. Their times are only measured, by the benchmark.

@@ -69,7 +69,32 @@ fn check_stages(first_count: Int) {
   demand(late.blends < early.blends * 5, "blends are as fast after any earlier order")
 }
 
+// Thirty boreholes that lean in different directions, with the same readings kept from each.
+fn slanted_holes(kept: [Int]) -> Mesh<Int> {
+  points = List.filled_by(30, hole => hole).flat_map(hole => {
+    (x, y) = (100_000 * (hole % 10), 100_000 * (hole / 10))
+    kept.map(i => Point(x + i * (hole % 3), y + i * (hole % 5), 10 * i))
+  })
+
+  var mesh = Mesh<Int>.new()
+  _ = time_batch(edit mesh, points)
+  mesh
+}
+
+// This is the README's advice.
+fn check_thinning() {
+  all = List.filled_by(1000, i => i)
+  demand(slanted_holes(all[..100]).cells().size == 210_961, "slanted holes have many cells")
+
+  thinned = slanted_holes(all.filter(i => i % 10 == 0 or i == 999))
+  Console.print("thinned boreholes: {thinned.cells().size} cells")
+  demand(thinned.cells().size < 225_000, "a tenth of the readings make a hundredth of the cells")
+  blend = thinned.blend_exact(Query(100_995, 995, 9950), n => n)
+  demand("{blend}" == "111940", "a reading that was left out is still in the hull")
+}
+
 fn main() {
   for z in [0, -1, 1, 7, 12_345] { check_crossing_lines(z) }
   for first_count in [3000, 1000] { check_stages(first_count) }
+  check_thinning()
 }

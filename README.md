@@ -86,6 +86,12 @@ and otherwise with `:coplanar` if there are no cells.
 - A triangle has the indexes of three `vertices`, counterclockwise as seen from outside the region.
   `beyond` says what's on that side. The body really ends at `:lower` or `:higher` numbers, and only
   the survey ends at an `:unknown` cell or the `:outside` of the hull.
+- **A triangle can have no area** at its rounded positions, and scaling its normal then gives NaN.
+  That's common where a number is within rounding of a limit, as 0.1 + 0.2 is of 0.3, or readings
+  stored as tenths times 0.1 often are. Keep such triangles, since they close the surface. If you
+  need normals, test the cross product's length before you divide by it, and give a triangle no
+  normal if it's 0. One with almost no area can point anywhere, so for a vertex's normal, add up its
+  triangles' cross products unscaled, and test that sum in the same way.
 - The same measurements give the same triangles in whatever order they arrive, though they may be
   listed in another order.
 
@@ -223,7 +229,7 @@ A failed check would be a bug, and panics.
   outside the hull or in a cell that's unknown or too wide.
 - That a longest edge that no edge exceeds changes no answer.
 - That a crossing is on an edge, where each vertex is, which way each triangle faces and what's
-  beyond it, and that none is flat or overlaps another.
+  beyond it, and that before rounding none is flat or overlaps another.
 - That the same measurements give the same triangles in any order, and that neither request panics.
 
 tests/ compares small meshes with a brute-force model in big integers, on grids, spheres, lines,

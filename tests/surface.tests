@@ -124,6 +124,22 @@ test "the surface stops at an unknown cell, until its value is replaced" {
   expect has_positions(whole, [[0, 0, 6], [0, 0, 3], [3, 0, 3], [0, 3, 3], [4, 4, 7]])
 }
 
+test "triangles that have no area once they're rounded still close the surface" {
+  var mesh = Mesh<F64>.new()
+  for at, p in wedge_points() {
+    moved = Point(p.x + 500_000, p.y + 500_000, p.z + 500_000)
+    _ = mesh.insert(moved, [0.1 + 0.2, 0.0, 0.0, 1.0][at])
+  }
+
+  expect_outlined(mesh, 0.3, endless)
+  surface = outlined(mesh, 0.3, endless)
+  expect census(surface) == Census { measurements: 2, crossings: 4, lower: 2, outside: 6 }
+  expect surface.triangles.count(triangle => {
+    places = triangle.vertices.map(at => position(surface.vertices[at]))
+    places[0] == places[1] or places[1] == places[2] or places[2] == places[0]
+  }) == 4
+}
+
 test "nothing is outlined with bad limits, or else with coplanar points" {
   flat = survey(wedge_points()[..3], _ => 0.0)
   expect outlined(flat, 0.0, 1.0) fails :coplanar

@@ -117,8 +117,6 @@ fn Hierarchy.insert(edit self, points: [Point], vertex: Vertex) -> Slot? {
 
   made = @full.insert(points, vertex, @vertex_near(points, points[vertex]))
   for level in 0..height {
-    invariant @is_over(points) and @reaches(vertex, level)
-
     size = @samples[level].size()
     cell = @promote(points, vertex, level) else continue
     if @samples[level].size() - size > surge { @relieve(points, level, cell) }

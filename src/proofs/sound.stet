@@ -53,6 +53,7 @@ proof fn distinct_slots_are_few(slots: [Slot], count: Size) {
   decreases count
 
   if count == 0 {
+    // No slot is below 0.
     prove slots.first() is none
   } else if slots.find_where(slot => slot == count - 1) is some(at) {
     distinct_slots_are_few(slots[..at] + slots[at + 1..], count - 1)

@@ -173,3 +173,17 @@ test "the figures of any survey with a longest edge match the model's" (
   _ = expect_measured(mesh, low, high, reach.in_mesh(mesh))
   expect measured(mesh, low, high, past_any_edge) == measured(mesh, low, high)
 }
+
+test "three boreholes give the same figures, in batches of any size" {
+  points = [(0, 0), (100_000, 0), (0, 100_000)].flat_map(
+    ((x, y)) => List.filled_by(200, i => Point(x, y, 10 * i))
+  )
+  var mesh = Mesh<F64>.new()
+  for batch in points.chunks(each(600, 200, 1)) { mesh.insert_all(batch.map(p => (p, 1.0))) }
+  expect mesh.cells().size == 597
+
+  whole = 9_950_000_000_000.0
+  enough: Int? = each(none, 141_422)
+  expect are(measured(mesh, -endless, endless, enough), whole, whole)
+  expect are(measured(mesh, -endless, endless, 141_421), 0.0, 0.0, unknown: whole)
+}

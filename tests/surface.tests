@@ -310,3 +310,35 @@ test "a number that only cells that are too wide have never changes the surface"
     expect outlined(mesh, low, high, edge) == before
   }
 }
+
+test "two bodies that touch along an edge have four triangles on it" {
+  var mesh = Mesh<F64>.new()
+  mesh.insert_all([(Point(0, 0, -1), 1.0), (Point(0, 0, 1), 1.0)])
+  mesh.insert_all([(Point(5, 0, 0), 2.0), (Point(-5, 0, 0), 2.0)])
+  mesh.insert_all([(Point(0, 5, 0), 0.0), (Point(0, -5, 0), 0.0)])
+  figures = mesh.measure(1.0, endless, n => n)
+  expect figures.volume.is_near(50.0 / 3.0, 1e-13) and figures.total.is_near(125.0 / 6.0, 1e-13)
+
+  expect_outlined(mesh, 1.0, endless)
+  surface = outlined(mesh, 1.0, endless)
+  expect census(surface) == Census { measurements: 4, crossings: 4, lower: 4, outside: 8 }
+  for triangle in surface.triangles {
+    [a, b, c] = triangle.vertices
+    for (from, to) in [(a, b), (b, c), (c, a)] {
+      is_shared = [from, to].all(at => surface.vertices[at].source is :measurement(0 | 1))
+      sharers = surface.triangles.count(one => one.vertices.has(from) and one.vertices.has(to))
+      expect sharers == if is_shared { 4 } else { 2 }
+    }
+  }
+}
+
+test "one cell can be unknown by its numbers, and its neighbor by its width" {
+  mesh = level_face(F64.nan(), 0.0)
+  expect census(outlined(mesh, -endless, 6.0)) == Census { measurements: 4, unknown: 1, outside: 3 }
+  expect mesh.measure(-endless, 6.0, n => n)
+    == Figures { volume: 108.0, total: 486.0, unknown_volume: 36.0 }
+
+  expect census(outlined(mesh, -endless, 6.0, longest_edge: 11)) == Census {}
+  expect mesh.measure(-endless, 6.0, n => n, 11)
+    == Figures { volume: 0.0, total: 0.0, unknown_volume: 144.0 }
+}

@@ -4,6 +4,7 @@ pub module
 
 part src/proofs/cells, src/proofs/neighbors, src/proofs/unique
 
+import ./src/batch
 import ./src/blend { exact_mean, mean }
 import ./src/complex {
   Complex, Side, Slot, face_has_two_owners, facet_is_present, has_no_repeats, has_volume,
@@ -190,7 +191,7 @@ fn Mesh.add(edit self, take measurements: List<(Point, Value)>) {
   }
 
   if edit @hierarchy is some(connected) {
-    connected.insert_all(@points, vertices_between(first, @points.size))
+    batch.insert_all(edit connected, @points, vertices_between(first, @points.size))
   } else if @span is :space(a, b, c, d) {
     @hierarchy = connect(@points, [@vertices[a], @vertices[b], @vertices[c], @vertices[d]])
   }
@@ -204,7 +205,7 @@ fn connect(points: [Point], corners: [Vertex; 4]) -> Hierarchy {
 
   var connected = Hierarchy(points, corners)
   others = vertices_between(0, points.size).filter(vertex => not corners.has(vertex))
-  connected.insert_all(points, others)
+  batch.insert_all(edit connected, points, others)
   connected
 }
 

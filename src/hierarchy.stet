@@ -6,10 +6,8 @@
 
 import random { Rng }
 import ./ball { Ball }
-import ./boxes { Boxes }
 import ./complex { Complex, Slot, has_no_repeats, has_volume }
 import ./geometry { Point, Vertex, infinity }
-import ./z_order
 
 // Each sample has about one in this many of the vertices below it.
 const thinning = 32
@@ -45,61 +43,9 @@ pub fn Hierarchy.new(points: [Point], corners: [Vertex; 4]) -> Hierarchy {
   Hierarchy { full: Complex(points, corners), seed: corners }
 }
 
-// Scattered points, grids and upright boreholes add fewer tetrahedra than this for each vertex.
-const usual_growth = 8
-
-// Vertices are slower to insert out of turn, so they may cause only one part in this many of a
-// batch's growth.
-const detour_share = 16
-
-// Connects some vertices.
-//
-// Part of a batch can need far more cells than all of it, as two skew lines do until the points
-// between them arrive, and no order that's fixed beforehand can tell which points those are. So
-// while the complex is unusually large, each vertex is followed by the one that's deepest in one of
-// its new cells. That tends to shrink the complex, unless the cells are really needed.
-pub fn Hierarchy.insert_all(edit self, points: [Point], take vertices: List<Vertex>) {
-  proved require @is_over(points), are_sites(points), has_no_repeats(vertices)
-  proved require every vertex in vertices { vertex < points.size and not @full.connects(vertex) }
-
-  claim @is_over(points)
-  claim every vertex: Vertex {
-    @full.connects(vertex) == ((old @full).connects(vertex) or (old vertices).has(vertex))
-  }
-
-  z_order.arrange(edit vertices, points)
-  prove has_no_repeats(vertices)
-    and every vertex: Vertex { vertices.has(vertex) == (old vertices).has(vertex) }
-  var allowance = @full.size() + vertices.size, boxes: Boxes? = none
-  for at, vertex in vertices {
-    invariant every other: Vertex {
-      if (old @full).connects(other) or vertices[..at].has(other) { @full.connects(other) }
-    }
-
-    invariant every other: Vertex {
-      if @full.connects(other) { (old @full).connects(other) or vertices.has(other) }
-    }
-
-    allowance += usual_growth
-    if @full.has(vertex) { continue }
-    made = @insert(points, vertex) else continue
-    size = @full.size()
-    if size <= allowance { continue }
-
-    tree = boxes.take() else Boxes(vertices.map(each => points[each]))
-    search = tree.search(Ball(@full.slots[made].positions(points)))
-    boxes = tree
-    if search.deepest is some(index) and not @full.has(vertices[index]) {
-      _ = @insert(points, vertices[index])
-    }
-
-    // Whatever a detour cost has to be earned by more growth before the next.
-    allowance += search.boxes_opened + detour_share * max(@full.size() - size, 0)
-  }
-}
-
-// Returns one of the vertex's cells in the full complex, as Complex.insert does.
-fn Hierarchy.insert(edit self, points: [Point], vertex: Vertex) -> Slot? {
+// Connects a vertex, and may sample it. Returns one of its cells in the full complex, or none if
+// Complex.insert chose a ghost.
+pub fn Hierarchy.insert(edit self, points: [Point], vertex: Vertex) -> Slot? {
   proved require @is_over(points),
     are_sites(points),
     vertex < points.size,

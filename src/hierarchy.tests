@@ -1,3 +1,4 @@
+import ./batch
 import ./complex { Slot }
 import ./geometry { Offset, volume, volume_with }
 import ./sphere { lift }
@@ -13,7 +14,7 @@ fn grid() -> (List<Point>, [Vertex; 4]) {
 
 fn connected(points: [Point], seed: [Vertex; 4], vertices: [Vertex]) -> Hierarchy {
   var hierarchy = Hierarchy(points, seed)
-  hierarchy.insert_all(points, vertices.filter(vertex => not seed.has(vertex)))
+  batch.insert_all(edit hierarchy, points, vertices.filter(vertex => not seed.has(vertex)))
   hierarchy
 }
 
@@ -142,7 +143,7 @@ fn Crossing.screen_points(self, count: Size) -> List<Point> {
 fn begun(points: [Point]) -> Hierarchy { connected_at_once(points[..4]) }
 
 fn Hierarchy.insert_between(edit self, points: [Point], first: Size, end: Size) {
-  @insert_all(points, List.filled_by(end - first, i => Vertex(first + i)))
+  batch.insert_all(edit self, points, List.filled_by(end - first, i => Vertex(first + i)))
 }
 
 test "a batch takes room in proportion to its cells, wherever its screen is and however it lies" (
@@ -163,8 +164,8 @@ test "no sample takes much room, even if it misses the point that keeps the mesh
   lines = along_two_lines(2 * half, i => Point(i - half, 0, 0), i => Point(0, i - half, 10_000))
   points = lines + [Point(0, 0, 5000)]
   var hierarchy = connected_at_once(lines[..4])
-  hierarchy.insert_all(points, [Vertex(lines.size)])
-  hierarchy.insert_all(points, List.filled_by(lines.size - 4, i => Vertex(i + 4)))
+  batch.insert_all(edit hierarchy, points, [Vertex(lines.size)])
+  batch.insert_all(edit hierarchy, points, List.filled_by(lines.size - 4, i => Vertex(i + 4)))
   expect hierarchy.samples.sum(sample => sample.slots.size) <= hierarchy.full.slots.size / 4
 }
 

@@ -63,6 +63,8 @@ pub fn Hierarchy.insert(edit self, points: [Point], vertex: Vertex) -> Slot? {
 
   made = @full.insert(points, vertex, @vertex_near(points, points[vertex]))
   for level in 0..height {
+    invariant every higher, sample in @samples { higher < level or not sample.connects(vertex) }
+
     size = @samples[level].size()
     cell = @promote(points, vertex, level) else continue
     if @samples[level].size() - size > surge { @relieve(points, level, cell) }
@@ -71,14 +73,15 @@ pub fn Hierarchy.insert(edit self, points: [Point], vertex: Vertex) -> Slot? {
   made
 }
 
-// Adds a vertex to a sample, unless it's there already. Returns a new cell, as Complex.insert does.
+// Adds a vertex to a sample. Returns one of its cells there, or none if Complex.insert chose a
+// ghost.
 fn Hierarchy.promote(edit self, points: [Point], vertex: Vertex, level: Size) -> Slot? {
   proved require @is_over(points), are_sites(points), level < @samples.size, @reaches(vertex, level)
+  proved require not @samples[level].connects(vertex)
 
-  claim @is_over(points) and @reaches(vertex, level + 1) and @has_sampled_more(old self)
+  claim @is_over(points) and @reaches(vertex, level + 1) and @has_sampled_more(old self, level)
   claim if result is some(slot) { @samples[level].holds_cell(slot) }
 
-  if @samples[level].has(vertex) { return none }
   start = @descend(points, points[vertex], level + 1)
   @samples[level].insert(points, vertex, start)
 }
@@ -90,7 +93,7 @@ fn Hierarchy.relieve(edit self, points: [Point], level: Size, cell: Slot) {
   proved require @is_over(points), are_sites(points)
   proved require level < @samples.size, @samples[level].holds_cell(cell)
 
-  claim @is_over(points) and @has_sampled_more(old self)
+  claim @is_over(points) and @has_sampled_more(old self, level)
 
   corners = @samples[level].slots[cell].positions(points)
   (ball, middle) = (Ball(corners), middle_of(corners))
@@ -99,9 +102,9 @@ fn Hierarchy.relieve(edit self, points: [Point], level: Size, cell: Slot) {
   deepest = candidates.max_by(vertex => ball.depth(points[vertex]))
     else panic("only one corner can be at infinity")
   for lower in 0..level + 1 {
-    invariant @is_over(points) and @reaches(deepest, lower) and @has_sampled_more(old self)
+    invariant @is_over(points) and @reaches(deepest, lower) and @has_sampled_more(old self, level)
 
-    _ = @promote(points, deepest, lower)
+    if not @samples[lower].has(deepest) { _ = @promote(points, deepest, lower) }
   }
 }
 
@@ -142,13 +145,15 @@ spec fn Hierarchy.reaches(self, vertex: Vertex, height: Int) -> Bool {
     and every level, sample in @samples { level >= height or sample.connects(vertex) }
 }
 
-// Whether the only change is that samples have gained vertices.
-spec fn Hierarchy.has_sampled_more(self, before: Hierarchy) -> Bool {
+// Whether the only change is that the samples up to one level have gained vertices.
+spec fn Hierarchy.has_sampled_more(self, before: Hierarchy, top: Int) -> Bool {
   identical(@full, before.full)
     and @samples.size == before.samples.size
     and every level, sample in before.samples {
       every vertex: Vertex {
-        if sample.connects(vertex) { @samples[level].connects(vertex) }
+        if sample.connects(vertex) or level > top {
+          @samples[level].connects(vertex) == sample.connects(vertex)
+        }
       }
     }
 }

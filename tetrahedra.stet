@@ -10,13 +10,13 @@ import ./src/complex {
   Complex, Side, Slot, face_has_two_owners, facet_is_present, has_no_repeats, has_volume,
   map_corners, vertex_is_a_corner,
 }
-import ./src/field { Field }
 import ./src/figures
 import ./src/geometry { Corner, Vertex, infinity, is_on_hull, volume_with }
 import ./src/hierarchy { Hierarchy, are_sites }
 import ./src/polygons
 import ./src/proofs/facets { Corners, far_corner, is_same, overlap, surrounds, weight_in }
 import ./src/proofs/vectors { Vector }
+import ./src/requests { Request }
 import ./src/span { Span, are_coplanar, span_decides_coplanarity }
 import ./src/sphere { corner_has_no_depth, depth, encloses, is_delaunay, lift }
 import ./src/surface
@@ -47,9 +47,9 @@ pub type Figures = figures.Figures
 pub type Surface = surface.Surface
 pub type SurfaceVertex = surface.SurfaceVertex
 pub type Source = polygons.Source
-pub type Limit = field.Limit
+pub type Limit = requests.Limit
 pub type Triangle = surface.Triangle
-pub type Beyond = field.Beyond
+pub type Beyond = requests.Beyond
 
 // Points, a value for each, and the cells between them. A point's index counts the points that were
 // inserted before it, and never changes.
@@ -397,9 +397,9 @@ pub fn Mesh.measure(
   claim (fails :bad_limits) == are_bad_limits(low, high, longest_edge)
   claim (fails :coplanar) == (@is_coplanar() and not are_bad_limits(low, high, longest_edge))
 
-  numbers = @field(low, high, number_of, longest_edge)
+  request = @request(low, high, number_of, longest_edge)
   connected = @hierarchy else fail :coplanar
-  figures.measure(connected.full, numbers)
+  figures.measure(connected.full, request)
 }
 
 // Returns the closed surface of the region that `measure` measures. The same measurements give the
@@ -415,7 +415,7 @@ pub fn Mesh.outline(
   claim (fails :coplanar) == (@is_coplanar() and not are_bad_limits(low, high, longest_edge))
   claim if succeeds { result.is_closed() and result.is_tidy() }
   claim if succeeds {
-    surface.keeps_to(result, Field {
+    surface.keeps_to(result, Request {
       points: @points,
       numbers: @values.map(number_of),
       low,
@@ -424,20 +424,25 @@ pub fn Mesh.outline(
     })
   }
 
-  numbers = @field(low, high, number_of, longest_edge)
+  request = @request(low, high, number_of, longest_edge)
   connected = @hierarchy else fail :coplanar
-  surface.outline(connected.full, numbers)
+  surface.outline(connected.full, request)
 }
 
-fn Mesh.field(self, low: F64, high: F64, number_of: fn(Value) -> F64, longest_edge: Int?) -> Field
-    fails NoRegion {
+fn Mesh.request(
+  self,
+  low: F64,
+  high: F64,
+  number_of: fn(Value) -> F64,
+  longest_edge: Int?,
+) -> Request fails NoRegion {
   claim if succeeds {
     result.longest_edge == longest_edge and result.points == @points
   }
 
   if not (low <= high) { fail :bad_limits }
   if longest_edge is some(length) and length < 0 { fail :bad_limits }
-  Field { points: @points, numbers: @values.map(number_of), low, high, longest_edge }
+  Request { points: @points, numbers: @values.map(number_of), low, high, longest_edge }
 }
 
 spec fn are_bad_limits(low: F64, high: F64, longest_edge: Int?) -> Bool {

@@ -1,8 +1,9 @@
 // Measures the region between two limits, a cell at a time.
 
 import ./complex { Complex }
-import ./field { Field, Ramp }
 import ./geometry { Vertex, determinant, infinity, volume }
+import ./ramp { Ramp }
+import ./requests { Request }
 import ./tally { Tally }
 
 pub data Figures {
@@ -11,30 +12,31 @@ pub data Figures {
   unknown_volume: F64,  // That of all the cells that are unknown or too wide, whatever the limits.
 }
 
-pub fn measure(complex: Complex, field: Field) -> Figures {
-  proved require complex.is_sound(), complex.is_over(field.points), complex.connects(0)
+pub fn measure(complex: Complex, request: Request) -> Figures {
+  proved require complex.is_sound(), complex.is_over(request.points), complex.connects(0)
 
-  spec unknown = complex.live_slots(0).sum(slot => unknown_part(field, complex.corners(slot)))
+  spec unknown = complex.live_slots(0).sum(slot => unknown_part(request, complex.corners(slot)))
 
   claim identical(result.unknown_volume, F64(unknown) / 6.0)
 
   var region = Tally(), unknown_sixths: i128 = 0
   slots = complex.live_slots(0)
   for at, slot in slots {
-    invariant unknown_sixths == slots[..at].sum(done => unknown_part(field, complex.corners(done)))
+    invariant unknown_sixths
+      == slots[..at].sum(done => unknown_part(request, complex.corners(done)))
 
     cell = complex.slots[slot]
-    exclusion = field.exclusion(cell.corners)
+    exclusion = request.exclusion(cell.corners)
     if exclusion == :outside { continue }
-    is_unknown = exclusion == :unknown or field.is_too_wide(cell.corners)
+    is_unknown = exclusion == :unknown or request.is_too_wide(cell.corners)
     if exclusion is not none and not is_unknown { continue }
 
-    [a, b, c, d] = cell.positions(field.points)
+    [a, b, c, d] = cell.positions(request.points)
     sixths = volume(a, b, c, d)
     if is_unknown {
       unknown_sixths += sixths
     } else {
-      add_cell(edit region, F64(sixths), cell.corners, field)
+      add_cell(edit region, F64(sixths), cell.corners, request)
     }
   }
 
@@ -46,25 +48,25 @@ pub fn measure(complex: Complex, field: Field) -> Figures {
 }
 
 // What a tetrahedron adds to the unknown volume, in sixths. The limits have no say in it.
-spec fn unknown_part(field: Field, corners: [Vertex; 4]) -> Int {
+spec fn unknown_part(request: Request, corners: [Vertex; 4]) -> Int {
   [a, b, c, d] = corners
-  if corners.has(infinity) or max(max(a, b), max(c, d)) >= field.points.size { return 0 }
-  is_known = field.knows(a) and field.knows(b) and field.knows(c) and field.knows(d)
-  if is_known and not field.spans_gap(corners) { return 0 }
-  determinant(field.points[a], field.points[b], field.points[c], field.points[d])
+  if corners.has(infinity) or max(max(a, b), max(c, d)) >= request.points.size { return 0 }
+  is_known = request.knows(a) and request.knows(b) and request.knows(c) and request.knows(d)
+  if is_known and not request.spans_gap(corners) { return 0 }
+  determinant(request.points[a], request.points[b], request.points[c], request.points[d])
 }
 
 // How a cell's volume is spread over the blend's values depends only on its four numbers. It's the
 // quadratic B-spline that has them as knots, which is a sum of four products of ramps. No term is
 // negative, so a thin seam is measured as precisely as a whole cell.
-fn add_cell(edit region: Tally, sixths: F64, corners: [Vertex; 4], field: Field) {
+fn add_cell(edit region: Tally, sixths: F64, corners: [Vertex; 4], request: Request) {
   // This is the only way into a region's volume and total.
-  proved require not field.spans_gap(corners)
+  proved require not request.spans_gap(corners)
 
-  var sorted = field.numbers_at(corners)
+  var sorted = request.numbers_at(corners)
   sorted.sort_with((one, other) => one < other)
   [a, b, c, d] = sorted
-  if field.low <= a and d <= field.high {
+  if request.low <= a and d <= request.high {
     for number in sorted { region.add(sixths / 4.0, number) }
     return
   }
@@ -77,8 +79,8 @@ fn add_cell(edit region: Tally, sixths: F64, corners: [Vertex; 4], field: Field)
     (Ramp { from: d, to: c }, falling),
   ] {
     // A product only counts between the ends of its first ramp.
-    start = max(min(ramp.from, ramp.to), field.low)
-    end = min(max(ramp.from, ramp.to), field.high)
+    start = max(min(ramp.from, ramp.to), request.low)
+    end = min(max(ramp.from, ramp.to), request.high)
     if start >= end { continue }
 
     // Simpson's rule is exact here, and the term at its middle is shared between the two ends.

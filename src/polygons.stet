@@ -3,8 +3,8 @@
 
 part proofs/sides
 
-import ./field { Field, Limit }
 import ./geometry { Corner, Vertex, infinity }
+import ./requests { Limit, Request }
 
 // What a vertex of a surface is, by the indexes of points. Of a crossing's two, the first has a
 // number below the limit, and the second has one above it.
@@ -12,14 +12,15 @@ pub type Source = measurement(Int) | crossing(Int, Int, Limit)
 
 // Whether a source is a measurement between the limits, or a strict crossing of one. Either way,
 // its numbers are finite.
-pub spec fn lies_in(source: Source, field: Field) -> Bool {
+pub spec fn lies_in(source: Source, request: Request) -> Bool {
   match source {
-    :measurement(index) => field.knows(index) and field.low <= field.numbers[index] <= field.high
-    :crossing(below, above, limit) => field.knows(below)
-      and field.knows(above)
-      and field.numbers[below]
-        < (if limit == :low { field.low } else { field.high })
-        < field.numbers[above]
+    :measurement(index) =>
+      request.knows(index) and request.low <= request.numbers[index] <= request.high
+    :crossing(below, above, limit) => request.knows(below)
+      and request.knows(above)
+      and request.numbers[below]
+        < (if limit == :low { request.low } else { request.high })
+        < request.numbers[above]
   }
 }
 
@@ -27,8 +28,8 @@ pub spec fn lies_in(source: Source, field: Field) -> Bool {
 // fewer than three it has no area.
 pub type Polygon { pub readonly sources: [Source; 5], pub readonly size: Int } where 0 <= size <= 5
 
-pub spec fn Polygon.is_in(self, field: Field) -> Bool {
-  every at in 0..@size { lies_in(@sources[at], field) }
+pub spec fn Polygon.is_in(self, request: Request) -> Bool {
+  every at in 0..@size { lies_in(@sources[at], request) }
 }
 
 fn Polygon.new() -> Polygon { Polygon { sources: [:measurement(0); 5], size: 0 } }
@@ -63,81 +64,81 @@ pub fn face_of(corners: [Vertex; 4], face: Corner) -> [Vertex; 3] {
 }
 
 // Returns the part of a face that's between the limits, running the same way as the face.
-pub fn clip(field: Field, face: [Vertex; 3]) -> Polygon {
-  proved require field.knows(face[0]), field.knows(face[1]), field.knows(face[2])
+pub fn clip(request: Request, face: [Vertex; 3]) -> Polygon {
+  proved require request.knows(face[0]), request.knows(face[1]), request.knows(face[2])
 
   claim never panics
-  claim result.is_in(field)
-  claim every edge: Edge { result.flow(edge) == face_flow(field, face, edge) }
+  claim result.is_in(request)
+  claim every edge: Edge { result.flow(edge) == face_flow(request, face, edge) }
 
   [a, b, c] = face
   var polygon = Polygon()
-  polygon.clip_edge(field, a, b)
-  polygon.clip_edge(field, b, c)
-  polygon.clip_edge(field, c, a)
+  polygon.clip_edge(request, a, b)
+  polygon.clip_edge(request, b, c)
+  polygon.clip_edge(request, c, a)
   polygon
 }
 
-fn Polygon.clip_edge(edit self, field: Field, from: Vertex, to: Vertex) {
-  if field.low <= field.numbers[from] <= field.high { @add(:measurement(from)) }
-  is_rising = field.numbers[from] < field.numbers[to]
-  @add(crossing(field, from, to, if is_rising { :low } else { :high }))
-  @add(crossing(field, from, to, if is_rising { :high } else { :low }))
+fn Polygon.clip_edge(edit self, request: Request, from: Vertex, to: Vertex) {
+  if request.low <= request.numbers[from] <= request.high { @add(:measurement(from)) }
+  is_rising = request.numbers[from] < request.numbers[to]
+  @add(crossing(request, from, to, if is_rising { :low } else { :high }))
+  @add(crossing(request, from, to, if is_rising { :high } else { :low }))
 }
 
 // Returns where a limit cuts through a cell, counterclockwise as seen from outside the region.
-pub fn cut(field: Field, corners: [Vertex; 4], limit: Limit) -> Polygon {
-  proved require is_thick(field, corners)
+pub fn cut(request: Request, corners: [Vertex; 4], limit: Limit) -> Polygon {
+  proved require is_thick(request, corners)
 
   claim never panics
-  claim result.is_in(field)
-  claim every edge: Edge { result.flow(edge) == -chords(field, corners, limit, edge) }
+  claim result.is_in(request)
+  claim every edge: Edge { result.flow(edge) == -chords(request, corners, limit, edge) }
 
-  (numbers, level) = (field.numbers_at(corners), field.limit(limit))
+  (numbers, level) = (request.numbers_at(corners), request.limit(limit))
   if not numbers.any(number => number > level) { return Polygon() }
   bottom = numbers.find_where(number => number < level) else return Polygon()
-  cut_over(field, corners[bottom], face_of(corners, bottom), limit)
+  cut_over(request, corners[bottom], face_of(corners, bottom), limit)
 }
 
 // Seen from a corner below the limit, the cut hides the part of the far face that isn't below it.
-fn cut_over(field: Field, bottom: Vertex, face: [Vertex; 3], limit: Limit) -> Polygon {
-  proved require field.knows(bottom),
-    field.knows(face[0]),
-    field.knows(face[1]),
-    field.knows(face[2])
-  proved require field.numbers[bottom] < field.limit(limit)
-  proved require any vertex in face { field.numbers[vertex] > field.limit(limit) }
+fn cut_over(request: Request, bottom: Vertex, face: [Vertex; 3], limit: Limit) -> Polygon {
+  proved require request.knows(bottom),
+    request.knows(face[0]),
+    request.knows(face[1]),
+    request.knows(face[2])
+  proved require request.numbers[bottom] < request.limit(limit)
+  proved require any vertex in face { request.numbers[vertex] > request.limit(limit) }
 
   claim never panics
-  claim result.is_in(field)
+  claim result.is_in(request)
   claim every edge: Edge {
-    result.flow(edge) == -chords_from(field, bottom, face, limit, edge)
+    result.flow(edge) == -chords_from(request, bottom, face, limit, edge)
   }
 
   [a, b, c] = if limit == :high { face } else { [face[0], face[2], face[1]] }
   var polygon = Polygon()
-  polygon.cut_edge(field, limit, bottom, a, b)
-  polygon.cut_edge(field, limit, bottom, b, c)
-  polygon.cut_edge(field, limit, bottom, c, a)
+  polygon.cut_edge(request, limit, bottom, a, b)
+  polygon.cut_edge(request, limit, bottom, b, c)
+  polygon.cut_edge(request, limit, bottom, c, a)
   polygon
 }
 
 fn Polygon.cut_edge(
   edit self,
-  field: Field,
+  request: Request,
   limit: Limit,
   bottom: Vertex,
   from: Vertex,
   to: Vertex,
 ) {
-  if field.numbers[from] == field.limit(limit) { @add(:measurement(from)) }
-  @add(crossing(field, bottom, from, limit))
-  @add(crossing(field, from, to, limit))
+  if request.numbers[from] == request.limit(limit) { @add(:measurement(from)) }
+  @add(crossing(request, bottom, from, limit))
+  @add(crossing(request, from, to, limit))
 }
 
-fn crossing(field: Field, one: Vertex, other: Vertex, limit: Limit) -> Source? {
-  level = field.limit(limit)
-  if field.numbers[one] < level < field.numbers[other] { return :crossing(one, other, limit) }
-  if field.numbers[other] < level < field.numbers[one] { return :crossing(other, one, limit) }
+fn crossing(request: Request, one: Vertex, other: Vertex, limit: Limit) -> Source? {
+  level = request.limit(limit)
+  if request.numbers[one] < level < request.numbers[other] { return :crossing(one, other, limit) }
+  if request.numbers[other] < level < request.numbers[one] { return :crossing(other, one, limit) }
   none
 }

@@ -3,7 +3,6 @@
 part proofs/closure
 
 import ./complex { Complex, Slot, has_no_repeats, links_are_mutual }
-import ./field { Beyond, Field, Ramp }
 import ./geometry { Corner, Point, Vertex }
 import ./polygons {
   Edge, Polygon, Source, are_opposite, clip, cut, face_flow, face_of, faces_leave_chords, is_thick,
@@ -11,6 +10,8 @@ import ./polygons {
 }
 import ./proofs/facets { Corners, Sites, far_corner, is_across }
 import ./proofs/vectors { Vector, volume_of }
+import ./ramp { Ramp }
+import ./requests { Beyond, Request }
 
 pub data Surface { vertices: List<SurfaceVertex>, triangles: List<Triangle> }
 
@@ -53,27 +54,27 @@ spec fn Triangle.is_within(self, count: Int) -> Bool {
 }
 
 // Whether each vertex is a measurement between the limits, or a strict crossing of one.
-pub spec fn keeps_to(surface: Surface, field: Field) -> Bool {
-  every vertex in surface.vertices { lies_in(vertex.source, field) }
+pub spec fn keeps_to(surface: Surface, request: Request) -> Bool {
+  every vertex in surface.vertices { lies_in(vertex.source, request) }
 }
 
-pub fn outline(complex: Complex, field: Field) -> Surface {
+pub fn outline(complex: Complex, request: Request) -> Surface {
   proved require complex.is_sound(), complex.connects(0)
 
-  claim result.is_closed() and result.is_tidy() and keeps_to(result, field)
+  claim result.is_closed() and result.is_tidy() and keeps_to(result, request)
 
   var draft = Draft {}
   slots = complex.live_slots(0)
   for at, slot in slots {
     invariant every edge: Edge {
-      draft.surface.flow(edge) == -slots[..at].sum(done => inner_flow(complex, field, done, edge))
+      draft.surface.flow(edge) == -slots[..at].sum(done => inner_flow(complex, request, done, edge))
     }
 
-    draft.add_cell(complex, slot, field)
+    draft.add_cell(complex, slot, request)
   }
 
   prove every edge: Edge { draft.surface.flow(edge) == 0 } by {
-    inner_faces_cancel(complex, field, slots, edge)
+    inner_faces_cancel(complex, request, slots, edge)
   }
 
   proof no_flow_is_closed(draft.surface)
@@ -86,45 +87,45 @@ type Draft {
 }
 
 // Adds the sides of the region's part of a cell, but for those that it shares with another part.
-fn Draft.add_cell(edit self, complex: Complex, slot: Slot, field: Field) {
-  proved require @is_sound(field), @surface.is_tidy(), complex.is_live(slot)
+fn Draft.add_cell(edit self, complex: Complex, slot: Slot, request: Request) {
+  proved require @is_sound(request), @surface.is_tidy(), complex.is_live(slot)
 
-  claim @is_sound(field) and @surface.is_tidy()
+  claim @is_sound(request) and @surface.is_tidy()
   claim every edge: Edge {
-    @surface.flow(edge) == (old @surface).flow(edge) - inner_flow(complex, field, slot, edge)
+    @surface.flow(edge) == (old @surface).flow(edge) - inner_flow(complex, request, slot, edge)
   } by {
-    faces_leave_chords(field, complex.corners(slot), edge)
+    faces_leave_chords(request, complex.corners(slot), edge)
   }
 
   // The numbers rule out most cells, and are quicker to test than the width.
   cell = complex.slots[slot]
-  if field.exclusion(cell.corners) is not none or field.is_too_wide(cell.corners) { return }
+  if request.exclusion(cell.corners) is not none or request.is_too_wide(cell.corners) { return }
 
-  @add(cut(field, cell.corners, :low), :lower, field)
-  @add(cut(field, cell.corners, :high), :higher, field)
+  @add(cut(request, cell.corners, :low), :lower, request)
+  @add(cut(request, cell.corners, :high), :higher, request)
   spec after_cuts = @surface
   for face in 0..4 {
     invariant every edge: Edge {
-      @surface.flow(edge) == after_cuts.flow(edge) + outer_flow(complex, field, slot, face, edge)
+      @surface.flow(edge) == after_cuts.flow(edge) + outer_flow(complex, request, slot, face, edge)
     }
 
-    beyond = field.barrier(complex.slots[cell.neighbors[face]].corners) else continue
-    @add(clip(field, face_of(cell.corners, face)), beyond, field)
+    beyond = request.barrier(complex.slots[cell.neighbors[face]].corners) else continue
+    @add(clip(request, face_of(cell.corners, face)), beyond, request)
   }
 }
 
 // Adds a polygon as a fan of triangles.
-fn Draft.add(edit self, polygon: Polygon, beyond: Beyond, field: Field) {
-  proved require @is_sound(field), @surface.is_tidy(), polygon.is_in(field)
+fn Draft.add(edit self, polygon: Polygon, beyond: Beyond, request: Request) {
+  proved require @is_sound(request), @surface.is_tidy(), polygon.is_in(request)
 
-  claim @is_sound(field) and @surface.is_tidy()
+  claim @is_sound(request) and @surface.is_tidy()
   claim every edge: Edge {
     @surface.flow(edge) == (old @surface).flow(edge) + polygon.flow(edge)
   }
 
   if polygon.size < 3 { return }
-  fan = polygon.starting_at(hub(polygon, field.points))
-  ring = @indexes_of(fan, field)
+  fan = polygon.starting_at(hub(polygon, request.points))
+  ring = @indexes_of(fan, request)
   proof listing_keeps_flow(old self, self, fan, ring)
   spec listed = @surface
   for at in 2..fan.size {
@@ -145,16 +146,16 @@ fn Draft.add(edit self, polygon: Polygon, beyond: Beyond, field: Field) {
 }
 
 // Returns the indexes of a polygon's corners, after listing those that are new.
-fn Draft.indexes_of(edit self, polygon: Polygon, field: Field) -> [Int; 5] {
-  proved require @is_sound(field), polygon.is_in(field)
+fn Draft.indexes_of(edit self, polygon: Polygon, request: Request) -> [Int; 5] {
+  proved require @is_sound(request), polygon.is_in(request)
 
-  claim @is_sound(field) and @has_listed(old self, polygon, result, polygon.size)
+  claim @is_sound(request) and @has_listed(old self, polygon, result, polygon.size)
 
   var ring = [0; 5]
   for at in 0..polygon.size {
     (source, next) = (polygon.sources[at], @surface.vertices.size)
     ring[at] = @indexes.get_or_insert(source, next)
-    if ring[at] == next { @surface.vertices.push(place(source, field)) }
+    if ring[at] == next { @surface.vertices.push(place(source, request)) }
   }
 
   ring
@@ -181,14 +182,14 @@ fn rank(source: Source, points: [Point]) -> (Point, Point, Bool) {
 }
 
 // A crossing is always worked out from its lower end, so it rounds alike for any order of points.
-fn place(source: Source, field: Field) -> SurfaceVertex {
+fn place(source: Source, request: Request) -> SurfaceVertex {
   claim result.source == source
 
   (from, to, share) = match source {
-    :measurement(index) => (field.points[index], field.points[index], 0.0)
+    :measurement(index) => (request.points[index], request.points[index], 0.0)
     :crossing(below, above, limit) => {
-      edge = Ramp { from: field.numbers[below], to: field.numbers[above] }
-      (field.points[below], field.points[above], edge.at(field.limit(limit)))
+      edge = Ramp { from: request.numbers[below], to: request.numbers[above] }
+      (request.points[below], request.points[above], edge.at(request.limit(limit)))
     }
   }
 

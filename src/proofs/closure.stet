@@ -54,8 +54,8 @@ proof fn no_flow_is_closed(surface: Surface) {
   }
 }
 
-spec fn Draft.is_sound(self, field: Field) -> Bool {
-  keeps_to(@surface, field)
+spec fn Draft.is_sound(self, request: Request) -> Bool {
+  keeps_to(@surface, request)
     and (every at, vertex in @surface.vertices { @indexes.get(vertex.source) == at })
     and every source, at in @indexes {
       0 <= at < @surface.vertices.size and @surface.vertices[at].source == source
@@ -90,45 +90,69 @@ proof fn listing_keeps_flow(before: Draft, after: Draft, polygon: Polygon, ring:
 }
 
 // Whether some of the region is in a cell.
-spec fn has_part(field: Field, corners: Corners) -> Bool {
-  is_thick(field, corners) and not field.spans_gap(corners)
+spec fn has_part(request: Request, corners: Corners) -> Bool {
+  is_thick(request, corners) and not request.spans_gap(corners)
 }
 
 // The flow of a face that has the region on both sides, or else 0.
-spec fn shared_flow(complex: Complex, field: Field, slot: Slot, face: Corner, edge: Edge) -> Int {
+spec fn shared_flow(
+  complex: Complex,
+  request: Request,
+  slot: Slot,
+  face: Corner,
+  edge: Edge,
+) -> Int {
   opaque
   corners = complex.corners(slot)
-  if has_part(field, corners) and has_part(field, complex.corners(complex.link(slot, face))) {
-    face_flow(field, face_of(corners, face), edge)
+  if has_part(request, corners) and has_part(request, complex.corners(complex.link(slot, face))) {
+    face_flow(request, face_of(corners, face), edge)
   } else {
     0
   }
 }
 
-spec fn inner_flow(complex: Complex, field: Field, slot: Slot, edge: Edge) -> Int {
-  shared_flow(complex, field, slot, 0, edge)
-    + shared_flow(complex, field, slot, 1, edge)
-    + shared_flow(complex, field, slot, 2, edge)
-    + shared_flow(complex, field, slot, 3, edge)
+spec fn inner_flow(complex: Complex, request: Request, slot: Slot, edge: Edge) -> Int {
+  shared_flow(complex, request, slot, 0, edge)
+    + shared_flow(complex, request, slot, 1, edge)
+    + shared_flow(complex, request, slot, 2, edge)
+    + shared_flow(complex, request, slot, 3, edge)
 }
 
 // The flow of those of a cell's first faces that are on the surface.
-spec fn outer_flow(complex: Complex, field: Field, slot: Slot, count: Int, edge: Edge) -> Int {
+spec fn outer_flow(complex: Complex, request: Request, slot: Slot, count: Int, edge: Edge) -> Int {
   decreases count
 
   if not (0 < count <= 4) { return 0 }
-  outer_flow(complex, field, slot, count - 1, edge)
-    + face_flow(field, face_of(complex.corners(slot), count - 1), edge)
-    - shared_flow(complex, field, slot, count - 1, edge)
+  outer_flow(complex, request, slot, count - 1, edge)
+    + face_flow(request, face_of(complex.corners(slot), count - 1), edge)
+    - shared_flow(complex, request, slot, count - 1, edge)
 }
 
 // The flow of the face that one tetrahedron has toward another, if they're neighbors.
-spec fn flow_toward(complex: Complex, field: Field, slot: Slot, other: Slot, edge: Edge) -> Int {
+spec fn flow_toward(
+  complex: Complex,
+  request: Request,
+  slot: Slot,
+  other: Slot,
+  edge: Edge,
+) -> Int {
   opaque
-  (if complex.link(slot, 0) == other { shared_flow(complex, field, slot, 0, edge) } else { 0 })
-    + (if complex.link(slot, 1) == other { shared_flow(complex, field, slot, 1, edge) } else { 0 })
-    + (if complex.link(slot, 2) == other { shared_flow(complex, field, slot, 2, edge) } else { 0 })
-    + (if complex.link(slot, 3) == other { shared_flow(complex, field, slot, 3, edge) } else { 0 })
+  (if complex.link(slot, 0) == other { shared_flow(complex, request, slot, 0, edge) } else { 0 })
+    + (if complex.link(slot, 1) == other {
+      shared_flow(complex, request, slot, 1, edge)
+    } else {
+      0
+    })
+    + (if complex.link(slot, 2) == other {
+      shared_flow(complex, request, slot, 2, edge)
+    } else {
+      0
+    })
+    + (if complex.link(slot, 3) == other {
+      shared_flow(complex, request, slot, 3, edge)
+    } else {
+      0
+    })
 }
 
 // This is positive on one side of a face, and negative on the other.
@@ -173,20 +197,26 @@ proof fn neighbors_run_opposite_ways(sites: Sites, t: Corners, face: Corner, u: 
   prove a != b and b != c and c != a and other.has(a) and other.has(b) and other.has(c)
 }
 
-proof fn shared_face_cancels(complex: Complex, field: Field, slot: Slot, face: Corner, edge: Edge) {
+proof fn shared_face_cancels(
+  complex: Complex,
+  request: Request,
+  slot: Slot,
+  face: Corner,
+  edge: Edge,
+) {
   require complex.is_hull(), complex.is_live(slot)
 
   spec other = complex.link(slot, face)
 
-  claim flow_toward(complex, field, slot, other, edge)
-    == -flow_toward(complex, field, other, slot, edge)
+  claim flow_toward(complex, request, slot, other, edge)
+    == -flow_toward(complex, request, other, slot, edge)
 
   (t, u, back) = (complex.corners(slot), complex.corners(other), complex.back_face(slot, face))
   links_are_mutual(complex, slot, face)
   neighbors_run_opposite_ways(complex.sites, t, face, u)
-  opposite_faces_cancel(field, face_of(t, face), face_of(u, back), edge)
-  prove shared_flow(complex, field, slot, face, edge)
-    == -shared_flow(complex, field, other, back, edge)
+  opposite_faces_cancel(request, face_of(t, face), face_of(u, back), edge)
+  prove shared_flow(complex, request, slot, face, edge)
+    == -shared_flow(complex, request, other, back, edge)
   prove every side: Corner {
     if complex.link(slot, side) == other { side == face }
   }
@@ -196,44 +226,50 @@ proof fn shared_face_cancels(complex: Complex, field: Field, slot: Slot, face: C
   }
 }
 
-proof fn pair_cancels(complex: Complex, field: Field, slot: Slot, other: Slot, edge: Edge) {
+proof fn pair_cancels(complex: Complex, request: Request, slot: Slot, other: Slot, edge: Edge) {
   require complex.is_hull(), complex.is_live(slot), complex.is_live(other)
 
-  claim flow_toward(complex, field, slot, other, edge)
-    == -flow_toward(complex, field, other, slot, edge)
+  claim flow_toward(complex, request, slot, other, edge)
+    == -flow_toward(complex, request, other, slot, edge)
 
   prove every face: Corner {
     if complex.link(slot, face) == other or complex.link(other, face) == slot {
-      flow_toward(complex, field, slot, other, edge)
-        == -flow_toward(complex, field, other, slot, edge)
+      flow_toward(complex, request, slot, other, edge)
+        == -flow_toward(complex, request, other, slot, edge)
     }
   } by {
-    shared_face_cancels(complex, field, slot, face, edge)
-    shared_face_cancels(complex, field, other, face, edge)
+    shared_face_cancels(complex, request, slot, face, edge)
+    shared_face_cancels(complex, request, other, face, edge)
   }
 }
 
-spec fn flow_into(complex: Complex, field: Field, slot: Slot, slots: [Slot], edge: Edge) -> Int {
-  slots.sum(other => flow_toward(complex, field, slot, other, edge))
+spec fn flow_into(
+  complex: Complex,
+  request: Request,
+  slot: Slot,
+  slots: [Slot],
+  edge: Edge,
+) -> Int {
+  slots.sum(other => flow_toward(complex, request, slot, other, edge))
 }
 
 // The flows between any tetrahedra cancel, since those of each pair do.
-proof fn pairs_cancel(complex: Complex, field: Field, slots: [Slot], edge: Edge) {
+proof fn pairs_cancel(complex: Complex, request: Request, slots: [Slot], edge: Edge) {
   require complex.is_hull(), every slot in slots { complex.is_live(slot) }
   decreases slots.size
-  claim slots.sum(slot => flow_into(complex, field, slot, slots, edge)) == 0
+  claim slots.sum(slot => flow_into(complex, request, slot, slots, edge)) == 0
 
   if slots.last() is some(last) {
     rest = slots[..slots.size - 1]
-    pairs_cancel(complex, field, rest, edge)
-    last_takes_back(complex, field, rest, slots, edge)
+    pairs_cancel(complex, request, rest, edge)
+    last_takes_back(complex, request, rest, slots, edge)
   }
 }
 
 // What some tetrahedra send to the last of a list is what it sends back to them.
 proof fn last_takes_back(
   complex: Complex,
-  field: Field,
+  request: Request,
   senders: [Slot],
   slots: [Slot],
   edge: Edge,
@@ -246,63 +282,63 @@ proof fn last_takes_back(
 
   decreases senders.size
 
-  claim senders.sum(slot => flow_into(complex, field, slot, slots, edge))
-    == senders.sum(slot => flow_into(complex, field, slot, rest, edge))
-      - flow_into(complex, field, last, senders, edge)
+  claim senders.sum(slot => flow_into(complex, request, slot, slots, edge))
+    == senders.sum(slot => flow_into(complex, request, slot, rest, edge))
+      - flow_into(complex, request, last, senders, edge)
 
   if senders.last() is some(sender) {
-    last_takes_back(complex, field, senders[..senders.size - 1], slots, edge)
-    pair_cancels(complex, field, sender, last, edge)
+    last_takes_back(complex, request, senders[..senders.size - 1], slots, edge)
+    pair_cancels(complex, request, sender, last, edge)
   }
 }
 
 proof fn each_neighbor_counts_once(
   complex: Complex,
-  field: Field,
+  request: Request,
   slot: Slot,
   slots: [Slot],
   edge: Edge,
 ) {
   require has_no_repeats(slots)
   decreases slots.size
-  claim flow_into(complex, field, slot, slots, edge)
+  claim flow_into(complex, request, slot, slots, edge)
     == (if slots.has(complex.link(slot, 0)) {
-      shared_flow(complex, field, slot, 0, edge)
+      shared_flow(complex, request, slot, 0, edge)
     } else {
       0
     })
       + (if slots.has(complex.link(slot, 1)) {
-        shared_flow(complex, field, slot, 1, edge)
+        shared_flow(complex, request, slot, 1, edge)
       } else {
         0
       })
       + (if slots.has(complex.link(slot, 2)) {
-        shared_flow(complex, field, slot, 2, edge)
+        shared_flow(complex, request, slot, 2, edge)
       } else {
         0
       })
       + (if slots.has(complex.link(slot, 3)) {
-        shared_flow(complex, field, slot, 3, edge)
+        shared_flow(complex, request, slot, 3, edge)
       } else {
         0
       })
 
   if slots.last() is some(last) {
     rest = slots[..slots.size - 1]
-    each_neighbor_counts_once(complex, field, slot, rest, edge)
+    each_neighbor_counts_once(complex, request, slot, rest, edge)
   }
 }
 
-proof fn inner_faces_cancel(complex: Complex, field: Field, slots: [Slot], edge: Edge) {
+proof fn inner_faces_cancel(complex: Complex, request: Request, slots: [Slot], edge: Edge) {
   require complex.is_hull(), has_no_repeats(slots)
   require every slot: Slot { slots.has(slot) == complex.is_live(slot) }
 
-  claim slots.sum(slot => inner_flow(complex, field, slot, edge)) == 0
+  claim slots.sum(slot => inner_flow(complex, request, slot, edge)) == 0
 
-  pairs_cancel(complex, field, slots, edge)
+  pairs_cancel(complex, request, slots, edge)
   prove every slot in slots {
-    inner_flow(complex, field, slot, edge) == flow_into(complex, field, slot, slots, edge)
+    inner_flow(complex, request, slot, edge) == flow_into(complex, request, slot, slots, edge)
   } by {
-    each_neighbor_counts_once(complex, field, slot, slots, edge)
+    each_neighbor_counts_once(complex, request, slot, slots, edge)
   }
 }

@@ -25,35 +25,39 @@ pub spec fn Polygon.first_flow(self, count: Int, edge: Edge) -> Int {
   }
 }
 
-spec fn number(field: Field, vertex: Vertex) -> F64 { field.numbers.get(vertex) else 0.0 }
+spec fn number(request: Request, vertex: Vertex) -> F64 { request.numbers.get(vertex) else 0.0 }
 
 // Whether a vertex is on the side of a limit that's away from the region.
-spec fn is_past(field: Field, vertex: Vertex, limit: Limit) -> Bool {
-  if limit == :low { number(field, vertex) < field.low } else { number(field, vertex) > field.high }
+spec fn is_past(request: Request, vertex: Vertex, limit: Limit) -> Bool {
+  if limit == :low {
+    number(request, vertex) < request.low
+  } else {
+    number(request, vertex) > request.high
+  }
 }
 
 // Where an edge comes back to a limit, from a vertex that's past it to one that isn't.
-spec fn entry(field: Field, from: Vertex, to: Vertex, limit: Limit) -> Source {
-  if number(field, to) == field.limit(limit) { return :measurement(to) }
+spec fn entry(request: Request, from: Vertex, to: Vertex, limit: Limit) -> Source {
+  if number(request, to) == request.limit(limit) { return :measurement(to) }
   if limit == :low { :crossing(from, to, limit) } else { :crossing(to, from, limit) }
 }
 
 // Where the region's part of an edge starts.
-spec fn start(field: Field, from: Vertex, to: Vertex) -> Source {
-  if is_past(field, from, :low) { return entry(field, from, to, :low) }
-  if is_past(field, from, :high) { entry(field, from, to, :high) } else { :measurement(from) }
+spec fn start(request: Request, from: Vertex, to: Vertex) -> Source {
+  if is_past(request, from, :low) { return entry(request, from, to, :low) }
+  if is_past(request, from, :high) { entry(request, from, to, :high) } else { :measurement(from) }
 }
 
-spec fn along(field: Field, from: Vertex, to: Vertex, edge: Edge) -> Int {
+spec fn along(request: Request, from: Vertex, to: Vertex, edge: Edge) -> Int {
   opaque
-  if is_past(field, from, :low) and is_past(field, to, :low) { return 0 }
-  if is_past(field, from, :high) and is_past(field, to, :high) { return 0 }
-  edge.run(start(field, from, to), start(field, to, from))
+  if is_past(request, from, :low) and is_past(request, to, :low) { return 0 }
+  if is_past(request, from, :high) and is_past(request, to, :high) { return 0 }
+  edge.run(start(request, from, to), start(request, to, from))
 }
 
 // The flow of a chord that has `tip` on one side, and the face's other two corners on the other.
 spec fn chord_by(
-  field: Field,
+  request: Request,
   tip: Vertex,
   next: Vertex,
   last: Vertex,
@@ -61,47 +65,53 @@ spec fn chord_by(
   edge: Edge,
 ) -> Int {
   opaque
-  match (is_past(field, tip, limit), is_past(field, next, limit), is_past(field, last, limit)) {
-    (true, false, false) => edge.run(entry(field, tip, last, limit), entry(field, tip, next, limit))
-    (false, true, true) => edge.run(entry(field, next, tip, limit), entry(field, last, tip, limit))
+  match (
+    is_past(request, tip, limit),
+    is_past(request, next, limit),
+    is_past(request, last, limit),
+  ) {
+    (true, false, false) =>
+      edge.run(entry(request, tip, last, limit), entry(request, tip, next, limit))
+    (false, true, true) =>
+      edge.run(entry(request, next, tip, limit), entry(request, last, tip, limit))
     else => 0
   }
 }
 
-spec fn chord(field: Field, face: [Vertex; 3], limit: Limit, edge: Edge) -> Int {
+spec fn chord(request: Request, face: [Vertex; 3], limit: Limit, edge: Edge) -> Int {
   [a, b, c] = face
-  chord_by(field, a, b, c, limit, edge)
-    + chord_by(field, b, c, a, limit, edge)
-    + chord_by(field, c, a, b, limit, edge)
+  chord_by(request, a, b, c, limit, edge)
+    + chord_by(request, b, c, a, limit, edge)
+    + chord_by(request, c, a, b, limit, edge)
 }
 
-pub spec fn face_flow(field: Field, face: [Vertex; 3], edge: Edge) -> Int {
+pub spec fn face_flow(request: Request, face: [Vertex; 3], edge: Edge) -> Int {
   opaque
   [a, b, c] = face
-  along(field, a, b, edge)
-    + along(field, b, c, edge)
-    + along(field, c, a, edge)
-    + chord(field, face, :low, edge)
-    + chord(field, face, :high, edge)
+  along(request, a, b, edge)
+    + along(request, b, c, edge)
+    + along(request, c, a, edge)
+    + chord(request, face, :low, edge)
+    + chord(request, face, :high, edge)
 }
 
-pub spec fn chords(field: Field, corners: [Vertex; 4], limit: Limit, edge: Edge) -> Int {
+pub spec fn chords(request: Request, corners: [Vertex; 4], limit: Limit, edge: Edge) -> Int {
   opaque
-  chord(field, face_of(corners, 0), limit, edge)
-    + chord(field, face_of(corners, 1), limit, edge)
-    + chord(field, face_of(corners, 2), limit, edge)
-    + chord(field, face_of(corners, 3), limit, edge)
+  chord(request, face_of(corners, 0), limit, edge)
+    + chord(request, face_of(corners, 1), limit, edge)
+    + chord(request, face_of(corners, 2), limit, edge)
+    + chord(request, face_of(corners, 3), limit, edge)
 }
 
 // Whether the region has some thickness in a cell.
-pub spec fn is_thick(field: Field, corners: [Vertex; 4]) -> Bool {
+pub spec fn is_thick(request: Request, corners: [Vertex; 4]) -> Bool {
   [a, b, c, d] = corners
-  (p, q, r, s) = (number(field, a), number(field, b), number(field, c), number(field, d))
-  (low, high) = (field.low, field.high)
-  field.knows(a)
-    and field.knows(b)
-    and field.knows(c)
-    and field.knows(d)
+  (p, q, r, s) = (number(request, a), number(request, b), number(request, c), number(request, d))
+  (low, high) = (request.low, request.high)
+  request.knows(a)
+    and request.knows(b)
+    and request.knows(c)
+    and request.knows(d)
     and a != infinity
     and b != infinity
     and c != infinity
@@ -112,28 +122,28 @@ pub spec fn is_thick(field: Field, corners: [Vertex; 4]) -> Bool {
         and (p < high or q < high or r < high or s < high)))
 }
 
-proof fn turning_back_negates(field: Field, face: [Vertex; 3], edge: Edge) {
+proof fn turning_back_negates(request: Request, face: [Vertex; 3], edge: Edge) {
   spec a = face[0]
   spec b = face[1]
   spec c = face[2]
 
-  claim along(field, b, a, edge) == -along(field, a, b, edge)
-  claim along(field, c, b, edge) == -along(field, b, c, edge)
-  claim along(field, a, c, edge) == -along(field, c, a, edge)
+  claim along(request, b, a, edge) == -along(request, a, b, edge)
+  claim along(request, c, b, edge) == -along(request, b, c, edge)
+  claim along(request, a, c, edge) == -along(request, c, a, edge)
   claim every limit: Limit {
-    chord(field, [a, c, b], limit, edge) == -chord(field, face, limit, edge)
+    chord(request, [a, c, b], limit, edge) == -chord(request, face, limit, edge)
   }
 }
 
-pub proof fn faces_leave_chords(field: Field, corners: [Vertex; 4], edge: Edge) {
-  claim face_flow(field, face_of(corners, 0), edge)
-      + face_flow(field, face_of(corners, 1), edge)
-      + face_flow(field, face_of(corners, 2), edge)
-      + face_flow(field, face_of(corners, 3), edge)
-    == chords(field, corners, :low, edge) + chords(field, corners, :high, edge)
+pub proof fn faces_leave_chords(request: Request, corners: [Vertex; 4], edge: Edge) {
+  claim face_flow(request, face_of(corners, 0), edge)
+      + face_flow(request, face_of(corners, 1), edge)
+      + face_flow(request, face_of(corners, 2), edge)
+      + face_flow(request, face_of(corners, 3), edge)
+    == chords(request, corners, :low, edge) + chords(request, corners, :high, edge)
 
-  turning_back_negates(field, face_of(corners, 0), edge)
-  turning_back_negates(field, face_of(corners, 1), edge)
+  turning_back_negates(request, face_of(corners, 0), edge)
+  turning_back_negates(request, face_of(corners, 1), edge)
 }
 
 // Whether two faces have the same corners, and run opposite ways.
@@ -143,23 +153,29 @@ pub spec fn are_opposite(face: [Vertex; 3], other: [Vertex; 3]) -> Bool {
 }
 
 pub proof fn opposite_faces_cancel(
-  field: Field,
+  request: Request,
   face: [Vertex; 3],
   other: [Vertex; 3],
   edge: Edge,
 ) {
   require are_opposite(face, other)
 
-  claim face_flow(field, face, edge) + face_flow(field, other, edge) == 0
+  claim face_flow(request, face, edge) + face_flow(request, other, edge) == 0
 
-  turning_back_negates(field, face, edge)
+  turning_back_negates(request, face, edge)
 }
 
 // The same chords, with each face turned to start from one corner.
-spec fn chords_from(field: Field, tip: Vertex, face: [Vertex; 3], limit: Limit, edge: Edge) -> Int {
+spec fn chords_from(
+  request: Request,
+  tip: Vertex,
+  face: [Vertex; 3],
+  limit: Limit,
+  edge: Edge,
+) -> Int {
   [a, b, c] = face
-  chord(field, face, limit, edge)
-    + chord(field, [tip, b, a], limit, edge)
-    + chord(field, [tip, c, b], limit, edge)
-    + chord(field, [tip, a, c], limit, edge)
+  chord(request, face, limit, edge)
+    + chord(request, [tip, b, a], limit, edge)
+    + chord(request, [tip, c, b], limit, edge)
+    + chord(request, [tip, a, c], limit, edge)
 }

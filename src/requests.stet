@@ -1,9 +1,10 @@
-// A number at each point, and how a tetrahedron stands to the region between two limits.
+// What a caller asks of a region, and which cells count in it.
 
 import ./complex { map_corners }
 import ./geometry { Point, Vertex, has_edge_over, infinity, square_distance }
 
-pub data Field { points: [Point], numbers: List<F64>, low: F64, high: F64, longest_edge: Int? }
+// All that `measure` or `outline` was given, with the mesh's points and the number at each.
+pub data Request { points: [Point], numbers: List<F64>, low: F64, high: F64, longest_edge: Int? }
   where low <= high
 
 pub type Limit = low | high
@@ -11,20 +12,20 @@ pub type Limit = low | high
 // Why a tetrahedron has no part in the region. A ghost is outside the hull.
 pub type Beyond = lower | higher | unknown | outside
 
-pub fn Field.limit(self, limit: Limit) -> F64 {
+pub fn Request.limit(self, limit: Limit) -> F64 {
   match limit {
     :low => @low
     :high => @high
   }
 }
 
-pub fn Field.numbers_at(self, corners: [Vertex; 4]) -> [F64; 4] {
+pub fn Request.numbers_at(self, corners: [Vertex; 4]) -> [F64; 4] {
   map_corners(corners, vertex => @numbers[vertex])
 }
 
 // Returns none if some thickness of a tetrahedron is between the limits. This only compares
 // numbers, so the figures and the surface agree exactly on which cells count.
-pub fn Field.exclusion(self, corners: [Vertex; 4]) -> Beyond? {
+pub fn Request.exclusion(self, corners: [Vertex; 4]) -> Beyond? {
   if corners.has(infinity) { return :outside }
   [a, b, c, d] = @numbers_at(corners)
   if not (a.is_finite() and b.is_finite() and c.is_finite() and d.is_finite()) { return :unknown }
@@ -36,7 +37,7 @@ pub fn Field.exclusion(self, corners: [Vertex; 4]) -> Beyond? {
 }
 
 // Whether a cell spans a gap in the measurements, so that it's left out whatever its numbers are.
-pub fn Field.is_too_wide(self, corners: [Vertex; 4]) -> Bool {
+pub fn Request.is_too_wide(self, corners: [Vertex; 4]) -> Bool {
   claim result == @spans_gap(corners)
 
   longest = @longest_edge else return false
@@ -45,31 +46,18 @@ pub fn Field.is_too_wide(self, corners: [Vertex; 4]) -> Bool {
 
 // Returns why the region stops at a tetrahedron, or none if it goes in. A cell that's too wide is
 // unknown, whatever its numbers are.
-pub fn Field.barrier(self, corners: [Vertex; 4]) -> Beyond? {
+pub fn Request.barrier(self, corners: [Vertex; 4]) -> Beyond? {
   if not corners.has(infinity) and @is_too_wide(corners) { return :unknown }
   @exclusion(corners)
 }
 
-// A straight line that's 0 at one finite number and 1 at another.
-pub data Ramp { from: F64, to: F64 }
-
-pub fn Ramp.at(self, number: F64) -> F64 { @rise(@from, number) }
-
-// Returns how much the line rises between two numbers that are within its ends.
-pub fn Ramp.rise(self, start: F64, end: F64) -> F64 {
-  if (@to - @from).is_finite() { return (end - start) / (@to - @from) }
-
-  // Halving would round the smallest numbers, so it's kept for a ramp that's too long for a float.
-  (end / 2.0 - start / 2.0) / (@to / 2.0 - @from / 2.0)
-}
-
 // Whether a vertex has a finite number.
-pub spec fn Field.knows(self, vertex: Int) -> Bool {
+pub spec fn Request.knows(self, vertex: Int) -> Bool {
   0 <= vertex < @numbers.size and @numbers[vertex].is_finite()
 }
 
 // Whether two of a cell's corners are further apart than the longest edge, if there is one.
-pub spec fn Field.spans_gap(self, corners: [Vertex; 4]) -> Bool {
+pub spec fn Request.spans_gap(self, corners: [Vertex; 4]) -> Bool {
   opaque
   longest = @longest_edge else return false
   any from in corners {

@@ -1,7 +1,7 @@
 // Measures the region between two limits, a cell at a time.
 
-import ./complex { Complex }
-import ./geometry { Vertex, determinant, infinity, volume }
+import ./complex { Complex, Tetrahedron }
+import ./geometry { Point, Vertex, determinant, infinity, volume }
 import ./ramp { Ramp }
 import ./requests { Request }
 import ./tally { Tally }
@@ -26,17 +26,10 @@ pub fn measure(complex: Complex, request: Request) -> Figures {
       == slots[..at].sum(done => unknown_part(request, complex.corners(done)))
 
     cell = complex.slots[slot]
-    exclusion = request.exclusion(cell.corners)
-    if exclusion == :outside { continue }
-    is_unknown = exclusion == :unknown or request.is_too_wide(cell.corners)
-    if exclusion is not none and not is_unknown { continue }
-
-    [a, b, c, d] = cell.positions(request.points)
-    sixths = volume(a, b, c, d)
-    if is_unknown {
-      unknown_sixths += sixths
-    } else {
-      add_cell(edit region, F64(sixths), cell.corners, request)
+    match request.exclusion(cell.corners) {
+      none => add_cell(edit region, F64(sixths_of(cell, request.points)), cell.corners, request)
+      some(:unknown) => unknown_sixths += sixths_of(cell, request.points)
+      some(:lower | :higher | :outside) => {}
     }
   }
 
@@ -45,6 +38,13 @@ pub fn measure(complex: Complex, request: Request) -> Figures {
     total: region.total(),
     unknown_volume: F64(unknown_sixths) / 6.0,
   }
+}
+
+fn sixths_of(cell: Tetrahedron, points: [Point]) -> i128 {
+  proved require every corner in cell.corners { corner < points.size }
+
+  [a, b, c, d] = cell.positions(points)
+  volume(a, b, c, d)
 }
 
 // What a tetrahedron adds to the unknown volume, in sixths. The limits have no say in it.

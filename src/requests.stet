@@ -23,10 +23,23 @@ pub fn Request.numbers_at(self, corners: [Vertex; 4]) -> [F64; 4] {
   map_corners(corners, vertex => @numbers[vertex])
 }
 
-// Returns none if some thickness of a tetrahedron is between the limits. This only compares
-// numbers, so the figures and the surface agree exactly on which cells count.
+// Returns why a tetrahedron is left out of the region, or none if it counts. The figures and the
+// surface both go by this, and nothing in it rounds, so they agree exactly on which cells count.
 pub fn Request.exclusion(self, corners: [Vertex; 4]) -> Beyond? {
   if corners.has(infinity) { return :outside }
+  if @is_too_wide(corners) { :unknown } else { @exclusion_by_numbers(corners) }
+}
+
+// Whether a tetrahedron counts. This is quicker than asking why not, because the numbers rule out
+// most cells, and cost less to test than the width.
+pub fn Request.includes(self, corners: [Vertex; 4]) -> Bool {
+  claim result == (@exclusion(corners) is none)
+
+  not corners.has(infinity) and @exclusion_by_numbers(corners) is none and not @is_too_wide(corners)
+}
+
+// Returns none if some thickness of a cell is between the limits.
+fn Request.exclusion_by_numbers(self, corners: [Vertex; 4]) -> Beyond? {
   [a, b, c, d] = @numbers_at(corners)
   if not (a.is_finite() and b.is_finite() and c.is_finite() and d.is_finite()) { return :unknown }
 
@@ -36,19 +49,12 @@ pub fn Request.exclusion(self, corners: [Vertex; 4]) -> Beyond? {
   if least < @low { :lower } else { :higher }
 }
 
-// Whether a cell spans a gap in the measurements, so that it's left out whatever its numbers are.
-pub fn Request.is_too_wide(self, corners: [Vertex; 4]) -> Bool {
+// Whether a cell spans a gap in the measurements, so that it's unknown whatever its numbers are.
+fn Request.is_too_wide(self, corners: [Vertex; 4]) -> Bool {
   claim result == @spans_gap(corners)
 
   longest = @longest_edge else return false
   has_edge_over(map_corners(corners, vertex => @points[vertex]), longest)
-}
-
-// Returns why the region stops at a tetrahedron, or none if it goes in. A cell that's too wide is
-// unknown, whatever its numbers are.
-pub fn Request.barrier(self, corners: [Vertex; 4]) -> Beyond? {
-  if not corners.has(infinity) and @is_too_wide(corners) { return :unknown }
-  @exclusion(corners)
 }
 
 // Whether a vertex has a finite number.

@@ -97,9 +97,8 @@ fn Draft.add_cell(edit self, complex: Complex, slot: Slot, request: Request) {
     faces_leave_chords(request, complex.corners(slot), edge)
   }
 
-  // The numbers rule out most cells, and are quicker to test than the width.
   cell = complex.slots[slot]
-  if request.exclusion(cell.corners) is not none or request.is_too_wide(cell.corners) { return }
+  if not request.includes(cell.corners) { return }
 
   @add(cut(request, cell.corners, :low), :lower, request)
   @add(cut(request, cell.corners, :high), :higher, request)
@@ -109,7 +108,7 @@ fn Draft.add_cell(edit self, complex: Complex, slot: Slot, request: Request) {
       @surface.flow(edge) == after_cuts.flow(edge) + outer_flow(complex, request, slot, face, edge)
     }
 
-    beyond = request.barrier(complex.slots[cell.neighbors[face]].corners) else continue
+    beyond = request.exclusion(complex.slots[cell.neighbors[face]].corners) else continue
     @add(clip(request, face_of(cell.corners, face)), beyond, request)
   }
 }

@@ -8,10 +8,10 @@ import ./src/batch
 import ./src/blend { exact_mean, mean }
 import ./src/complex {
   Complex, Side, Slot, face_has_two_owners, facet_is_present, has_no_repeats, has_volume,
-  map_corners, vertex_is_a_corner,
+  vertex_is_a_corner,
 }
 import ./src/figures
-import ./src/geometry { Corner, Vertex, infinity, is_on_hull, volume_with }
+import ./src/geometry { Corner, Vertex, infinity, is_on_hull, map_corners, volume_with }
 import ./src/hierarchy { Hierarchy, are_sites }
 import ./src/polygons
 import ./src/proofs/facets { Corners, far_corner, is_same, overlap, surrounds, weight_in }

@@ -8,7 +8,9 @@
 
 part proofs/sound, proofs/paths, proofs/digging, proofs/building, proofs/linking, proofs/refilling
 
-import ./geometry { Corner, Offset, Point, Vertex, determinant, infinity, volume, volume_with }
+import ./geometry {
+  Corner, Offset, Point, Vertex, determinant, infinity, map_corners, volume, volume_with,
+}
 import ./proofs/facets {
   Corners, Sites, far_corner, is_across, is_corner, is_same, joined, shares_face, turned, weight_in,
 }
@@ -191,14 +193,14 @@ pub fn Complex.insert(edit self, points: [Point], vertex: Vertex, start: Vertex)
   proof refill_can_start(old self, self, cavity, vertex, point)
   @refill(points, cavity, vertex, proof_only(old self))
 
-  wall = try cavity.walls.get(spread(vertex, cavity.walls.size))
+  wall = try cavity.walls.get(pick_evenly(vertex, cavity.walls.size))
   built = @slots[wall.removed].neighbors[wall.face]
   if @is_cell(built) { built } else { none }
 }
 
 // Returns a number below `count`. Steps of the golden ratio spread evenly, and don't fall in with
 // any pattern in what they choose from.
-fn spread(step: u32, count: Size) -> Size {
+fn pick_evenly(step: u32, count: Size) -> Size {
   claim result < count or count == 0
 
   Size((i128(step *% 0x9e37_79b9) * count) >> 32)
@@ -304,8 +306,8 @@ fn Complex.shortcut(
   var best = from, most = progress(here, here[0], weight)
   for i in 0..@size().isqrt() {
     // Nearly all the slots can be vacant, so a vertex's home stands in for one that is.
-    var slot = Slot(spread(u32.wrap(i), @slots.size))
-    if @is_removed[slot] { slot = @homes[spread(u32.wrap(i), @homes.size)] }
+    var slot = Slot(pick_evenly(u32.wrap(i), @slots.size))
+    if @is_removed[slot] { slot = @homes[pick_evenly(u32.wrap(i), @homes.size)] }
     if not @is_cell(slot) { continue }
     made = progress(@slots[slot].positions(points), here[0], weight)
     if made > most { (best, most) = (slot, made) }
@@ -626,10 +628,6 @@ fn Complex.new_slot(edit self) -> Slot {
 }
 
 fn out_of_slots() -> never { panic("a mesh has room for only 2^32 - 1 tetrahedra") }
-
-pub fn map_corners<T, R: Plain>(items: [T; 4], convert: fn(T) -> R) -> [R; 4] {
-  [convert(items[0]), convert(items[1]), convert(items[2]), convert(items[3])]
-}
 
 fn position(links: [u32; 4], wanted: u32) -> Corner {
   proved require links.has(wanted)

@@ -1,7 +1,6 @@
 // What a caller asks of a region, and which cells count in it.
 
-import ./complex { map_corners }
-import ./geometry { Point, Vertex, has_edge_over, infinity, square_distance }
+import ./geometry { Point, Vertex, has_edge_over, infinity, map_corners, square_distance }
 
 // All that `measure` or `outline` was given, with the mesh's points and the number at each.
 pub data Request { points: [Point], numbers: List<F64>, low: F64, high: F64, longest_edge: Int? }

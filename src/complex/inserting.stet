@@ -111,10 +111,6 @@ fn Complex.encloses(
   sphere.encloses(judge.positions(points), point)
 }
 
-// If an insertion leaves more slots spare than this, they're reused in order. Otherwise later cells
-// would be scattered over memory, and every search among them would miss the cache.
-const scattered_slots = 1000
-
 // Joins the vertex to each wall of the cavity.
 fn Complex.refill(
   edit self,
@@ -152,11 +148,7 @@ fn Complex.refill(
   proof refill_is_sound(self, whole, vertex, cavity.removed)
 
   // Linking reads the removed tetrahedra, so their slots can't be reused any sooner.
-  if cavity.removed.size > cavity.walls.size + scattered_slots {
-    @vacant.extend(cavity.removed.sorted())
-  } else {
-    @vacant.extend(cavity.removed)
-  }
+  @vacate(cavity.removed, built_count: cavity.walls.size)
 }
 
 // Makes the tetrahedron between a wall and the vertex, and points both sides of the wall at it.

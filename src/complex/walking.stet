@@ -98,10 +98,7 @@ fn Complex.shortcut(
   here = @slots[from].positions(points)
   var best = from, most = progress(here, here[0], weight)
   for i in 0..@size().isqrt() {
-    // Nearly all the slots can be vacant, so a vertex's home stands in for one that is.
-    var slot = Slot(pick_evenly(u32.wrap(i), @slots.size))
-    if @is_removed[slot] { slot = @homes[pick_evenly(u32.wrap(i), @homes.size)] }
-    if not @is_cell(slot) { continue }
+    slot = @sampled_cell(u32.wrap(i)) else continue
     made = progress(@slots[slot].positions(points), here[0], weight)
     if made > most { (best, most) = (slot, made) }
   }

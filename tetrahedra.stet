@@ -11,8 +11,9 @@ import ./src/complex {
   vertex_is_a_corner,
 }
 import ./src/figures
-import ./src/geometry { Corner, Vertex, infinity, is_on_hull, map_corners, volume_with }
+import ./src/geometry { Corner, Vertex, infinity, is_on_hull, volume_with }
 import ./src/hierarchy { Hierarchy, are_sites }
+import ./src/per_corner { map_corners }
 import ./src/polygons
 import ./src/proofs/facets { Corners, far_corner, is_same, overlap, surrounds, weight_in }
 import ./src/proofs/vectors { Vector }

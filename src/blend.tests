@@ -1,4 +1,4 @@
-import ./geometry { map_corners }
+import ./per_corner { map_corners }
 
 // Weights can take about 124 bits.
 type Weight = i128 where 0 <= it <= 1 << 122

@@ -9,9 +9,8 @@
 part complex/walking, complex/inserting, complex/vacancies
 part proofs/sound, proofs/paths, proofs/digging, proofs/building, proofs/linking, proofs/refilling
 
-import ./geometry {
-  Corner, Offset, Point, Vertex, determinant, infinity, map_corners, volume, volume_with,
-}
+import ./geometry { Corner, Offset, Point, Vertex, determinant, infinity, volume, volume_with }
+import ./per_corner { first_face, map_corners, position }
 import ./proofs/facets {
   Corners, Sites, far_corner, is_across, is_corner, is_same, joined, shares_face, turned, weight_in,
 }
@@ -198,21 +197,4 @@ fn pick_evenly(step: u32, count: Size) -> Size {
   claim result < count or count == 0
 
   Size((i128(step *% 0x9e37_79b9) * count) >> 32)
-}
-
-fn position(links: [u32; 4], wanted: u32) -> Corner {
-  proved require links.has(wanted)
-
-  claim never panics
-  claim links[result] == wanted
-
-  first_face(face => links[face] == wanted) else panic("neighbors share a face and link both ways")
-}
-
-fn first_face(matches: fn(Corner) -> Bool) -> Corner? {
-  for face in 0..4 {
-    if matches(face) { return face }
-  }
-
-  none
 }

@@ -92,10 +92,6 @@ pub fn has_edge_over(corners: [Point; 4], length: Int) -> Bool {
 // One of a tetrahedron's corners, or the face that's opposite that corner.
 pub type Corner = Int where 0 <= it < 4
 
-pub fn map_corners<T, R: Plain>(items: [T; 4], convert: fn(T) -> R) -> [R; 4] {
-  [convert(items[0]), convert(items[1]), convert(items[2]), convert(items[3])]
-}
-
 // Returns the volume when `point` takes one corner's place. If the corners' own volume is positive,
 // this is negative exactly when the point is beyond the opposite face.
 pub fn volume_with(corners: [Point; 4], corner: Corner, point: Point) -> i128 {

@@ -3,8 +3,8 @@
 
 part proofs/sides
 
-import ./geometry { Corner, Vertex, infinity }
-import ./requests { Limit, Request }
+import ./geometry { Corner, Vertex }
+import ./requests { Limit, Request, is_thick, number }
 
 // What a vertex of a surface is, by the indexes of points. Of a crossing's two, the first has a
 // number below the limit, and the second has one above it.

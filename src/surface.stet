@@ -5,13 +5,13 @@ part proofs/closure
 import ./complex { Complex, Slot, has_no_repeats, links_are_mutual }
 import ./geometry { Corner, Point, Vertex }
 import ./polygons {
-  Edge, Polygon, Source, are_opposite, clip, cut, face_flow, face_of, faces_leave_chords, is_thick,
-  lies_in, opposite_faces_cancel,
+  Edge, Polygon, Source, are_opposite, clip, cut, face_flow, face_of, faces_leave_chords, lies_in,
+  opposite_faces_cancel,
 }
 import ./proofs/facets { Corners, Sites, far_corner, is_across }
 import ./proofs/vectors { Vector, volume_of }
 import ./ramp { Ramp }
-import ./requests { Beyond, Request }
+import ./requests { Beyond, Request, has_part }
 
 pub data Surface { vertices: List<SurfaceVertex>, triangles: List<Triangle> }
 

@@ -89,11 +89,6 @@ proof fn listing_keeps_flow(before: Draft, after: Draft, polygon: Polygon, ring:
   claim every edge: Edge { after.surface.flow(edge) == before.surface.flow(edge) }
 }
 
-// Whether some of the region is in a cell.
-spec fn has_part(request: Request, corners: Corners) -> Bool {
-  is_thick(request, corners) and not request.spans_gap(corners)
-}
-
 // The flow of a face that has the region on both sides, or else 0.
 spec fn shared_flow(
   complex: Complex,

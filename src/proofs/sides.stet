@@ -25,8 +25,6 @@ pub spec fn Polygon.first_flow(self, count: Int, edge: Edge) -> Int {
   }
 }
 
-spec fn number(request: Request, vertex: Vertex) -> F64 { request.numbers.get(vertex) else 0.0 }
-
 // Whether a vertex is on the side of a limit that's away from the region.
 spec fn is_past(request: Request, vertex: Vertex, limit: Limit) -> Bool {
   if limit == :low {
@@ -101,25 +99,6 @@ pub spec fn chords(request: Request, corners: [Vertex; 4], limit: Limit, edge: E
     + chord(request, face_of(corners, 1), limit, edge)
     + chord(request, face_of(corners, 2), limit, edge)
     + chord(request, face_of(corners, 3), limit, edge)
-}
-
-// Whether the region has some thickness in a cell.
-pub spec fn is_thick(request: Request, corners: [Vertex; 4]) -> Bool {
-  [a, b, c, d] = corners
-  (p, q, r, s) = (number(request, a), number(request, b), number(request, c), number(request, d))
-  (low, high) = (request.low, request.high)
-  request.knows(a)
-    and request.knows(b)
-    and request.knows(c)
-    and request.knows(d)
-    and a != infinity
-    and b != infinity
-    and c != infinity
-    and d != infinity
-    and ((low <= p <= high and low <= q <= high and low <= r <= high and low <= s <= high)
-      or (low < high
-        and (p > low or q > low or r > low or s > low)
-        and (p < high or q < high or r < high or s < high)))
 }
 
 proof fn turning_back_negates(request: Request, face: [Vertex; 3], edge: Edge) {

@@ -1,5 +1,5 @@
 import tetrahedra { Mesh, Point, Query, max_coordinate, max_denominator }
-import ./clouds { Digit, Layout, Spot, grid }
+import ./clouds { Cloud, Digit, Spot, grid }
 
 // One cell, with its right angle at the origin.
 fn wedge<Value: Owned + Copy>(side: Int, values: [Value; 4]) -> Mesh<Value> {
@@ -29,9 +29,9 @@ test "nothing is blended without a cell" {
   expect Mesh<Int>.new().blend_exact(Query(0, 0, 0), n => n) fails :coplanar
 }
 
-test "a linear field is read back exactly" (layout: Layout, spots: [Spot; 12], slope: [i16; 4]) {
+test "a linear field is read back exactly" (cloud: Cloud, spots: [Spot; 12], slope: [i16; 4]) {
   var mesh = Mesh<Int>.new()
-  for p in layout.points(spots) {
+  for p in cloud.points(spots) {
     _ = mesh.insert(p, 3 * (p.x * slope[0] + p.y * slope[1] + p.z * slope[2] + slope[3]))
   }
 

@@ -4,9 +4,9 @@ import tetrahedra { Mesh, Point, max_coordinate }
 
 pub type Digit = Int where 0 <= it <= 3
 pub data Spot { i: Digit, j: Digit, k: Digit }
-pub type Layout = grid | huge_grid | nearly_grid | sheared | two_lines | plane_and_apex
+pub type Cloud = grid | huge_grid | nearly_grid | sheared | two_lines | plane_and_apex
 
-pub fn Layout.place(self, spot: Spot) -> Point {
+pub fn Cloud.place(self, spot: Spot) -> Point {
   Spot { i, j, k } = spot
   (low, wide) = (-max_coordinate, 666_666_666)
   match self {
@@ -28,7 +28,7 @@ pub fn Layout.place(self, spot: Spot) -> Point {
 }
 
 // Returns each point once, in the order of its first spot.
-pub fn Layout.points(self, spots: [Spot]) -> List<Point> {
+pub fn Cloud.points(self, spots: [Spot]) -> List<Point> {
   Set.of(spots.map(spot => @place(spot))).keys()
 }
 

@@ -1,6 +1,6 @@
 import random
 import tetrahedra { Mesh, Point }
-import ./clouds { Layout, Spot, grid, mesh_of, shapes, shell }
+import ./clouds { Cloud, Spot, grid, mesh_of, shapes, shell }
 import ./model { expect_delaunay }
 
 fn shuffled(take points: List<Point>, seed: Int) -> List<Point> {
@@ -9,9 +9,9 @@ fn shuffled(take points: List<Point>, seed: Int) -> List<Point> {
   points
 }
 
-test "the rules hold after each insertion" (layout: Layout, spots: [Spot; 9]) {
+test "the rules hold after each insertion" (cloud: Cloud, spots: [Spot; 9]) {
   var mesh = Mesh<Int>.new()
-  for point in layout.points(spots) {
+  for point in cloud.points(spots) {
     _ = mesh.insert(point, 0)
     expect_delaunay(mesh)
   }
@@ -21,17 +21,17 @@ test "the rules hold for points anywhere in the range" (points: [Point; 12]) {
   expect_delaunay(mesh_of(Set.of(points).keys()))
 }
 
-test "the rules hold for a layout that's half full, or full" {
-  points = each(Layout.all).points(grid(4).map(p => Spot { i: p.x, j: p.y, k: p.z }))
+test "the rules hold for a cloud that's half full, or full" {
+  points = each(Cloud.all).points(grid(4).map(p => Spot { i: p.x, j: p.y, k: p.z }))
   expect_delaunay(mesh_of(shuffled(points, each(0..2))[..points.size / each(1, 2)]))
 }
 
 test "the order of the points doesn't change the cells" (
-  layout: Layout,
+  cloud: Cloud,
   spots: List<Spot>,
   seed: Int,
 ) {
-  points = layout.points(spots)
+  points = cloud.points(spots)
   expect shapes(mesh_of(shuffled(points, seed))) == shapes(mesh_of(points.sorted()))
 }
 
@@ -55,11 +55,11 @@ test "points that are all on one sphere are connected, and its center then repla
 }
 
 test "batches give the same cells as single insertions" (
-  layout: Layout,
+  cloud: Cloud,
   spots: List<Spot>,
   size: u8,
 ) {
-  points = layout.points(spots)
+  points = cloud.points(spots)
   var mesh = Mesh<Int>.new()
   for batch in points.chunks(Int(size) + 1) {
     mesh.insert_all(batch.map(point => (point, 0)))

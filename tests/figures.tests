@@ -1,5 +1,5 @@
 import tetrahedra { Figures, Mesh, Point, Query }
-import ./clouds { Layout, Spot, grid }
+import ./clouds { Cloud, Spot, grid }
 import ./region_model { expect_measured }
 import ./surveys {
   Cutoff, Extreme, Grade, Reach, past_any_edge, cube_and_gap, three_four_five, two_tips, extremes,
@@ -78,11 +78,11 @@ test "bad limits are refused before coplanar points are" {
 }
 
 test "the figures of any survey match the model's" (
-  layout: Layout,
+  cloud: Cloud,
   readings: [(Spot, Grade); 10],
   pair: [Cutoff; 2],
 ) {
-  mesh = graded(layout, readings)
+  mesh = graded(cloud, readings)
   (low, high) = limits(pair)
   if not mesh.is_coplanar() { _ = expect_measured(mesh, low, high) }
 }
@@ -162,12 +162,12 @@ test "a negative longest edge is refused before coplanar points are" {
 }
 
 test "the figures of any survey with a longest edge match the model's" (
-  layout: Layout,
+  cloud: Cloud,
   readings: [(Spot, Grade); 10],
   pair: [Cutoff; 2],
   reach: Reach,
 ) {
-  mesh = graded(layout, readings)
+  mesh = graded(cloud, readings)
   if mesh.is_coplanar() { return }
   (low, high) = limits(pair)
   _ = expect_measured(mesh, low, high, reach.in_mesh(mesh))

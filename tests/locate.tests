@@ -1,5 +1,5 @@
 import tetrahedra { Point, Query, max_coordinate, max_denominator }
-import ./clouds { Digit, Layout, Spot, grid, mesh_of }
+import ./clouds { Cloud, Digit, Spot, grid, mesh_of }
 import ./model { expect_located }
 
 type Nudge = Int where -1 <= it <= 1
@@ -50,12 +50,12 @@ test "every corner, edge, face and center of a grid is found" {
 }
 
 test "queries beside faces match the model" (
-  layout: Layout,
+  cloud: Cloud,
   spots: [Spot; 9],
   masses: [Digit; 3],
   nudge: [Nudge; 3],
 ) {
-  mesh = mesh_of(layout.points(spots))
+  mesh = mesh_of(cloud.points(spots))
   expect_located(mesh, near_mean(mesh.points, masses, [0, 0, 0]))
   expect_located(mesh, near_mean(mesh.points, masses, nudge))
 }

@@ -1,5 +1,5 @@
 import tetrahedra { Cell, Mesh, Point, StaleCell }
-import ./clouds { Layout, Spot, grid, mesh_of }
+import ./clouds { Cloud, Spot, grid, mesh_of }
 
 fn expect_usable_only_if_listed(mesh: Mesh<Int>, held: [Cell]) {
   listed = Set.of(mesh.cells())
@@ -28,11 +28,8 @@ fn expect_held_cells_expire(points: [Point], batch_size: Int) {
   }
 }
 
-test "a cell is refused from when it's removed, and not before" (
-  layout: Layout,
-  spots: [Spot; 20],
-) {
-  expect_held_cells_expire(layout.points(spots), each(1, 5))
+test "a cell is refused from when it's removed, and not before" (cloud: Cloud, spots: [Spot; 20]) {
+  expect_held_cells_expire(cloud.points(spots), each(1, 5))
 }
 
 test "a stale cell is refused however often its slot is reused" {
@@ -40,11 +37,11 @@ test "a stale cell is refused however often its slot is reused" {
 }
 
 test "another mesh's cell is refused, unless this one lists it too" (
-  layout: Layout,
+  cloud: Cloud,
   ours: List<Spot>,
   theirs: [Spot; 20],
 ) {
-  expect_usable_only_if_listed(mesh_of(layout.points(ours)), mesh_of(layout.points(theirs)).cells())
+  expect_usable_only_if_listed(mesh_of(cloud.points(ours)), mesh_of(cloud.points(theirs)).cells())
 }
 
 test "a copy keeps the cells that the original loses" {

@@ -1,7 +1,7 @@
 import random
 import tetrahedra { Beyond, Figures, Mesh, Point, Surface, SurfaceVertex }
 import ./big_geometry { is_too_wide }
-import ./clouds { Layout, Spot, grid }
+import ./clouds { Cloud, Spot, grid }
 import ./surface_model { expect_outlined }
 import ./surveys {
   Cutoff, Extreme, Grade, Reach, cube_and_gap, past_any_edge, three_four_five, two_tips,
@@ -154,11 +154,11 @@ test "a cell's surface meets the model, however its numbers stand to the limits"
 }
 
 test "the surface of any survey meets the model" (
-  layout: Layout,
+  cloud: Cloud,
   readings: [(Spot, Grade); 8],
   pair: [Cutoff; 2],
 ) {
-  mesh = graded(layout, readings)
+  mesh = graded(cloud, readings)
   (low, high) = limits(pair)
   if not mesh.is_coplanar() { expect_outlined(mesh, low, high) }
 }
@@ -172,13 +172,13 @@ test "the surface of a cell with extreme numbers meets the model" (
 }
 
 test "the same measurements give the same triangles in any order" (
-  layout: Layout,
+  cloud: Cloud,
   readings: [(Spot, Grade); 24],
   pair: [Cutoff; 2],
   reach: Reach,
   seed: u32,
 ) {
-  mesh = graded(layout, readings)
+  mesh = graded(cloud, readings)
   if mesh.is_coplanar() { return }
   var order = List.filled_by(mesh.points.size, index => index), other = Mesh<F64>.new()
   var rng = random.new(seed)
@@ -274,12 +274,12 @@ test "nothing is outlined with a negative longest edge, or else with coplanar po
 }
 
 test "the surface of any survey with a longest edge meets the model" (
-  layout: Layout,
+  cloud: Cloud,
   readings: [(Spot, Grade); 8],
   pair: [Cutoff; 2],
   reach: Reach,
 ) {
-  mesh = graded(layout, readings)
+  mesh = graded(cloud, readings)
   if mesh.is_coplanar() { return }
   (low, high) = limits(pair)
   expect_outlined(mesh, low, high, reach.in_mesh(mesh))
@@ -288,11 +288,11 @@ test "the surface of any survey with a longest edge meets the model" (
 
 // Most numbers equal a limit, so that the region often ends just at a face.
 test "a number that only cells that are too wide have never changes the surface" (
-  layout: Layout,
+  cloud: Cloud,
   readings: [(Spot, Grade); 8],
   reach: Reach,
 ) {
-  var mesh = graded(layout, readings)
+  var mesh = graded(cloud, readings)
   if mesh.is_coplanar() { return }
   for index in 0..mesh.points.size {
     if index % 3 != 0 { _ = mesh.replace_value(index, 2.0) }

@@ -1,7 +1,7 @@
 // Meshes of floats, for the tests of regions.
 
 import tetrahedra { Mesh, Point }
-import ./clouds { Layout, Spot, grid }
+import ./clouds { Cloud, Spot, grid }
 
 pub const endless = F64.infinity()
 
@@ -77,8 +77,8 @@ pub type Cutoff = Int where 0 <= it <= 6
 const grades = [0.0, 1.0, 2.0, 2.0, 3.0, 4.0, 7.0, F64.nan()]
 const cutoffs = [-endless, 1.0, 2.0, 2.0, 3.0, 5.0, endless]
 
-pub fn graded(layout: Layout, readings: [(Spot, Grade)]) -> Mesh<F64> {
-  numbers = Map.of(readings, reading => (layout.place(reading.0), grades[reading.1]))
+pub fn graded(cloud: Cloud, readings: [(Spot, Grade)]) -> Mesh<F64> {
+  numbers = Map.of(readings, reading => (cloud.place(reading.0), grades[reading.1]))
   survey(numbers.keys(), point => numbers[point])
 }
 

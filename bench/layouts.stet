@@ -2,6 +2,7 @@
 
 import random { Rng }
 import tetrahedra { Mesh, Point }
+import ../tests/edges { longest_edge_of }
 
 pub type Layout = scattered | grid | sphere | clusters | flat_then_apex | boreholes | skew_holes
 
@@ -29,25 +30,9 @@ pub fn Layout.points(self, count: Size) -> List<Point> {
 
 // Returns a longest edge that keeps at least half of a mesh's cells.
 pub fn usual_longest_edge<Value: Owned>(mesh: Mesh<Value>) -> Int {
-  var lengths = mesh.cells().map(cell => {
-    var longest = 0
-    for from in cell.corners {
-      for to in cell.corners {
-        longest = max(longest, distance(mesh.points[from], mesh.points[to]))
-      }
-    }
-
-    longest
-  })
-
+  var lengths = mesh.cells().map(cell => longest_edge_of(mesh, cell) + 1)
   lengths.sort()
   lengths[lengths.size / 2]
-}
-
-// This is rounded up.
-fn distance(a: Point, b: Point) -> Int {
-  (x, y, z) = (F64(a.x - b.x), F64(a.y - b.y), F64(a.z - b.z))
-  (x * x + y * y + z * z).sqrt().to_int_clamped() + 1
 }
 
 fn in_cube(edit rng: Rng, x: Int, y: Int, side: Int) -> Point {

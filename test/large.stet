@@ -8,18 +8,14 @@ import tetrahedra {
 import ../bench/layouts { Layout, usual_longest_edge }
 import ../src/sphere { encloses }
 import ../tests/big_geometry { Plane, Sphere, balances, is_too_wide, sixths }
+import ../tests/demand { Broken, demand }
+import ../tests/edges { is_closed }
 
 // This many fill three levels of the hierarchy.
 const point_count = 10_000
 
 // Comparing every face of the hull with every point would take minutes, so only this many are.
 const sampled_faces = 20
-
-data Broken { rule: Text }
-
-fn demand(holds: Bool, rule: Str) {
-  if not holds { fail Broken { rule } }
-}
 
 // The indexes of three points that run counterclockwise as seen from outside their cell.
 type Face = [Int; 3]
@@ -123,13 +119,12 @@ fn check_mesh(mesh: Mesh<Int>) {
   for face in hull { check_queries_at(mesh, face) }
 }
 
-// Checks that a region's surface is closed, and returns the volume that it encloses.
+// The surface must be closed.
 fn enclosed_volume(surface: Surface) -> F64 {
-  var runs = Map<(Int, Int), Int>(), sum = 0.0
+  var sum = 0.0
   origin = surface.vertices[0]
   for triangle in surface.triangles {
     [a, b, c] = triangle.vertices
-    for edge in [(a, b), (b, c), (c, a)] { runs.increment(edge) }
     (p, q, r) = (
       step(origin, surface.vertices[a]),
       step(origin, surface.vertices[b]),
@@ -140,7 +135,6 @@ fn enclosed_volume(surface: Surface) -> F64 {
       + p.2 * (q.0 * r.1 - q.1 * r.0)
   }
 
-  demand(runs.all((edge, count) => runs.get((edge.1, edge.0)) == count), "a surface is closed")
   sum / 6.0
 }
 
@@ -166,7 +160,9 @@ fn check_regions(mesh: Mesh<Int>, longest_edge: Int?) {
   demand(measured.is_near(hull, 1e-12 * hull), "regions and unknown cells fill the hull")
   for (low, high) in [(2.0, 4.0), (2.5, 3.5)] {
     volume = mesh.measure(low, high, noise, longest_edge).volume
-    enclosed = enclosed_volume(mesh.outline(low, high, noise, longest_edge))
+    surface = mesh.outline(low, high, noise, longest_edge)
+    demand(is_closed(surface), "a surface is closed")
+    enclosed = enclosed_volume(surface)
     demand(enclosed.is_near(volume, 1e-9 * hull), "a surface encloses the measured volume")
   }
 }

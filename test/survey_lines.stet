@@ -2,12 +2,7 @@
 // Each limit on time is several times what's needed, so that a busy machine meets it too.
 
 import tetrahedra { Mesh, Point, Query }
-
-data Broken { rule: Text }
-
-fn demand(holds: Bool, rule: Str) {
-  if not holds { fail Broken { rule } }
-}
+import ../tests/demand { demand }
 
 fn time_batch(edit mesh: Mesh<Int>, points: [Point]) -> Duration {
   start = Clock.monotonic()

@@ -2,6 +2,7 @@
 
 import tetrahedra { Beyond, Cell, Mesh, Point, Source, Surface }
 import ./big_geometry { is_too_wide }
+import ./edges { is_closed }
 import ./ratio { Ratio, exactly }
 import ./region_model { expect_measured }
 
@@ -140,14 +141,8 @@ pub fn expect_outlined(mesh: Mesh<F64>, low: F64, high: F64, longest_edge: Int? 
 
 // Checks too that nothing is listed twice, and that every vertex is used.
 fn expect_closed(surface: Surface) {
-  var runs = Map<(Int, Int), Int>()
-  for triangle in surface.triangles {
-    [a, b, c] = triangle.vertices
-    for edge in [(a, b), (b, c), (c, a)] { runs.increment(edge) }
-  }
-
-  expect runs.all((edge, count) => runs.get((edge.1, edge.0)) == count)
-  expect Set.of(runs.keys().map(edge => edge.0)).size == surface.vertices.size
+  expect is_closed(surface)
+  expect Set.of(surface.triangles.flat_map(one => one.vertices)).size == surface.vertices.size
   expect Set.of(surface.vertices.map(vertex => vertex.source)).size == surface.vertices.size
   expect Set.of(surface.triangles.map(one => one.vertices.sorted())).size == surface.triangles.size
 }

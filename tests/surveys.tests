@@ -2,6 +2,7 @@
 
 import tetrahedra { Mesh, Point }
 import ./clouds { Cloud, Spot, grid }
+import ./edges { longest_edge_of }
 
 pub const endless = F64.infinity()
 
@@ -94,15 +95,7 @@ pub data Reach { cell: u8, is_rounded_up: Bool }
 
 pub fn Reach.in_mesh(self, mesh: Mesh<F64>) -> Int {
   cells = mesh.cells()
-  corners = cells[Int(@cell) % cells.size].corners.map(index => mesh.points[index])
-  var longest = 0.0
-  for a in corners {
-    for b in corners {
-      longest = max(longest, F64(a.x - b.x).hypot(F64(a.y - b.y)).hypot(F64(a.z - b.z)))
-    }
-  }
-
-  (longest.floor().to_int() else panic("an edge's length fits an Int")) + Int(@is_rounded_up)
+  longest_edge_of(mesh, cells[Int(@cell) % cells.size]) + Int(@is_rounded_up)
 }
 
 // Numbers that overflow, underflow or round away in the plain formulas.

@@ -2,9 +2,9 @@ import tetrahedra { Figures, Mesh, Point, Query }
 import ./clouds { Cloud, Spot, grid }
 import ./region_model { expect_measured }
 import ./surveys {
-  Cutoff, Extreme, Grade, Reach, past_any_edge, cube_and_gap, three_four_five, two_tips, extremes,
-  graded, limits, lone_cell, endless, peak, survey, tower, valley, wedge, wedge_and_far_point,
-  wedge_points, widest_cube,
+  Cutoff, Extreme, Grade, Reach, cube_and_gap, endless, extremes, graded, limits, lone_cell,
+  past_any_edge, peak, survey, three_four_five, tower, two_cells, valley, wedge, wedge_points,
+  widest_cube,
 }
 
 fn measured(mesh: Mesh<F64>, low: F64, high: F64, longest_edge: Int? = none) -> Figures {
@@ -42,7 +42,7 @@ test "a grid is measured, with or without measurements at a limit" {
 }
 
 test "an unknown cell is measured apart, until its value is replaced" {
-  var mesh = wedge_and_far_point(each(F64.nan(), endless, -endless))
+  var mesh = two_cells(0.0, [0.0, 0.0, 12.0], each(F64.nan(), endless, -endless))
   expect are(measured(mesh, 6.0, endless), 4.5, 33.75, unknown: 108.0)
   expect are(measured(mesh, 20.0, 30.0), 0.0, 0.0, unknown: 108.0)
   expect are(measured(mesh, -endless, endless), 36.0, 108.0, unknown: 108.0)
@@ -123,7 +123,7 @@ test "a cell that's too wide is unknown volume, and an edge of just the length i
 }
 
 test "the mesh doesn't keep a longest edge" {
-  mesh = two_tips()
+  mesh = two_cells(12.0, [0.0; 3], 12.0)
   expect are(measured(mesh, 6.0, endless, longest_edge: 12), 18.0, 135.0)
   expect are(measured(mesh, 6.0, endless, longest_edge: 11), 4.5, 33.75, unknown: 108.0)
   expect are(measured(mesh, 6.0, endless), 18.0, 135.0)
@@ -131,9 +131,10 @@ test "the mesh doesn't keep a longest edge" {
 }
 
 test "a cell that's too wide is unknown volume once, whatever the limits and its numbers" {
-  expect are(measured(two_tips(), 100.0, endless, longest_edge: 11), 0.0, 0.0, unknown: 108.0)
-  expect are(measured(two_tips(), -endless, -1.0, longest_edge: 11), 0.0, 0.0, unknown: 108.0)
-  mesh = two_tips(F64.nan())
+  known = two_cells(12.0, [0.0; 3], 12.0)
+  expect are(measured(known, 100.0, endless, longest_edge: 11), 0.0, 0.0, unknown: 108.0)
+  expect are(measured(known, -endless, -1.0, longest_edge: 11), 0.0, 0.0, unknown: 108.0)
+  mesh = two_cells(12.0, [0.0; 3], F64.nan())
   expect are(measured(mesh, 6.0, endless, longest_edge: each(12, 11)), 4.5, 33.75, unknown: 108.0)
   expect are(measured(mesh, 6.0, endless, longest_edge: 8), 0.0, 0.0, unknown: 144.0)
 }

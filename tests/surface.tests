@@ -4,9 +4,9 @@ import ./big_geometry { is_too_wide }
 import ./clouds { Cloud, Spot, grid }
 import ./surface_model { expect_outlined }
 import ./surveys {
-  Cutoff, Extreme, Grade, Reach, cube_and_gap, past_any_edge, three_four_five, two_tips,
-  widest_cube, extremes, graded, level_face, limits, lone_cell, endless, peak, survey, tower,
-  valley, wedge, wedge_and_far_point, wedge_points,
+  Cutoff, Extreme, Grade, Reach, cube_and_gap, endless, extremes, graded, limits, lone_cell,
+  past_any_edge, peak, survey, three_four_five, tower, two_cells, valley, wedge, wedge_points,
+  widest_cube,
 }
 
 type Position = (F64, F64, F64)
@@ -114,7 +114,7 @@ test "a hollow shell's inner side faces its center" {
 }
 
 test "the surface stops at an unknown cell, until its value is replaced" {
-  var mesh = wedge_and_far_point(each(F64.nan(), endless, -endless))
+  var mesh = two_cells(0.0, [0.0, 0.0, 12.0], each(F64.nan(), endless, -endless))
   expect census(outlined(mesh, 6.0, endless))
     == Census { measurements: 1, crossings: 3, lower: 1, unknown: 1, outside: 2 }
 
@@ -201,7 +201,7 @@ test "a cell that's too wide has no triangles, and an edge of just the length is
 }
 
 test "a longest edge takes a body from one outline, and not from the next" {
-  mesh = two_tips()
+  mesh = two_cells(12.0, [0.0; 3], 12.0)
   both = outlined(mesh, 6.0, endless, longest_edge: 12)
   expect census(both) == Census { measurements: 2, crossings: 6, lower: 2, outside: 6 }
   near = outlined(mesh, 6.0, endless, longest_edge: 11)
@@ -218,18 +218,18 @@ test "a gap in a grid isn't outlined" {
 }
 
 test "the surface is closed where the region would run on into a cell that's too wide" {
-  tip = outlined(wedge_and_far_point(0.0), 6.0, endless, longest_edge: 11)
+  tip = outlined(two_cells(0.0, [0.0, 0.0, 12.0], 0.0), 6.0, endless, longest_edge: 11)
   expect census(tip) == Census { measurements: 1, crossings: 3, lower: 1, unknown: 1, outside: 2 }
-  expect tip == outlined(wedge_and_far_point(F64.nan()), 6.0, endless)
+  expect tip == outlined(two_cells(0.0, [0.0, 0.0, 12.0], F64.nan()), 6.0, endless)
   expect census(outlined(cube_and_gap(between: 4.0), 2.0, endless, longest_edge: 2))
     == Census { measurements: 8, unknown: 2, outside: 10 }
 }
 
 test "a face at the low limit says unknown if the cell beyond it is too wide" {
-  mesh = level_face(12.0, 0.0)
+  mesh = two_cells(12.0, [6.0; 3], 0.0)
   gap = outlined(mesh, 6.0, endless, longest_edge: 11)
   expect census(gap) == Census { measurements: 4, unknown: 1, outside: 3 }
-  expect gap == outlined(level_face(12.0, F64.nan()), 6.0, endless, longest_edge: 11)
+  expect gap == outlined(two_cells(12.0, [6.0; 3], F64.nan()), 6.0, endless, longest_edge: 11)
   expect mesh.measure(6.0, endless, n => n, 11)
     == Figures { volume: 36.0, total: 270.0, unknown_volume: 108.0 }
 
@@ -241,7 +241,7 @@ test "a face at the low limit says unknown if the cell beyond it is too wide" {
 }
 
 test "a face at the high limit says unknown if the cell beyond it is too wide" {
-  mesh = level_face(0.0, 12.0)
+  mesh = two_cells(0.0, [6.0; 3], 12.0)
   expect census(outlined(mesh, -endless, 6.0, longest_edge: 11))
     == Census { measurements: 4, unknown: 1, outside: 3 }
   expect census(outlined(mesh, -endless, 6.0, longest_edge: 12))
@@ -333,7 +333,7 @@ test "two bodies that touch along an edge have four triangles on it" {
 }
 
 test "one cell can be unknown by its numbers, and its neighbor by its width" {
-  mesh = level_face(F64.nan(), 0.0)
+  mesh = two_cells(F64.nan(), [6.0; 3], 0.0)
   expect census(outlined(mesh, -endless, 6.0)) == Census { measurements: 4, unknown: 1, outside: 3 }
   expect mesh.measure(-endless, 6.0, n => n)
     == Figures { volume: 108.0, total: 486.0, unknown_volume: 36.0 }

@@ -21,30 +21,20 @@ pub fn wedge(floor: F64 = 0.0, tip: F64 = 12.0) -> Mesh<F64> {
   survey(wedge_points(), p => if p.z == 0 { floor } else { tip })
 }
 
-// The wedge, and a second cell on its sloping face.
-pub fn wedge_and_far_point(number: F64) -> Mesh<F64> {
-  var mesh = wedge()
-  _ = mesh.insert(Point(8, 8, 8), number)
+// The wedge, of volume 36, and a cell of volume 108 on its sloping face. The numbers are those of
+// the origin, the three corners of that face, and the far point (8, 8, 8). A longest edge of 9 to
+// 11 keeps only the wedge.
+pub fn two_cells(near: F64, face: [F64; 3], far: F64) -> Mesh<F64> {
+  var mesh = Mesh<F64>.new()
+  numbers = [near, face[0], face[1], face[2]]
+  mesh.insert_all(List.filled_by(4, at => (wedge_points()[at], numbers[at])))
+  _ = mesh.insert(Point(8, 8, 8), far)
   mesh
 }
 
 // Three unit cubes, of which the middle one is 5 throughout.
 pub fn tower() -> Mesh<F64> {
   survey(grid(4).filter(p => p.x < 2 and p.y < 2), p => [0.0, 5.0, 5.0, 9.0][p.z])
-}
-
-// The wedge and its far cell, with 12 at the two corners that they don't share.
-pub fn two_tips(far: F64 = 12.0) -> Mesh<F64> {
-  var mesh = survey(wedge_points(), p => if p == Point(0, 0, 0) { 12.0 } else { 0.0 })
-  _ = mesh.insert(Point(8, 8, 8), far)
-  mesh
-}
-
-// The wedge and its far cell, with 6 all over the face that they share.
-pub fn level_face(near: F64, far: F64) -> Mesh<F64> {
-  var mesh = survey(wedge_points(), p => if p == Point(0, 0, 0) { near } else { 6.0 })
-  _ = mesh.insert(Point(8, 8, 8), far)
-  mesh
 }
 
 // One cell, whose longest edges are exactly 5.

@@ -2,9 +2,9 @@ import tetrahedra { Figures, Mesh, Point, Query }
 import ./clouds { Cloud, Spot, grid }
 import ./region_model { expect_measured }
 import ./surveys {
-  Cutoff, Extreme, Grade, Reach, cube_and_gap, endless, extremes, graded, limits, lone_cell,
-  past_any_edge, peak, survey, three_four_five, tower, two_cells, valley, wedge, wedge_points,
-  widest_cube,
+  Cutoff, Extreme, Grade, Reach, bad_requests, cube_and_gap, endless, extremes, graded, limits,
+  lone_cell, past_any_edge, peak, survey, three_four_five, tower, two_cells, valley, wedge,
+  wedge_points, widest_cube,
 }
 
 fn measured(mesh: Mesh<F64>, low: F64, high: F64, longest_edge: Int? = none) -> Figures {
@@ -16,6 +16,8 @@ fn are(figures: Figures, volume: F64, total: F64, unknown: F64 = 0.0) -> Bool {
     and figures.total.is_near(total, 1e-14 * total.abs())
     and figures.unknown_volume == unknown
 }
+
+// The limits
 
 test "a cell is measured whole, or cut at either limit" {
   expect are(measured(wedge(), -endless, endless), 36.0, 108.0)
@@ -41,6 +43,8 @@ test "a grid is measured, with or without measurements at a limit" {
   expect are(measured(peak(), 2.0, 4.0), 1.1875, 3.40625)
 }
 
+// Cells that are unknown or too wide
+
 test "an unknown cell is measured apart, until its value is replaced" {
   var mesh = two_cells(0.0, [0.0, 0.0, 12.0], each(F64.nan(), endless, -endless))
   expect are(measured(mesh, 6.0, endless), 4.5, 33.75, unknown: 108.0)
@@ -50,9 +54,70 @@ test "an unknown cell is measured apart, until its value is replaced" {
   expect are(measured(mesh, 6.0, endless), 18.0, 135.0)
 }
 
+test "a cell that's too wide is unknown volume, and an edge of just the length is allowed" {
+  expect are(measured(wedge(), 6.0, endless, longest_edge: 9), 4.5, 33.75)
+  expect are(measured(wedge(), 6.0, endless, longest_edge: each(8, 0)), 0.0, 0.0, unknown: 36.0)
+  expect are(measured(three_four_five(), -endless, endless, longest_edge: 5), 6.0, 12.0)
+  expect are(
+    measured(three_four_five(), -endless, endless, longest_edge: 4),
+    0.0,
+    0.0,
+    unknown: 6.0,
+  )
+}
+
+test "a cell that's too wide is unknown volume once, whatever the limits and its numbers" {
+  known = two_cells(12.0, [0.0; 3], 12.0)
+  expect are(measured(known, 100.0, endless, longest_edge: 11), 0.0, 0.0, unknown: 108.0)
+  expect are(measured(known, -endless, -1.0, longest_edge: 11), 0.0, 0.0, unknown: 108.0)
+  mesh = two_cells(12.0, [0.0; 3], F64.nan())
+  expect are(measured(mesh, 6.0, endless, longest_edge: each(12, 11)), 4.5, 33.75, unknown: 108.0)
+  expect are(measured(mesh, 6.0, endless, longest_edge: 8), 0.0, 0.0, unknown: 144.0)
+}
+
+test "the mesh doesn't keep a longest edge" {
+  mesh = two_cells(12.0, [0.0; 3], 12.0)
+  expect are(measured(mesh, 6.0, endless, longest_edge: 12), 18.0, 135.0)
+  expect are(measured(mesh, 6.0, endless, longest_edge: 11), 4.5, 33.75, unknown: 108.0)
+  expect are(measured(mesh, 6.0, endless), 18.0, 135.0)
+  expect mesh.blend(Query(5, 5, 5), n => n) == 6.0
+}
+
+test "a gap in a grid is left out" {
+  expect are(measured(cube_and_gap(), 2.0, endless), 5.0, 15.0)
+  expect are(measured(cube_and_gap(), 2.0, endless, longest_edge: 2), 0.5, 1.5, unknown: 9.0)
+  expect are(measured(cube_and_gap(), 2.0, endless, longest_edge: 1), 0.0, 0.0, unknown: 10.0)
+}
+
+test "three boreholes give the same figures, in batches of any size" {
+  points = [(0, 0), (100_000, 0), (0, 100_000)].flat_map(
+    ((x, y)) => List.filled_by(200, i => Point(x, y, 10 * i))
+  )
+  var mesh = Mesh<F64>.new()
+  for batch in points.chunks(each(600, 200, 1)) { mesh.insert_all(batch.map(p => (p, 1.0))) }
+  expect mesh.cells().size == 597
+
+  whole = 9_950_000_000_000.0
+  enough: Int? = each(none, 141_422)
+  expect are(measured(mesh, -endless, endless, enough), whole, whole)
+  expect are(measured(mesh, -endless, endless, 141_421), 0.0, 0.0, unknown: whole)
+}
+
+// Extreme coordinates and numbers
+
 test "the largest coordinates and numbers are measured" {
   expect are(measured(widest_cube(p => F64(p.x)), 0.0, endless), 4e27, 2e36)
   expect are(measured(wedge(-1e308, 1e308), 0.0, endless), 4.5, 1.125e308)
+}
+
+test "the longest edges are compared exactly" {
+  mesh = widest_cube(p => F64(p.x))
+  enough = each(past_any_edge, 1 << 32, Int.max_value())
+  expect are(measured(mesh, 0.0, endless, enough), 4e27, 2e36)
+
+  // No float is exactly this volume, so unlike the small ones it's rounded.
+  Figures { volume, total, unknown_volume } = measured(mesh, 0.0, endless, 3_464_101_615)
+  expect volume == 0.0 and total == 0.0 and unknown_volume.is_near(8e27, 1e-15 * 8e27)
 }
 
 test "a total is infinite when it's too large, and not when huge parts cancel" {
@@ -66,25 +131,6 @@ test "a total is infinite when it's too large, and not when huge parts cancel" {
 test "a seam one float thick is found" {
   thickness = (6.0).nextafter(7.0) - 6.0
   expect are(measured(wedge(), 6.0, 6.0 + thickness), 2.25 * thickness, 13.5 * thickness)
-}
-
-test "bad limits are refused before coplanar points are" {
-  flat = survey(wedge_points()[..3], _ => 0.0)
-  expect measured(flat, 0.0, 1.0) fails :coplanar
-  expect measured(Mesh<F64>.new(), 0.0, 1.0) fails :coplanar
-  (low, high) = each((2.0, 1.0), (F64.nan(), 1.0), (0.0, F64.nan()), (endless, -endless))
-  expect measured(flat, low, high) fails :bad_limits
-  expect measured(wedge(), low, high) fails :bad_limits
-}
-
-test "the figures of any survey match the model's" (
-  cloud: Cloud,
-  readings: [(Spot, Grade); 10],
-  pair: [Cutoff; 2],
-) {
-  mesh = graded(cloud, readings)
-  (low, high) = limits(pair)
-  if not mesh.is_coplanar() { _ = expect_measured(mesh, low, high) }
 }
 
 test "the figures of a cell with extreme numbers match the model's" (
@@ -110,59 +156,21 @@ test "the figures of a cell with any floats match the model's" (
   }
 }
 
-test "a cell that's too wide is unknown volume, and an edge of just the length is allowed" {
-  expect are(measured(wedge(), 6.0, endless, longest_edge: 9), 4.5, 33.75)
-  expect are(measured(wedge(), 6.0, endless, longest_edge: each(8, 0)), 0.0, 0.0, unknown: 36.0)
-  expect are(measured(three_four_five(), -endless, endless, longest_edge: 5), 6.0, 12.0)
-  expect are(
-    measured(three_four_five(), -endless, endless, longest_edge: 4),
-    0.0,
-    0.0,
-    unknown: 6.0,
-  )
-}
+// Refusals
 
-test "the mesh doesn't keep a longest edge" {
-  mesh = two_cells(12.0, [0.0; 3], 12.0)
-  expect are(measured(mesh, 6.0, endless, longest_edge: 12), 18.0, 135.0)
-  expect are(measured(mesh, 6.0, endless, longest_edge: 11), 4.5, 33.75, unknown: 108.0)
-  expect are(measured(mesh, 6.0, endless), 18.0, 135.0)
-  expect mesh.blend(Query(5, 5, 5), n => n) == 6.0
-}
-
-test "a cell that's too wide is unknown volume once, whatever the limits and its numbers" {
-  known = two_cells(12.0, [0.0; 3], 12.0)
-  expect are(measured(known, 100.0, endless, longest_edge: 11), 0.0, 0.0, unknown: 108.0)
-  expect are(measured(known, -endless, -1.0, longest_edge: 11), 0.0, 0.0, unknown: 108.0)
-  mesh = two_cells(12.0, [0.0; 3], F64.nan())
-  expect are(measured(mesh, 6.0, endless, longest_edge: each(12, 11)), 4.5, 33.75, unknown: 108.0)
-  expect are(measured(mesh, 6.0, endless, longest_edge: 8), 0.0, 0.0, unknown: 144.0)
-}
-
-test "a gap in a grid is left out" {
-  expect are(measured(cube_and_gap(), 2.0, endless), 5.0, 15.0)
-  expect are(measured(cube_and_gap(), 2.0, endless, longest_edge: 2), 0.5, 1.5, unknown: 9.0)
-  expect are(measured(cube_and_gap(), 2.0, endless, longest_edge: 1), 0.0, 0.0, unknown: 10.0)
-}
-
-test "the longest edges are compared exactly" {
-  mesh = widest_cube(p => F64(p.x))
-  enough = each(past_any_edge, 1 << 32, Int.max_value())
-  expect are(measured(mesh, 0.0, endless, enough), 4e27, 2e36)
-
-  // No float is exactly this volume, so unlike the small ones it's rounded.
-  Figures { volume, total, unknown_volume } = measured(mesh, 0.0, endless, 3_464_101_615)
-  expect volume == 0.0 and total == 0.0 and unknown_volume.is_near(8e27, 1e-15 * 8e27)
-}
-
-test "a negative longest edge is refused before coplanar points are" {
-  (flat, negative) = (survey(wedge_points()[..3], _ => 0.0), each(-1, Int.min_value()))
-  expect measured(wedge(), 0.0, 1.0, negative) fails :bad_limits
-  expect measured(flat, 0.0, 1.0, negative) fails :bad_limits
+test "bad limits and a negative longest edge are refused before coplanar points are" {
+  flat = survey(wedge_points()[..3], _ => 0.0)
+  expect measured(flat, 0.0, 1.0) fails :coplanar
   expect measured(flat, 0.0, 1.0, longest_edge: 5) fails :coplanar
+  expect measured(Mesh<F64>.new(), 0.0, 1.0) fails :coplanar
+  (low, high, longest_edge) = each(bad_requests)
+  expect measured(flat, low, high, longest_edge) fails :bad_limits
+  expect measured(wedge(), low, high, longest_edge) fails :bad_limits
 }
 
-test "the figures of any survey with a longest edge match the model's" (
+// Any survey
+
+test "the figures of any survey match the model's, with and without a longest edge" (
   cloud: Cloud,
   readings: [(Spot, Grade); 10],
   pair: [Cutoff; 2],
@@ -171,20 +179,7 @@ test "the figures of any survey with a longest edge match the model's" (
   mesh = graded(cloud, readings)
   if mesh.is_coplanar() { return }
   (low, high) = limits(pair)
+  _ = expect_measured(mesh, low, high)
   _ = expect_measured(mesh, low, high, reach.in_mesh(mesh))
   expect measured(mesh, low, high, past_any_edge) == measured(mesh, low, high)
-}
-
-test "three boreholes give the same figures, in batches of any size" {
-  points = [(0, 0), (100_000, 0), (0, 100_000)].flat_map(
-    ((x, y)) => List.filled_by(200, i => Point(x, y, 10 * i))
-  )
-  var mesh = Mesh<F64>.new()
-  for batch in points.chunks(each(600, 200, 1)) { mesh.insert_all(batch.map(p => (p, 1.0))) }
-  expect mesh.cells().size == 597
-
-  whole = 9_950_000_000_000.0
-  enough: Int? = each(none, 141_422)
-  expect are(measured(mesh, -endless, endless, enough), whole, whole)
-  expect are(measured(mesh, -endless, endless, 141_421), 0.0, 0.0, unknown: whole)
 }

@@ -4,9 +4,9 @@ import ./big_geometry { is_too_wide }
 import ./clouds { Cloud, Spot, grid }
 import ./surface_model { expect_outlined }
 import ./surveys {
-  Cutoff, Extreme, Grade, Reach, cube_and_gap, endless, extremes, graded, limits, lone_cell,
-  past_any_edge, peak, survey, three_four_five, tower, two_cells, valley, wedge, wedge_points,
-  widest_cube,
+  Cutoff, Extreme, Grade, Reach, bad_requests, cube_and_gap, endless, extremes, graded, limits,
+  lone_cell, past_any_edge, peak, survey, three_four_five, tower, two_cells, valley, wedge,
+  wedge_points, widest_cube,
 }
 
 type Position = (F64, F64, F64)
@@ -61,6 +61,8 @@ fn face_toward(surface: Surface, beyond: Beyond, x: F64, y: F64, z: F64) -> Bool
   })
 }
 
+// The limits
+
 test "a whole cell is outlined by its faces" {
   expect census(outlined(wedge(), -endless, endless)) == Census { measurements: 4, outside: 4 }
 }
@@ -113,6 +115,34 @@ test "a hollow shell's inner side faces its center" {
   expect face_toward(shell, :higher, 1.0, 1.0, 1.0)
 }
 
+test "two bodies that touch along an edge have four triangles on it" {
+  var mesh = Mesh<F64>.new()
+  mesh.insert_all([(Point(0, 0, -1), 1.0), (Point(0, 0, 1), 1.0)])
+  mesh.insert_all([(Point(5, 0, 0), 2.0), (Point(-5, 0, 0), 2.0)])
+  mesh.insert_all([(Point(0, 5, 0), 0.0), (Point(0, -5, 0), 0.0)])
+  figures = mesh.measure(1.0, endless, n => n)
+  expect figures.volume.is_near(50.0 / 3.0, 1e-13) and figures.total.is_near(125.0 / 6.0, 1e-13)
+
+  expect_outlined(mesh, 1.0, endless)
+  surface = outlined(mesh, 1.0, endless)
+  expect census(surface) == Census { measurements: 4, crossings: 4, lower: 4, outside: 8 }
+  for triangle in surface.triangles {
+    [a, b, c] = triangle.vertices
+    for (from, to) in [(a, b), (b, c), (c, a)] {
+      is_shared = [from, to].all(at => surface.vertices[at].source is :measurement(0 | 1))
+      sharers = surface.triangles.count(one => one.vertices.has(from) and one.vertices.has(to))
+      expect sharers == if is_shared { 4 } else { 2 }
+    }
+  }
+}
+
+test "a cell's surface meets the model, however its numbers stand to the limits" {
+  numbers = [each(0..5), each(0..5), each(0..5), each(0..5)].map(n => F64(n))
+  expect_outlined(lone_cell(false, numbers), 1.0, each(1.0, 3.0))
+}
+
+// Cells that are unknown or too wide
+
 test "the surface stops at an unknown cell, until its value is replaced" {
   var mesh = two_cells(0.0, [0.0, 0.0, 12.0], each(F64.nan(), endless, -endless))
   expect census(outlined(mesh, 6.0, endless))
@@ -122,73 +152,6 @@ test "the surface stops at an unknown cell, until its value is replaced" {
   whole = outlined(mesh, 6.0, endless)
   expect census(whole) == Census { measurements: 1, crossings: 4, lower: 2, outside: 4 }
   expect has_positions(whole, [[0, 0, 6], [0, 0, 3], [3, 0, 3], [0, 3, 3], [4, 4, 7]])
-}
-
-test "triangles that have no area once they're rounded still close the surface" {
-  var mesh = Mesh<F64>.new()
-  for at, p in wedge_points() {
-    moved = Point(p.x + 500_000, p.y + 500_000, p.z + 500_000)
-    _ = mesh.insert(moved, [0.1 + 0.2, 0.0, 0.0, 1.0][at])
-  }
-
-  expect_outlined(mesh, 0.3, endless)
-  surface = outlined(mesh, 0.3, endless)
-  expect census(surface) == Census { measurements: 2, crossings: 4, lower: 2, outside: 6 }
-  expect surface.triangles.count(triangle => {
-    places = triangle.vertices.map(at => position(surface.vertices[at]))
-    places[0] == places[1] or places[1] == places[2] or places[2] == places[0]
-  }) == 4
-}
-
-test "nothing is outlined with bad limits, or else with coplanar points" {
-  flat = survey(wedge_points()[..3], _ => 0.0)
-  expect outlined(flat, 0.0, 1.0) fails :coplanar
-  (low, high) = each((2.0, 1.0), (F64.nan(), 1.0), (0.0, F64.nan()), (endless, -endless))
-  expect outlined(flat, low, high) fails :bad_limits
-  expect outlined(wedge(), low, high) fails :bad_limits
-}
-
-test "a cell's surface meets the model, however its numbers stand to the limits" {
-  numbers = [each(0..5), each(0..5), each(0..5), each(0..5)].map(n => F64(n))
-  expect_outlined(lone_cell(false, numbers), 1.0, each(1.0, 3.0))
-}
-
-test "the surface of any survey meets the model" (
-  cloud: Cloud,
-  readings: [(Spot, Grade); 8],
-  pair: [Cutoff; 2],
-) {
-  mesh = graded(cloud, readings)
-  (low, high) = limits(pair)
-  if not mesh.is_coplanar() { expect_outlined(mesh, low, high) }
-}
-
-test "the surface of a cell with extreme numbers meets the model" (
-  corners: [Extreme; 4],
-  pair: [Extreme; 2],
-) {
-  (low, high) = (extremes[min(pair[0], pair[1])], extremes[max(pair[0], pair[1])])
-  expect_outlined(lone_cell(true, corners.map(at => extremes[at])), low, high)
-}
-
-test "the same measurements give the same triangles in any order" (
-  cloud: Cloud,
-  readings: [(Spot, Grade); 24],
-  pair: [Cutoff; 2],
-  reach: Reach,
-  seed: u32,
-) {
-  mesh = graded(cloud, readings)
-  if mesh.is_coplanar() { return }
-  var order = List.filled_by(mesh.points.size, index => index), other = Mesh<F64>.new()
-  var rng = random.new(seed)
-  rng.shuffle(edit order)
-  for index in order { _ = other.insert(mesh.points[index], mesh.values[index]) }
-
-  (low, high) = limits(pair)
-  expect shapes(outlined(other, low, high)) == shapes(outlined(mesh, low, high))
-  edge = reach.in_mesh(mesh)
-  expect shapes(outlined(other, low, high, edge)) == shapes(outlined(mesh, low, high, edge))
 }
 
 test "a cell that's too wide has no triangles, and an edge of just the length is allowed" {
@@ -225,6 +188,17 @@ test "the surface is closed where the region would run on into a cell that's too
     == Census { measurements: 8, unknown: 2, outside: 10 }
 }
 
+test "one cell can be unknown by its numbers, and its neighbor by its width" {
+  mesh = two_cells(F64.nan(), [6.0; 3], 0.0)
+  expect census(outlined(mesh, -endless, 6.0)) == Census { measurements: 4, unknown: 1, outside: 3 }
+  expect mesh.measure(-endless, 6.0, n => n)
+    == Figures { volume: 108.0, total: 486.0, unknown_volume: 36.0 }
+
+  expect census(outlined(mesh, -endless, 6.0, longest_edge: 11)) == Census {}
+  expect mesh.measure(-endless, 6.0, n => n, 11)
+    == Figures { volume: 0.0, total: 0.0, unknown_volume: 144.0 }
+}
+
 test "a face at the low limit says unknown if the cell beyond it is too wide" {
   mesh = two_cells(12.0, [6.0; 3], 0.0)
   gap = outlined(mesh, 6.0, endless, longest_edge: 11)
@@ -259,6 +233,8 @@ test "a grid's side at a limit says unknown if a gap is beyond it" {
     == Figures { volume: 1.0, total: 3.0, unknown_volume: 9.0 }
 }
 
+// Extreme coordinates and numbers
+
 test "the longest edges are outlined only if they're allowed" {
   mesh = widest_cube(p => F64(p.x))
   enough = each(past_any_edge, Int.max_value())
@@ -266,14 +242,44 @@ test "the longest edges are outlined only if they're allowed" {
   expect census(outlined(mesh, 0.0, endless, 3_464_101_615)) == Census {}
 }
 
-test "nothing is outlined with a negative longest edge, or else with coplanar points" {
-  flat = survey(wedge_points()[..3], _ => 0.0)
-  expect outlined(wedge(), 0.0, 1.0, longest_edge: -1) fails :bad_limits
-  expect outlined(flat, 0.0, 1.0, longest_edge: -1) fails :bad_limits
-  expect outlined(flat, 0.0, 1.0, longest_edge: 5) fails :coplanar
+test "triangles that have no area once they're rounded still close the surface" {
+  var mesh = Mesh<F64>.new()
+  for at, p in wedge_points() {
+    moved = Point(p.x + 500_000, p.y + 500_000, p.z + 500_000)
+    _ = mesh.insert(moved, [0.1 + 0.2, 0.0, 0.0, 1.0][at])
+  }
+
+  expect_outlined(mesh, 0.3, endless)
+  surface = outlined(mesh, 0.3, endless)
+  expect census(surface) == Census { measurements: 2, crossings: 4, lower: 2, outside: 6 }
+  expect surface.triangles.count(triangle => {
+    places = triangle.vertices.map(at => position(surface.vertices[at]))
+    places[0] == places[1] or places[1] == places[2] or places[2] == places[0]
+  }) == 4
 }
 
-test "the surface of any survey with a longest edge meets the model" (
+test "the surface of a cell with extreme numbers meets the model" (
+  corners: [Extreme; 4],
+  pair: [Extreme; 2],
+) {
+  (low, high) = (extremes[min(pair[0], pair[1])], extremes[max(pair[0], pair[1])])
+  expect_outlined(lone_cell(true, corners.map(at => extremes[at])), low, high)
+}
+
+// Refusals
+
+test "nothing is outlined with bad limits or a negative longest edge, or else with coplanar points" {
+  flat = survey(wedge_points()[..3], _ => 0.0)
+  expect outlined(flat, 0.0, 1.0) fails :coplanar
+  expect outlined(flat, 0.0, 1.0, longest_edge: 5) fails :coplanar
+  (low, high, longest_edge) = each(bad_requests)
+  expect outlined(flat, low, high, longest_edge) fails :bad_limits
+  expect outlined(wedge(), low, high, longest_edge) fails :bad_limits
+}
+
+// Any survey
+
+test "the surface of any survey meets the model, with and without a longest edge" (
   cloud: Cloud,
   readings: [(Spot, Grade); 8],
   pair: [Cutoff; 2],
@@ -282,8 +288,29 @@ test "the surface of any survey with a longest edge meets the model" (
   mesh = graded(cloud, readings)
   if mesh.is_coplanar() { return }
   (low, high) = limits(pair)
+  expect_outlined(mesh, low, high)
   expect_outlined(mesh, low, high, reach.in_mesh(mesh))
   expect outlined(mesh, low, high, past_any_edge) == outlined(mesh, low, high)
+}
+
+test "the same measurements give the same triangles in any order" (
+  cloud: Cloud,
+  readings: [(Spot, Grade); 24],
+  pair: [Cutoff; 2],
+  reach: Reach,
+  seed: u32,
+) {
+  mesh = graded(cloud, readings)
+  if mesh.is_coplanar() { return }
+  var order = List.filled_by(mesh.points.size, index => index), other = Mesh<F64>.new()
+  var rng = random.new(seed)
+  rng.shuffle(edit order)
+  for index in order { _ = other.insert(mesh.points[index], mesh.values[index]) }
+
+  (low, high) = limits(pair)
+  expect shapes(outlined(other, low, high)) == shapes(outlined(mesh, low, high))
+  edge = reach.in_mesh(mesh)
+  expect shapes(outlined(other, low, high, edge)) == shapes(outlined(mesh, low, high, edge))
 }
 
 // Most numbers equal a limit, so that the region often ends just at a face.
@@ -309,36 +336,4 @@ test "a number that only cells that are too wide have never changes the surface"
 
     expect outlined(mesh, low, high, edge) == before
   }
-}
-
-test "two bodies that touch along an edge have four triangles on it" {
-  var mesh = Mesh<F64>.new()
-  mesh.insert_all([(Point(0, 0, -1), 1.0), (Point(0, 0, 1), 1.0)])
-  mesh.insert_all([(Point(5, 0, 0), 2.0), (Point(-5, 0, 0), 2.0)])
-  mesh.insert_all([(Point(0, 5, 0), 0.0), (Point(0, -5, 0), 0.0)])
-  figures = mesh.measure(1.0, endless, n => n)
-  expect figures.volume.is_near(50.0 / 3.0, 1e-13) and figures.total.is_near(125.0 / 6.0, 1e-13)
-
-  expect_outlined(mesh, 1.0, endless)
-  surface = outlined(mesh, 1.0, endless)
-  expect census(surface) == Census { measurements: 4, crossings: 4, lower: 4, outside: 8 }
-  for triangle in surface.triangles {
-    [a, b, c] = triangle.vertices
-    for (from, to) in [(a, b), (b, c), (c, a)] {
-      is_shared = [from, to].all(at => surface.vertices[at].source is :measurement(0 | 1))
-      sharers = surface.triangles.count(one => one.vertices.has(from) and one.vertices.has(to))
-      expect sharers == if is_shared { 4 } else { 2 }
-    }
-  }
-}
-
-test "one cell can be unknown by its numbers, and its neighbor by its width" {
-  mesh = two_cells(F64.nan(), [6.0; 3], 0.0)
-  expect census(outlined(mesh, -endless, 6.0)) == Census { measurements: 4, unknown: 1, outside: 3 }
-  expect mesh.measure(-endless, 6.0, n => n)
-    == Figures { volume: 108.0, total: 486.0, unknown_volume: 36.0 }
-
-  expect census(outlined(mesh, -endless, 6.0, longest_edge: 11)) == Census {}
-  expect mesh.measure(-endless, 6.0, n => n, 11)
-    == Figures { volume: 0.0, total: 0.0, unknown_volume: 144.0 }
 }

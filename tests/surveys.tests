@@ -77,6 +77,16 @@ pub fn limits(pair: [Cutoff; 2]) -> (F64, F64) {
   (cutoffs[min(pair[0], pair[1])], cutoffs[max(pair[0], pair[1])])
 }
 
+// A low limit, a high limit and a longest edge that have to be refused.
+pub const bad_requests: List<(F64, F64, Int?)> = [
+  (2.0, 1.0, none),
+  (F64.nan(), 1.0, none),
+  (0.0, F64.nan(), none),
+  (endless, -endless, none),
+  (0.0, 1.0, -1),
+  (0.0, 1.0, Int.min_value()),
+]
+
 // The diagonal of the whole range, rounded up.
 pub const past_any_edge = 3_464_101_616
 

@@ -101,7 +101,7 @@ pub NoRegion is Shown {
     match self {
       :bad_limits =>
         "a limit is NaN, or the low one is above the high one, or the longest edge is negative"
-      :coplanar => "the points are all coplanar, so there are no cells yet"
+      :coplanar => NoCell.coplanar.text()
     }
   }
 }

@@ -4,7 +4,7 @@ must not panic
 
 part proofs/sphere, proofs/lifting
 
-import ./geometry { Offset, Point, determinant }
+import ./geometry { Offset, Point, determinant, square_distance }
 import ./proofs/vectors { Vector, drop, volume_alternates, volume_of }
 
 // Whether the corners' sphere encloses a fifth point. Their volume must be positive.
@@ -118,10 +118,6 @@ spec fn weighted_squares(corners: [Point; 4], weights: Weights, point: Point) ->
     + weights.b * square_distance(corners[1], point)
     + weights.c * square_distance(corners[2], point)
     + weights.d * square_distance(corners[3], point)
-}
-
-spec fn square_distance(a: Point, b: Point) -> Int {
-  square_length(a.x - b.x, a.y - b.y, a.z - b.z)
 }
 
 spec fn square_length(x: Int, y: Int, z: Int) -> Int { x * x + y * y + z * z }

@@ -200,19 +200,6 @@ surface would meet these rules. The two rules about cells that are too wide or u
 for the code that adds up the figures. That `mesh.measure` gives it your request and returns its
 answer unchanged is only tested.
 
-Most of the claims are in tetrahedra.stet. The one about order is in src/proofs/unique.stet, those
-about blends are in proved.stet, and those about the figures are in src/figures.stet. The proofs
-about cells lift the points into four dimensions, where the cells are facets of a convex hull.
-
-| In src/proofs | What they show |
-|-|-|
-| vectors, lifting | The sphere test, ties and all, tells the side of a hyperplane. |
-| facets, faces, ghosts, directions | How facets meet, and that a cavity's wall makes a new one. |
-| sound, paths | What holds between insertions, and where a walk leads. |
-| digging, building, linking, refilling | An insertion makes that hold again. |
-| cells, neighbors, outside, unique | The rules about cells follow from it. |
-| sides, closure | Each cell's part of a region is closed, and the faces between parts cancel. |
-
 ## What's checked at run time
 Reducing a fraction checks that it leaves no remainder, and rounding one checks that it fits an Int.
 A failed check would be a bug, and panics.

@@ -2,8 +2,8 @@
 
 ## Rules that must always hold
 1. No point lies strictly inside any cell's surrounding sphere.
-2. The cells fill the hull with no gap or overlap, and none has zero volume. Every inner face belongs
-   to exactly two.
+2. The cells fill the hull with no gap or overlap, and none has zero volume. Every inner face
+   belongs to exactly two.
 3. The same measurements give the same cells in whatever order they arrive, even on a regular grid,
    and the same triangles at the same positions. Only their listing may differ.
 4. While all points are coplanar the package says so, and only then.

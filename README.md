@@ -1,10 +1,25 @@
 # tetrahedra
-A Stet package that connects measurements in space into a Delaunay tetrahedralization, finds the
-cell that contains a query, and blends the values at its corners. It also measures and outlines the
-region where the blend is between two limits. Cells and weights are found in exact integers, so
-regular grids need no jitter and there's no tolerance to choose.
+This Stet package reads between measurements that were taken throughout a volume, such as the grades
+of ore along boreholes or the temperatures in a lake. You give it points with whole coordinates, and
+a value at each. It then estimates the value at any place between them. It can also measure and
+outline the region where that estimate is between two limits, such as all the ore above a cutoff.
 
-Add it to your project with `stet add DIR geo/tetrahedra`, where DIR is this folder.
+It does that by connecting the points into a *mesh* of tetrahedra, called *cells*, which is known as
+a Delaunay tetrahedralization. The cells fill the *hull*, which is the smallest convex shape around
+the points. An estimate is a *blend* of the values at the four corners of one cell. Cells and
+weights are found in exact integers, so regular grids need no jitter and there's no tolerance to
+choose.
+
+## Run an example
+Start in an empty folder, and make a program that uses the package. The second command assumes that
+this package is in a folder called tetrahedra, next to yours. If it isn't, give its path there.
+
+```sh
+stet new . tool empty
+stet add ../tetrahedra geo/tetrahedra
+```
+
+Replace the text of src/main.stet with this program.
 
 ```stet
 import geo/tetrahedra { Mesh, Point, Query }
@@ -38,8 +53,35 @@ fn main() {
 }
 ```
 
+Then run it. It prints eight lines, which are shown in the comments above.
+
+```sh
+stet run
+```
+
+For a large survey, use `stet build && tmp/main`, since `stet run` doesn't optimize the program.
+
 demo/main.stet is a longer program, which maps the water of a lake and reports how much of it is
-short of oxygen. Build and run it with `stet build demo/main.stet -o tmp/demo && tmp/demo`.
+short of oxygen. To run it, go to this package's folder and use
+`stet build demo/main.stet -o tmp/demo && tmp/demo`.
+
+## What you can rely on
+Some things are *proved*, which means that the compiler has checked them for every possible survey:
+- No measurement is lost or overwritten when you add others.
+- The cells never overlap, and none is flat. The same points give the same cells in any order.
+- Once the points aren't all in one plane, every place in the hull is found in a cell, with exact
+  weights for its corners. A place outside the hull is refused, so nothing is extrapolated.
+- A blend of whole numbers is exactly the weighted mean of the corners' values.
+- A region's outline is closed, with no gaps between its triangles.
+
+Others are *only tested*, on many examples and mostly against slow, exact calculations:
+- Blends of floating-point numbers are right.
+- A region's volume and total are right, and its outline is in the right place.
+- Adding points always finishes, in reasonable time and memory. Some surveys do need a great deal of
+  both, so read the warnings under [Speed](#speed) before you load a large one.
+
+The [last section](#whats-proved-and-tested-in-full) gives the full lists, and says where the proofs
+stop.
 
 ## Calls
 | Call | What it does |
@@ -75,7 +117,8 @@ whose four numbers all equal a limit counts whole. A cell with a NaN or an infin
 | `mesh.outline(low, high, number_of, longest_edge: none)` | A closed `Surface`: its `vertices` and its `triangles`. |
 
 Both fail with `:bad_limits` if a limit is NaN, `low` is above `high` or `longest_edge` is negative,
-and otherwise with `:coplanar` if there are no cells.
+and otherwise with `:coplanar` if there are no cells. They read the values as they are at the time,
+and change nothing.
 
 - A volume is right to within a billionth of the volume of the cells that it draws on, and the total
   to within that times the largest magnitude among their numbers. The total is never NaN, and is
@@ -92,6 +135,8 @@ and otherwise with `:coplanar` if there are no cells.
   need normals, test the cross product's length before you divide by it, and give a triangle no
   normal if it's 0. One with almost no area can point anywhere, so for a vertex's normal, add up its
   triangles' cross products unscaled, and test that sum in the same way.
+- **A closed surface can have four triangles on one edge,** where two bodies touch, though many tools
+  expect two. Check what yours accepts before you export a surface to it.
 - The same measurements give the same triangles in whatever order they arrive, though they may be
   listed in another order.
 
@@ -100,12 +145,14 @@ Cells fill the whole hull, so they also bridge ground that nobody measured, such
 the arms of a lake. To leave those out of one request, give it a `longest_edge`, which is any Int
 from 0 up, in the units of the coordinates. A cell is *too wide* if any of its six edges is longer
 than that. It's then in no region, and its volume is added to `unknown_volume`, whatever the limits.
+A length that no edge exceeds gives the same answers as none.
 
 Choose a length that's above the diagonals between neighboring measurements and below the narrowest
 gap: about twice their widest spacing is a good start, such as 100 for casts that are 50 apart.
 
 The surface is still closed. Every triangle that lies on a face of a cell that's too wide has
-`:unknown` beyond it, whatever that cell's numbers are. The other triangles are as they were.
+`:unknown` beyond it, whatever that cell's numbers are. The other triangles are the same as with
+no longest edge.
 
 ## Speed
 On one core, `insert_all` connects a million scattered or gridded points in about 10 seconds and
@@ -148,14 +195,17 @@ call has to finish the cells of the points so far, so these histories can cost f
 
 - **Single points or small batches, in order** along a grid's rows, a borehole or a survey line, can
   rebuild many cells at each step. A grid of a million points takes 3 minutes one at a time, and over
-  one with a batch for each row. So can 100,000 readings along a few lines.
+  one with a batch for each row. Single readings in order along a few boreholes take time that grows
+  with the square of their count. Three upright holes of 10,000 readings each take 12 seconds that
+  way, and a tenth of a second in one batch.
 - **Crossing lines or slanted holes that arrive before the points between them** need all their cells
   until those come. Two lines of 3,000 readings make 9 million, and one sensor then leaves 12,000.
   That takes 5 seconds and 450 MB, against a hundredth of a second with the sensor first or in the
   same batch. The mesh keeps most of that memory for later cells. Later batches, and blends after
   them, take about as long either way.
 
-## What's proved
+## What's proved and tested, in full
+### What's proved
 These hold after any insertions, for every call that returns. The proofs use a few sample types of
 value, such as Int and F64, and don't run again for your own type or `number_of`.
 
@@ -200,11 +250,12 @@ surface would meet these rules. The two rules about cells that are too wide or u
 for the code that adds up the figures. That `mesh.measure` gives it your request and returns its
 answer unchanged is only tested.
 
-## What's checked at run time
+### What's checked at run time
 Reducing a fraction checks that it leaves no remainder, and rounding one checks that it fits an Int.
 A failed check would be a bug, and panics.
 
-## What's only tested
+### What's only tested
+No proof covers these:
 - That an insertion ends, and that the rest of it doesn't panic: storing and ordering the points,
   making a first tetrahedron, and choosing the samples that searches start from.
 - That a search starts near its target and is short, whichever points came first, and that a batch
@@ -219,12 +270,9 @@ A failed check would be a bug, and panics.
   beyond it, and that before rounding none is flat or overlaps another.
 - That the same measurements give the same triangles in any order, and that neither request panics.
 
-tests/ compares small meshes with a brute-force model in big integers, on grids, spheres, lines,
-slivers and the ends of the range. test/large.stet checks meshes of 10,000 points face by face, with
-the model's arithmetic, and asks queries on and just outside every face of their hulls.
-test/survey_lines.stet checks the times of surveys along lines, in one batch and in stages.
+The tests compare small meshes and regions with slow models in exact arithmetic, on grids, spheres,
+lines, slivers and the ends of the range, and with numbers that are extreme or equal a limit. They
+check meshes of 10,000 points face by face, and time surveys along lines. The times of `measure` and
+`outline` are only measured, by the benchmark.
 
-Regions are compared with a model in exact fractions, for every way that a cell's numbers can stand
-to the limits, for small surveys full of ties, for longest edges that a cell only just meets or
-misses, and for extreme floats. test/large.stet checks that its meshes' surfaces enclose the
-measured volumes, with and without a longest edge. Their times are only measured, by the benchmark.
+If you want to change the package, AGENTS.md has a map of its code, tests and proofs.
